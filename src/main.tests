@@ -1,0 +1,79 @@
+// These tests run the real main on a simulated network, disk and clock.
+import server/scenarios { checkpoint, run_command, send_sigterm, udp_connect_to, write_bytes }
+
+with scenarios
+
+const lists = """
+  owner,species,sex
+  Ana,cattle,cow
+  Ben,cattle,steer
+  Cho,goat,
+
+  """
+
+fn with_server(scenario: fn()) {
+  scenarios.run(
+    main,
+    settings: ["--listen", "127.0.0.1:8090", "--animals", "animals.csv"],
+    files: [("animals.csv", lists)],
+    scenario,
+  )
+}
+
+// Returns the reply, which is empty if there's none within a second.
+fn ask(datagram: [u8], handheld: Str = "handheld") -> Text {
+  udp_connect_to(handheld, 8090)
+  write_bytes(handheld, datagram, 1s).bytes().utf8_lossy()
+}
+
+test "a match is certain only once no other animal fits" {
+  with_server(() => {
+    expect ask("find 1 species=cattle").starts_with("possible 1 fit=2")
+    expect ask("find 2 species=cattle sex=m") == "certain 2 fit=1\nrow 3 | Ben | cattle | steer\n"
+    expect ask("find 3 species=sheep") == "unlisted 3 fit=0\n"
+  })
+}
+
+test "what isn't listed, seen or understood rules nothing out" {
+  with_server(() => {
+    expect ask("find 1 sex=m").contains("Cho")
+    expect ask("find 2 sex=?").starts_with("possible 2 fit=3")
+    ignoring = ask("find 3 sex=x")
+    expect ignoring.starts_with("possible 3 fit=3") and ignoring.contains("\nignored sex=x\n")
+  })
+}
+
+test "a bad request is refused, and any other datagram gets no reply" {
+  with_server(() => {
+    refusal = ask("find sex=f")
+    expect refusal == "error - find needs an id of up to 16 letters and digits\n"
+    expect ask("find 1".pad_end(1400)) == "error 1 a request has at most 512 bytes\n"
+    expect ask(refusal) == ""
+    expect ask([0, 1, 255]) == ""
+  })
+}
+
+test "handhelds that ask at once each get their own answer" {
+  with_server(() => {
+    requests = ["find a species=cow", "find b species=goat", "find c species=ewe"]
+    replies = simulate(only: [], () => tasks.map_index(3, i => ask(requests[i], "handheld-{i}")))
+    expect replies[0].starts_with("possible a fit=2")
+    expect replies[1].starts_with("certain b fit=1")
+    expect replies[2].starts_with("unlisted c fit=0")
+  })
+}
+
+test "the server doesn't start without lists that it can read" {
+  scenarios.run(main, autostart: false, files: [("broken.csv", "{lists}\"Dee")], () => {
+    ended = run_command("--listen 127.0.0.1:8090 --animals {each("broken.csv", "missing.csv")}")
+    expect ended.exit_code == 2 and ended.stderr.contains("--animals")
+  })
+}
+
+test "SIGTERM stops the server at once" {
+  with_server(() => {
+    since = checkpoint()
+    send_sigterm()
+    expect since.exit_codes() == [0] and checkpoint().at - since.at < 1000
+  })
+}

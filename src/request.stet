@@ -1,0 +1,60 @@
+// Reads a handheld's datagram, which is `find ID FIELD=VALUE …`.
+import ./animal { Clue }
+import ./words
+
+const max_request_size = 512
+const max_id_size = 16
+
+// The handheld chooses it and the reply repeats it, so that a late reply isn't taken for the answer
+// about the next animal.
+pub type Id = Text
+  where 1 <= it.size <= max_id_size and it.bytes.all(b => b.is_letter() or b.is_digit())
+
+pub data Request {
+  id: Id,
+  clues: List<Clue> = [],
+  ignored: List<Text> = [],  // the fields that weren't understood
+}
+
+pub table Problem | message: Str {
+  bad_id          | "find needs an id of up to 16 letters and digits"
+  too_long        | "a request has at most 512 bytes"
+  bad_field       | "write each field as name=value, with no spaces"
+  repeated_field  | "a field was given twice"
+}
+
+pub data Refusal { id: Id?, problem: Problem }
+
+// Returns none for a datagram that isn't meant for this server. Those get no reply, or two servers
+// could answer each other's errors forever.
+pub fn parse(datagram: [u8]) -> Request? fails Refusal {
+  text = datagram.first_items(max_request_size).utf8_lossy()
+  parts = text.words().list()
+  if not (try parts.first()).equals_no_case_ascii("find") { return none }
+  id = Id.of(parts.get(1) else "") else fail Refusal { id: none, problem: :bad_id }
+  if datagram.size > max_request_size { fail Refusal { id, problem: :too_long } }
+
+  var request = Request { id }
+  request.add_fields(parts[2..]) catch problem { fail Refusal { id, problem } }
+  request
+}
+
+fn Request.add_fields(edit self, fields: [Str]) fails Problem {
+  var names = Set<Text>()
+  for field in fields {
+    lowered = field.lower_ascii()
+    (name, some(value)) = lowered.cut('=') else fail :bad_field
+    if field.chars.any(c => c.is_unsafe_to_print()) { fail :bad_field }
+    if not names.add(name) { fail :repeated_field }
+    if value is "" | "?" { continue }
+    if parse_clue(name, value) is some(clue) { @clues.push(clue) } else { @ignored.push(field) }
+  }
+}
+
+fn parse_clue(name: Str, value: Str) -> Clue? {
+  match name {
+    "species" => :species(try words.parse_species(value))
+    "sex" => :sex(try words.parse_sex(value))
+    else => none
+  }
+}

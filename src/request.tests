@@ -1,0 +1,23 @@
+fn request(fields: Str) -> Request { parse("find 1 {fields}") else panic("it begins with find") }
+
+expect parse("FIND a7 Species=Doe\tsex=F\r\n")
+  == Request { id: "a7", clues: [:species(:goat), :sex(:female)] }
+
+expect request("species=? sex=").clues.is_empty()
+expect request("species=llama mane=yes").ignored == ["species=llama", "mane=yes"]
+
+expect parse("find") fails Refusal { id: none, problem: :bad_id }
+expect parse("find sex=f") fails Refusal { id: none, problem: :bad_id }
+expect parse("find {"1".repeat(17)}") fails Refusal { id: none, problem: :bad_id }
+expect request("goat") fails Refusal { problem: :bad_field, .. }
+expect request("sex=\u{1b}") fails Refusal { problem: :bad_field, .. }
+expect request("sex=f SEX=m") fails Refusal { problem: :repeated_field, .. }
+
+test "a request of 512 bytes is the longest" {
+  expect parse("find 1".pad_end(512)) == Request { id: "1" }
+  expect parse("find 1".pad_end(513)) fails Refusal { problem: :too_long, .. }
+}
+
+test "other datagrams aren't requests" {
+  expect parse(each("", "finder 1", "error 1 find", "GET / HTTP/1.1")) is none
+}

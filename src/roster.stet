@@ -1,0 +1,63 @@
+// Reads the owners' lists, which are the rows of one CSV file.
+//
+// A cell that can't be understood is taken as unknown, with a warning. Dropping its row, or
+// guessing at it, could make some other animal look certain.
+import csv
+import unicode
+import ./animal { Animal }
+import ./words
+
+// The cells that are read. The file may have other columns, such as phone numbers.
+data Cells is csv.Csv { owner: Text, species: Text, sex: Text }
+
+pub data Warning { row: Size, column: Text, words: Text }
+
+pub data Roster { animals: List<Animal> = [], warnings: List<Warning> = [] }
+
+pub fn parse(text: Str) -> Roster {
+  var reader = csv.named_reader(text, ',')
+  reader.rename_columns(name => name.trim().lower_ascii())
+
+  var roster = Roster {}
+  while reader.next() {
+    if reader.row.all(cell => cell.is_blank()) { continue }
+    roster.add(reader.row_number, reader.decode<Cells>())
+  }
+
+  roster
+}
+
+fn Roster.add(edit self, row: Size, cells: Cells) {
+  animal = Animal {
+    row,
+    description: [cells.owner, cells.species, cells.sex].map(cell => display(cell)).join(" | "),
+    species: @understand(row, "species", cells.species, words.parse_species),
+    sex: @understand(row, "sex", cells.sex, words.parse_sex),
+  }
+
+  @animals.push(animal)
+}
+
+fn Roster.understand<T: Owned>(
+  edit self,
+  row: Size,
+  column: Str,
+  cell: Str,
+  parser: fn(Str) -> T?,
+) -> T? {
+  text = unicode.words(cell).join(" ").lower_ascii()
+  if text is "" | "?" | "unknown" { return none }
+  value = parser(text)
+  if value is none {
+    @warnings.push(Warning { row, column, words: display(cell) })
+  }
+
+  value
+}
+
+// Keeps a cell from breaking up a reply's lines or columns, or sending a handheld control codes.
+fn display(cell: Str) -> Text {
+  parts = unicode.split_where(cell, c => c == '|' or c.is_space() or c.is_unsafe_to_print())
+  text = parts.filter(part => not part.is_empty()).join(" ")
+  if text.is_empty() { "?" } else { text }
+}
