@@ -29,8 +29,9 @@ fn ask(datagram: [u8], handheld: Str = "handheld") -> Text {
 test "a match is certain only once no other animal fits" {
   with_server(() => {
     expect ask("find 1 species=cattle").starts_with("possible 1 fit=2")
-    expect ask("find 2 species=cattle sex=m") == "certain 2 fit=1\nrow 3 | Ben | cattle | steer\n"
-    expect ask("find 3 species=sheep") == "unlisted 3 fit=0\n"
+    expect ask("find 2 species=cattle sex=m")
+      == "certain 2 fit=1 shown=1 omitted=0\nrow 3 | Ben | cattle | steer\n"
+    expect ask("find 3 species=sheep") == "unlisted 3 fit=0 shown=0 omitted=0\n"
   })
 }
 

@@ -1,15 +1,62 @@
 // Writes the datagram that answers a request.
 import ./animal { Animal }
-import ./lookup
-import ./request { Refusal, Request }
+import ./lookup { Verdict }
+import ./request { Id, Refusal, Request }
+import ./words
 
-pub fn answer(animals: [Animal], request: Request) -> Text {
+// A datagram of this size crosses Wi-Fi or a VPN in one piece.
+pub const max_size = 1200
+const room_for_first_line = 80
+const max_ignored_size = 100
+
+data Reply {
+  id: Id,
+  verdict: Verdict,
+  notes: List<Text>,  // the lines that come before the candidates
+  shown: List<Text>,  // a line for each candidate that there's room for
+  omitted: Size,
+}
+
+pub fn answer(animals: [Animal], request: Request) -> Text { compose(animals, request).text() }
+
+fn compose(animals: [Animal], request: Request) -> Reply {
+  // Every animal that fits is either shown or counted as left out.
+  claim result.shown.size + result.omitted == animals.count(animal => animal.fits(request.clues))
+
+  // Showing just one of several candidates doesn't make it certain.
+  claim if result.verdict is :certain { animals.count(animal => animal.fits(request.clues)) == 1 }
+
   finding = lookup.find(animals, request.clues)
-  var text = "{finding.verdict.name} {request.id} fit={finding.candidates.size}\n"
-  if not request.ignored.is_empty() { text.add("ignored {request.ignored.join(" ")}\n") }
-  for animal in finding.candidates { text.add("row {animal.row} | {animal.description}\n") }
+  var notes = List<Text>()
+  if not request.ignored.is_empty() {
+    notes.push("ignored {words.shorten(request.ignored.join(" "), max_ignored_size)}\n")
+  }
 
-  text
+  room = max_size - room_for_first_line - notes.sum(note => note.size)
+  shown = candidate_lines(finding.candidates, request, room)
+  omitted = finding.candidates.size - shown.size
+  Reply { id: request.id, verdict: finding.verdict, notes, shown, omitted }
+}
+
+// Stops at the first line that's too long, so that a request with `skip` can go on from there.
+fn candidate_lines(candidates: [Animal], request: Request, room: Int) -> List<Text> {
+  claim result.size <= candidates.size
+
+  var lines = List<Text>(), used = 0
+  for position, animal in candidates {
+    if position < request.skip { continue }
+    line = "row {animal.row} | {animal.description}\n"
+    used += line.size
+    if used > room { break }
+    lines.push(line)
+  }
+
+  lines
+}
+
+fn Reply.text(self) -> Text {
+  counts = "fit={@shown.size + @omitted} shown={@shown.size} omitted={@omitted}"
+  "{@verdict.name} {@id} {counts}\n{@notes.join("")}{@shown.join("")}"
 }
 
 pub fn refuse(refusal: Refusal) -> Text {

@@ -14,6 +14,7 @@ pub data Request {
   id: Id,
   clues: List<Clue> = [],
   ignored: List<Text> = [],  // the fields that weren't understood
+  skip: Size = 0,            // how many candidates the handheld has been shown already
 }
 
 pub table Problem | message: Str {
@@ -21,6 +22,7 @@ pub table Problem | message: Str {
   too_long        | "a request has at most 512 bytes"
   bad_field       | "write each field as name=value, with no spaces"
   repeated_field  | "a field was given twice"
+  bad_skip        | "skip needs a number of candidates"
 }
 
 pub data Refusal { id: Id?, problem: Problem }
@@ -47,9 +49,17 @@ fn Request.add_fields(edit self, fields: [Str]) fails Problem {
     if field.chars.any(c => c.is_unsafe_to_print()) { fail :bad_field }
     if not names.add(name) { fail :repeated_field }
     if value is "" | "?" { continue }
-    if parse_clue(name, value) is some(clue) { @clues.push(clue) } else { @ignored.push(field) }
+    if name == "skip" {
+      @skip = parse_count(value) else fail :bad_skip
+    } else if parse_clue(name, value) is some(clue) {
+      @clues.push(clue)
+    } else {
+      @ignored.push(field)
+    }
   }
 }
+
+fn parse_count(digits: Str) -> Size? { Size.of(try digits.parse_digits(10)) }
 
 fn parse_clue(name: Str, value: Str) -> Clue? {
   match name {

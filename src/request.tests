@@ -5,6 +5,7 @@ expect parse("FIND a7 Species=Doe\tsex=F\r\n")
 
 expect request("species=? sex=").clues.is_empty()
 expect request("species=llama mane=yes").ignored == ["species=llama", "mane=yes"]
+expect request("skip=12").skip == 12
 
 expect parse("find") fails Refusal { id: none, problem: :bad_id }
 expect parse("find sex=f") fails Refusal { id: none, problem: :bad_id }
@@ -12,6 +13,8 @@ expect parse("find {"1".repeat(17)}") fails Refusal { id: none, problem: :bad_id
 expect request("goat") fails Refusal { problem: :bad_field, .. }
 expect request("sex=\u{1b}") fails Refusal { problem: :bad_field, .. }
 expect request("sex=f SEX=m") fails Refusal { problem: :repeated_field, .. }
+expect request("skip=-1") fails Refusal { problem: :bad_skip, .. }
+expect request("skip={"9".repeat(30)}") fails Refusal { problem: :bad_skip, .. }
 
 test "a request of 512 bytes is the longest" {
   expect parse("find 1".pad_end(512)) == Request { id: "1" }

@@ -7,6 +7,9 @@ import unicode
 import ./animal { Animal }
 import ./words
 
+// A reply shows this much of each cell, so that it always has room for a candidate.
+const max_displayed_size = 80
+
 // The cells that are read. The file may have other columns, such as phone numbers.
 data Cells is csv.Csv { owner: Text, species: Text, sex: Text }
 
@@ -59,5 +62,5 @@ fn Roster.understand<T: Owned>(
 fn display(cell: Str) -> Text {
   parts = unicode.split_where(cell, c => c == '|' or c.is_space() or c.is_unsafe_to_print())
   text = parts.filter(part => not part.is_empty()).join(" ")
-  if text.is_empty() { "?" } else { text }
+  if text.is_empty() { "?" } else { words.shorten(text, max_displayed_size) }
 }

@@ -21,3 +21,14 @@ pub fn parse_sex(word: Str) -> Sex? {
     else => none
   }
 }
+
+// Cuts text to at most `max_size` bytes, and marks where it was cut.
+pub fn shorten(text: Str, max_size: Size) -> Text {
+  require max_size >= 3
+  claim result.size <= max_size
+
+  if text.size <= max_size { text } else { "{text.first_bytes(max_size - 3)}..." }
+}
+
+expect shorten("Muñoz", 6) == "Muñoz"
+expect shorten("Muñoz Ranch", 6) == "Mu..."

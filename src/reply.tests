@@ -1,0 +1,37 @@
+fn flock(description_sizes: [u8]) -> List<Animal> {
+  List.filled_by(description_sizes.size, row => Animal {
+    row,
+    description: "x".repeat(description_sizes[row]),
+  })
+}
+
+fn rows_in(reply: Str) -> List<Int> {
+  reply.lines().filter_map(line => (try line.strip_prefix("row ")).cut(' ').0.to_int())
+}
+
+test "a shortened reply counts what it leaves out" {
+  reply = answer(flock([100; 500]), Request { id: "1" })
+  expect reply.starts_with("possible 1 fit=500 shown=10 omitted=490\n")
+  expect rows_in(reply).size == 10
+}
+
+test "paging shows each candidate once, and each page's counts match its lines" (sizes: List<u8>) {
+  animals = flock(sizes + sizes + sizes)
+  var seen = List<Int>()
+  while seen.size < animals.size {
+    reply = answer(animals, Request { id: "1", skip: seen.size })
+    rows = rows_in(reply)
+    expect reply.size <= 1200 and not rows.is_empty()
+    expect reply.contains(
+      " fit={animals.size} shown={rows.size} omitted={animals.size - rows.size}\n"
+    )
+    seen.extend(rows)
+  }
+
+  expect seen == animals.map(animal => animal.row)
+}
+
+test "skipping past the end leaves everything out" {
+  reply = answer(flock([1, 1]), Request { id: "1", skip: each(2, 3, 1 << 56) })
+  expect reply.starts_with("possible 1 fit=2 shown=0 omitted=2\n")
+}
