@@ -1,4 +1,5 @@
 // A listed animal, and how it compares with one thing that a volunteer has seen.
+import ./coat { Coat }
 import ./words { Sex, Species }
 
 // Each feature's default means that its owner didn't say.
@@ -7,22 +8,28 @@ pub data Animal {
   description: Text = "",  // the owner's own words, for replies
   species: Species? = none,
   sex: Sex? = none,
+  coat: Coat? = none,
 }
 
-pub type Clue = species(Species) | sex(Sex)
+pub type Clue = species(Species) | sex(Sex) | coat(Coat)
 
 // Only `differs` rules an animal out.
-pub type Fit = same | unknown | differs
+pub type Fit = same | alike | unknown | differs
 
 fn compare<T: Equal>(listed: T?, seen: T) -> Fit {
   value = listed else return :unknown
   if value == seen { :same } else { :differs }
 }
 
+fn compare_coats(listed: Coat, seen: Coat) -> Fit {
+  if listed == seen { :same } else if coat.are_alike(listed, seen) { :alike } else { :differs }
+}
+
 pub fn Animal.fit(self, clue: Clue) -> Fit {
   match clue {
     :species(seen) => compare(@species, seen)
     :sex(seen) => compare(@sex, seen)
+    :coat(seen) => compare_coats(@coat else return :unknown, seen)
   }
 }
 

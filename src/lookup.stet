@@ -16,7 +16,7 @@ pub fn find(animals: [Animal], clues: [Clue]) -> Finding {
   verdict: Verdict = match candidates[..] {
     [] => :unlisted
     // A blank row fits anything, so being the only one left isn't enough.
-    [only] if clues.any(clue => only.fit(clue) is :same) => :certain
+    [only] if clues.any(clue => only.fit(clue) is :same | :alike) => :certain
     else => :possible
   }
 

@@ -4,10 +4,10 @@ import server/scenarios { checkpoint, run_command, send_sigterm, udp_connect_to,
 with scenarios
 
 const lists = """
-  owner,species,sex
-  Ana,cattle,cow
-  Ben,cattle,steer
-  Cho,goat,
+  owner,species,sex,color
+  Ana,cattle,cow,chestnut
+  Ben,cattle,steer,black
+  Cho,goat,,
 
   """
 
@@ -30,7 +30,7 @@ test "a match is certain only once no other animal fits" {
   with_server(() => {
     expect ask("find 1 species=cattle").starts_with("possible 1 fit=2")
     expect ask("find 2 species=cattle sex=m")
-      == "certain 2 fit=1 shown=1 omitted=0\nrow 3 | Ben | cattle | steer\n"
+      == "certain 2 fit=1 shown=1 omitted=0\nrow 3 | Ben | cattle | steer | black\n"
     expect ask("find 3 species=sheep") == "unlisted 3 fit=0 shown=0 omitted=0\n"
   })
 }
@@ -41,6 +41,13 @@ test "what isn't listed, seen or understood rules nothing out" {
     expect ask("find 2 sex=?").starts_with("possible 2 fit=3")
     ignoring = ask("find 3 sex=x")
     expect ignoring.starts_with("possible 3 fit=3") and ignoring.contains("\nignored sex=x\n")
+  })
+}
+
+test "an animal is found by another name for its color" {
+  with_server(() => {
+    reply = ask("find 1 species=cow color={each("red", "tan", "red/white")}")
+    expect reply.starts_with("certain 1 fit=1") and reply.contains("Ana")
   })
 }
 

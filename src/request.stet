@@ -1,5 +1,6 @@
 // Reads a handheld's datagram, which is `find ID FIELD=VALUE …`.
 import ./animal { Clue }
+import ./coat
 import ./words
 
 const max_request_size = 512
@@ -65,6 +66,7 @@ fn parse_clue(name: Str, value: Str) -> Clue? {
   match name {
     "species" => :species(try words.parse_species(value))
     "sex" => :sex(try words.parse_sex(value))
+    "color" => :coat(try coat.parse(value))
     else => none
   }
 }

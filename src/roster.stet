@@ -5,13 +5,14 @@
 import csv
 import unicode
 import ./animal { Animal }
+import ./coat
 import ./words
 
 // A reply shows this much of each cell, so that it always has room for a candidate.
 const max_displayed_size = 80
 
 // The cells that are read. The file may have other columns, such as phone numbers.
-data Cells is csv.Csv { owner: Text, species: Text, sex: Text }
+data Cells is csv.Csv { owner: Text, species: Text, sex: Text, color: Text }
 
 pub data Warning { row: Size, column: Text, words: Text }
 
@@ -33,9 +34,10 @@ pub fn parse(text: Str) -> Roster {
 fn Roster.add(edit self, row: Size, cells: Cells) {
   animal = Animal {
     row,
-    description: [cells.owner, cells.species, cells.sex].map(cell => display(cell)).join(" | "),
+    description: cells.description(),
     species: @understand(row, "species", cells.species, words.parse_species),
     sex: @understand(row, "sex", cells.sex, words.parse_sex),
+    coat: @understand(row, "color", cells.color, coat.parse),
   }
 
   @animals.push(animal)
@@ -56,6 +58,10 @@ fn Roster.understand<T: Owned>(
   }
 
   value
+}
+
+fn Cells.description(self) -> Text {
+  [@owner, @species, @sex, @color].map(cell => display(cell)).join(" | ")
 }
 
 // Keeps a cell from breaking up a reply's lines or columns, or sending a handheld control codes.
