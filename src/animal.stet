@@ -1,5 +1,6 @@
 // A listed animal, and how it compares with one thing that a volunteer has seen.
 import ./coat { Coat }
+import ./marking { Marking }
 import ./words { Sex, Species }
 
 // Each feature's default means that its owner didn't say.
@@ -9,9 +10,10 @@ pub data Animal {
   species: Species? = none,
   sex: Sex? = none,
   coat: Coat? = none,
+  markings: Map<Marking, Bool> = Map(),
 }
 
-pub type Clue = species(Species) | sex(Sex) | coat(Coat)
+pub type Clue = species(Species) | sex(Sex) | coat(Coat) | marking(which: Marking, is_present: Bool)
 
 // Only `differs` rules an animal out.
 pub type Fit = same | alike | unknown | differs
@@ -30,6 +32,7 @@ pub fn Animal.fit(self, clue: Clue) -> Fit {
     :species(seen) => compare(@species, seen)
     :sex(seen) => compare(@sex, seen)
     :coat(seen) => compare_coats(@coat else return :unknown, seen)
+    :marking(which, is_present) => compare(@markings.get(which), is_present)
   }
 }
 

@@ -4,10 +4,10 @@ import server/scenarios { checkpoint, run_command, send_sigterm, udp_connect_to,
 with scenarios
 
 const lists = """
-  owner,species,sex,color
-  Ana,cattle,cow,chestnut
-  Ben,cattle,steer,black
-  Cho,goat,,
+  owner,species,sex,color,markings
+  Ana,cattle,cow,chestnut,"white face, horns"
+  Ben,cattle,steer,black,polled
+  Cho,goat,,,
 
   """
 
@@ -30,7 +30,7 @@ test "a match is certain only once no other animal fits" {
   with_server(() => {
     expect ask("find 1 species=cattle").starts_with("possible 1 fit=2")
     expect ask("find 2 species=cattle sex=m")
-      == "certain 2 fit=1 shown=1 omitted=0\nrow 3 | Ben | cattle | steer | black\n"
+      == "certain 2 fit=1 shown=1 omitted=0\nrow 3 | Ben | cattle | steer | black | polled\n"
     expect ask("find 3 species=sheep") == "unlisted 3 fit=0 shown=0 omitted=0\n"
   })
 }
@@ -48,6 +48,14 @@ test "an animal is found by another name for its color" {
   with_server(() => {
     reply = ask("find 1 species=cow color={each("red", "tan", "red/white")}")
     expect reply.starts_with("certain 1 fit=1") and reply.contains("Ana")
+  })
+}
+
+test "a marking rules out only the animals whose owners said the opposite" {
+  with_server(() => {
+    horned = ask("find 1 horns=yes")
+    expect horned.starts_with("possible 1 fit=2") and not horned.contains("Ben")
+    expect ask("find 2 white-face=yes").starts_with("possible 2 fit=3")
   })
 }
 

@@ -1,6 +1,7 @@
 // Reads a handheld's datagram, which is `find ID FIELD=VALUE …`.
 import ./animal { Clue }
 import ./coat
+import ./marking
 import ./words
 
 const max_request_size = 512
@@ -67,6 +68,6 @@ fn parse_clue(name: Str, value: Str) -> Clue? {
     "species" => :species(try words.parse_species(value))
     "sex" => :sex(try words.parse_sex(value))
     "color" => :coat(try coat.parse(value))
-    else => none
+    else => :marking(try marking.for_field(name), try words.parse_yes_or_no(value))
   }
 }

@@ -5,6 +5,10 @@ expect parse("FIND a7 Species=Doe\tsex=F\r\n")
 
 expect request("species=? sex=").clues.is_empty()
 expect request("species=llama mane=yes").ignored == ["species=llama", "mane=yes"]
+
+expect request("ear-notch=yes horns=N").clues
+  == [:marking(:ear_notch, true), :marking(:horns, false)]
+
 expect request("skip=12").skip == 12
 
 expect parse("find") fails Refusal { id: none, problem: :bad_id }

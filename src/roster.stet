@@ -6,13 +6,14 @@ import csv
 import unicode
 import ./animal { Animal }
 import ./coat
+import ./marking
 import ./words
 
 // A reply shows this much of each cell, so that it always has room for a candidate.
 const max_displayed_size = 80
 
 // The cells that are read. The file may have other columns, such as phone numbers.
-data Cells is csv.Csv { owner: Text, species: Text, sex: Text, color: Text }
+data Cells is csv.Csv { owner: Text, species: Text, sex: Text, color: Text, markings: Text }
 
 pub data Warning { row: Size, column: Text, words: Text }
 
@@ -38,6 +39,7 @@ fn Roster.add(edit self, row: Size, cells: Cells) {
     species: @understand(row, "species", cells.species, words.parse_species),
     sex: @understand(row, "sex", cells.sex, words.parse_sex),
     coat: @understand(row, "color", cells.color, coat.parse),
+    markings: marking.parse(normalize(cells.markings)),
   }
 
   @animals.push(animal)
@@ -50,7 +52,7 @@ fn Roster.understand<T: Owned>(
   cell: Str,
   parser: fn(Str) -> T?,
 ) -> T? {
-  text = unicode.words(cell).join(" ").lower_ascii()
+  text = normalize(cell)
   if text is "" | "?" | "unknown" { return none }
   value = parser(text)
   if value is none {
@@ -60,8 +62,10 @@ fn Roster.understand<T: Owned>(
   value
 }
 
+fn normalize(cell: Str) -> Text { unicode.words(cell).join(" ").lower_ascii() }
+
 fn Cells.description(self) -> Text {
-  [@owner, @species, @sex, @color].map(cell => display(cell)).join(" | ")
+  [@owner, @species, @sex, @color, @markings].map(cell => display(cell)).join(" | ")
 }
 
 // Keeps a cell from breaking up a reply's lines or columns, or sending a handheld control codes.

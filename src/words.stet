@@ -22,6 +22,14 @@ pub fn parse_sex(word: Str) -> Sex? {
   }
 }
 
+pub fn parse_yes_or_no(word: Str) -> Bool? {
+  match word {
+    "yes" | "y" => true
+    "no" | "n" => false
+    else => none
+  }
+}
+
 // Cuts text to at most `max_size` bytes, and marks where it was cut.
 pub fn shorten(text: Str, max_size: Size) -> Text {
   require max_size >= 3
