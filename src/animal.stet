@@ -1,19 +1,27 @@
 // A listed animal, and how it compares with one thing that a volunteer has seen.
 import ./coat { Coat }
 import ./marking { Marking }
+import ./tag { Listing, Reading }
 import ./words { Sex, Species }
 
 // Each feature's default means that its owner didn't say.
 pub data Animal {
   row: Size,               // its row in the spreadsheet
   description: Text = "",  // the owner's own words, for replies
+  tag: Listing? = none,
   species: Species? = none,
   sex: Sex? = none,
   coat: Coat? = none,
   markings: Map<Marking, Bool> = Map(),
 }
 
-pub type Clue = species(Species) | sex(Sex) | coat(Coat) | marking(which: Marking, is_present: Bool)
+pub type Clue =
+  | tag(Reading)
+  | no_tag
+  | species(Species)
+  | sex(Sex)
+  | coat(Coat)
+  | marking(which: Marking, is_present: Bool)
 
 // Only `differs` rules an animal out.
 pub type Fit = same | alike | unknown | differs
@@ -23,12 +31,21 @@ fn compare<T: Equal>(listed: T?, seen: T) -> Fit {
   if value == seen { :same } else { :differs }
 }
 
+fn compare_tags(listing: Listing, reading: Reading) -> Fit {
+  :tagged(listed) = listing else return :differs
+  if not tag.is_close(reading, listed) { return :differs }
+  if tag.is_exact(reading, listed) { :same } else { :alike }
+}
+
 fn compare_coats(listed: Coat, seen: Coat) -> Fit {
   if listed == seen { :same } else if coat.are_alike(listed, seen) { :alike } else { :differs }
 }
 
 pub fn Animal.fit(self, clue: Clue) -> Fit {
   match clue {
+    :tag(reading) => compare_tags(@tag else return :unknown, reading)
+    // Tags get torn off, so the lack of one says nothing against an animal that had one.
+    :no_tag => if @tag == :untagged { :same } else { :unknown }
     :species(seen) => compare(@species, seen)
     :sex(seen) => compare(@sex, seen)
     :coat(seen) => compare_coats(@coat else return :unknown, seen)

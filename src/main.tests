@@ -4,10 +4,10 @@ import server/scenarios { checkpoint, run_command, send_sigterm, udp_connect_to,
 with scenarios
 
 const lists = """
-  owner,species,sex,color,markings
-  Ana,cattle,cow,chestnut,"white face, horns"
-  Ben,cattle,steer,black,polled
-  Cho,goat,,,
+  owner,tag,species,sex,color,markings
+  Ana,417,cattle,cow,chestnut,"white face, horns"
+  Ben,2411,cattle,steer,black,polled
+  Cho,none,goat,,,
 
   """
 
@@ -30,7 +30,7 @@ test "a match is certain only once no other animal fits" {
   with_server(() => {
     expect ask("find 1 species=cattle").starts_with("possible 1 fit=2")
     expect ask("find 2 species=cattle sex=m")
-      == "certain 2 fit=1 shown=1 omitted=0\nrow 3 | Ben | cattle | steer | black | polled\n"
+      == "certain 2 fit=1 shown=1 omitted=0\nrow 3 | Ben | 2411 | cattle | steer | black | polled\n"
     expect ask("find 3 species=sheep") == "unlisted 3 fit=0 shown=0 omitted=0\n"
   })
 }
@@ -56,6 +56,19 @@ test "a marking rules out only the animals whose owners said the opposite" {
     horned = ask("find 1 horns=yes")
     expect horned.starts_with("possible 1 fit=2") and not horned.contains("Ben")
     expect ask("find 2 white-face=yes").starts_with("possible 2 fit=3")
+  })
+}
+
+test "an exact tag isn't certain while another looks like it" {
+  with_server(() => {
+    expect ask("find 1 tag=417").starts_with("possible 1 fit=2")
+    expect ask("find 2 tag=[417]").starts_with("certain 2 fit=1")
+  })
+}
+
+test "an animal with no tag may have lost it" {
+  with_server(() => {
+    expect ask("find 1 tag=none").starts_with("possible 1 fit=3")
   })
 }
 

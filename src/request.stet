@@ -2,6 +2,7 @@
 import ./animal { Clue }
 import ./coat
 import ./marking
+import ./tag
 import ./words
 
 const max_request_size = 512
@@ -49,7 +50,9 @@ fn Request.add_fields(edit self, fields: [Str]) fails Problem {
     lowered = field.lower_ascii()
     (name, some(value)) = lowered.cut('=') else fail :bad_field
     if field.chars.any(c => c.is_unsafe_to_print()) { fail :bad_field }
-    if not names.add(name) { fail :repeated_field }
+
+    // Fragments whose order isn't known each come in a tag field of their own.
+    if not names.add(name) and name != "tag" { fail :repeated_field }
     if value is "" | "?" { continue }
     if name == "skip" {
       @skip = parse_count(value) else fail :bad_skip
@@ -65,6 +68,7 @@ fn parse_count(digits: Str) -> Size? { Size.of(try digits.parse_digits(10)) }
 
 fn parse_clue(name: Str, value: Str) -> Clue? {
   match name {
+    "tag" => if value is "none" | "no" { :no_tag } else { :tag(try tag.parse_reading(value)) }
     "species" => :species(try words.parse_species(value))
     "sex" => :sex(try words.parse_sex(value))
     "color" => :coat(try coat.parse(value))

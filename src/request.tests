@@ -9,6 +9,9 @@ expect request("species=llama mane=yes").ignored == ["species=llama", "mane=yes"
 expect request("ear-notch=yes horns=N").clues
   == [:marking(:ear_notch, true), :marking(:horns, false)]
 
+expect request("tag=[4? tag=b tag=none").clues
+  == [:tag([:character('4'), :hidden, :gap]), :tag([:gap, :character('B'), :gap]), :no_tag]
+
 expect request("skip=12").skip == 12
 
 expect parse("find") fails Refusal { id: none, problem: :bad_id }

@@ -7,13 +7,21 @@ import unicode
 import ./animal { Animal }
 import ./coat
 import ./marking
+import ./tag
 import ./words
 
 // A reply shows this much of each cell, so that it always has room for a candidate.
 const max_displayed_size = 80
 
 // The cells that are read. The file may have other columns, such as phone numbers.
-data Cells is csv.Csv { owner: Text, species: Text, sex: Text, color: Text, markings: Text }
+data Cells is csv.Csv {
+  owner: Text,
+  tag: Text,
+  species: Text,
+  sex: Text,
+  color: Text,
+  markings: Text,
+}
 
 pub data Warning { row: Size, column: Text, words: Text }
 
@@ -36,6 +44,7 @@ fn Roster.add(edit self, row: Size, cells: Cells) {
   animal = Animal {
     row,
     description: cells.description(),
+    tag: @understand(row, "tag", cells.tag, tag.parse_listing),
     species: @understand(row, "species", cells.species, words.parse_species),
     sex: @understand(row, "sex", cells.sex, words.parse_sex),
     coat: @understand(row, "color", cells.color, coat.parse),
@@ -65,7 +74,7 @@ fn Roster.understand<T: Owned>(
 fn normalize(cell: Str) -> Text { unicode.words(cell).join(" ").lower_ascii() }
 
 fn Cells.description(self) -> Text {
-  [@owner, @species, @sex, @color, @markings].map(cell => display(cell)).join(" | ")
+  [@owner, @tag, @species, @sex, @color, @markings].map(cell => display(cell)).join(" | ")
 }
 
 // Keeps a cell from breaking up a reply's lines or columns, or sending a handheld control codes.

@@ -1,32 +1,32 @@
 test "columns are found by name, and others are left out" {
   roster = parse(
-    "\u{feff}Sex, Phone ,OWNER, Species,Color,Markings\r\n Ewe ,555-0100,Ana Ruiz,sheep,Cream,No  Horns\r\n"
+    "\u{feff}Sex, Phone ,OWNER, Species,Color,Markings,Tag\r\n Ewe ,555-0100,Ana Ruiz,sheep,Cream,No  Horns,None\r\n"
   )
   [animal] = roster.animals[..] else panic("there's one row")
-  expect animal.species == :sheep and animal.sex == :female
-  expect animal.description == "Ana Ruiz | sheep | Ewe | Cream | No Horns"
+  expect animal.species == :sheep and animal.sex == :female and animal.tag == :untagged
+  expect animal.description == "Ana Ruiz | None | sheep | Ewe | Cream | No Horns"
   expect animal.markings.get(:horns) == false
   expect roster.warnings.is_empty()
 }
 
-const header = "owner,species,sex,color,markings\n"
+const header = "owner,tag,species,sex,color,markings\n"
 
 test "an animal stays listed when a cell isn't understood" {
-  roster = parse("{header}Ana,shep,?,,\n")
+  roster = parse("{header}Ana,,shep,?,,\n")
   expect roster.animals[0].species is none and roster.animals[0].sex is none
   expect roster.warnings == [Warning { row: 2, column: "species", words: "shep" }]
 }
 
 test "identical rows are different animals, and blank rows aren't animals" {
-  roster = parse("{header}Ana,goat,f,,\n\n, ,,,\nAna,goat,f,,\n")
+  roster = parse("{header}Ana,,goat,f,,\n\n, ,,,,\nAna,,goat,f,,\n")
   expect roster.animals.map(animal => animal.row) == [2, 5]
 }
 
 expect display("Ana\ncertain 1 | \u{1b}[2J") == "Ana certain 1 [2J"
 
-expect parse("owner,kind,sex,color,markings\nAna,goat,f,,\n") fails csv.RecordError {
+expect parse("owner,tag,kind,sex,color,markings\nAna,,goat,f,,\n") fails csv.RecordError {
   column: "species",
   ..,
 }
 
-expect parse("{header}Ana,goat\n") fails csv.ParseError { line: 2, .. }
+expect parse("{header}Ana,,goat\n") fails csv.ParseError { line: 2, .. }
