@@ -23,8 +23,28 @@ pub type Clue =
   | coat(Coat)
   | marking(which: Marking, is_present: Bool)
 
-// Only `differs` rules an animal out.
-pub type Fit = same | alike | unknown | differs
+pub fn Clue.field(self) -> Str {
+  match self {
+    :tag(_) | :no_tag => "tag"
+    :species(_) => "species"
+    :sex(_) => "sex"
+    :coat(_) => "color"
+    :marking(which, _) => which.field
+  }
+}
+
+// Each character that was read counts for as much as any other feature.
+fn Clue.weight(self) -> Size {
+  if self is :tag(reading) { tag.characters_read(reading) } else { 1 }
+}
+
+// Only `differs` rules an animal out. The points just put the candidates in order.
+pub table Fit | points: Int {
+  same        | 2
+  alike       | 1
+  unknown     | 0
+  differs     | 0
+}
 
 fn compare<T: Equal>(listed: T?, seen: T) -> Fit {
   value = listed else return :unknown
@@ -54,3 +74,7 @@ pub fn Animal.fit(self, clue: Clue) -> Fit {
 }
 
 pub fn Animal.fits(self, clues: [Clue]) -> Bool { clues.all(clue => @fit(clue) is not :differs) }
+
+pub fn Animal.likelihood(self, clues: [Clue]) -> Int {
+  clues.sum(clue => clue.weight() * @fit(clue).points)
+}

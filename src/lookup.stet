@@ -3,6 +3,7 @@ import ./animal { Animal, Clue }
 
 pub type Verdict = certain | possible | unlisted
 
+// The likeliest candidate comes first.
 pub data Finding { verdict: Verdict, candidates: List<Animal> }
 
 pub fn find(animals: [Animal], clues: [Clue]) -> Finding {
@@ -12,7 +13,8 @@ pub fn find(animals: [Animal], clues: [Clue]) -> Finding {
   claim (result.verdict is :unlisted) == result.candidates.is_empty()
   claim if result.verdict is :certain { result.candidates.size == 1 }
 
-  candidates = animals.filter(animal => animal.fits(clues))
+  candidates =
+    animals.filter(animal => animal.fits(clues)).sorted_by(animal => -animal.likelihood(clues))
   verdict: Verdict = match candidates[..] {
     [] => :unlisted
     // A blank row fits anything, so being the only one left isn't enough.

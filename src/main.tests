@@ -61,7 +61,12 @@ test "a marking rules out only the animals whose owners said the opposite" {
 
 test "an exact tag isn't certain while another looks like it" {
   with_server(() => {
-    expect ask("find 1 tag=417").starts_with("possible 1 fit=2")
+    reply = ask("find 1 tag=411 color=brown blaze=no")
+    expect reply.starts_with("possible 1 fit=2")
+    expect reply.lines().last_items(2) == [
+      "row 3 | Ben | 2411 | cattle | steer | black | polled | alike=color | unknown=blaze",
+      "row 2 | Ana | 417 | cattle | cow | chestnut | white face, horns | alike=tag,color | unknown=blaze",
+    ]
     expect ask("find 2 tag=[417]").starts_with("certain 2 fit=1")
   })
 }

@@ -1,5 +1,5 @@
 // Writes the datagram that answers a request.
-import ./animal { Animal }
+import ./animal { Animal, Clue, Fit }
 import ./lookup { Verdict }
 import ./request { Id, Refusal, Request }
 import ./words
@@ -45,13 +45,28 @@ fn candidate_lines(candidates: [Animal], request: Request, room: Int) -> List<Te
   var lines = List<Text>(), used = 0
   for position, animal in candidates {
     if position < request.skip { continue }
-    line = "row {animal.row} | {animal.description}\n"
+    line = candidate_line(animal, request.clues)
     used += line.size
     if used > room { break }
     lines.push(line)
   }
 
   lines
+}
+
+// Ends with the fields that fit less than exactly, so that the volunteer can judge the match.
+fn candidate_line(animal: Animal, clues: [Clue]) -> Text {
+  var line = "row {animal.row} | {animal.description}"
+  for fit in [Fit.alike, Fit.unknown] {
+    var fields = List<Str>()
+    for clue in clues {
+      if animal.fit(clue) == fit { fields.push_unique(clue.field()) }
+    }
+
+    if not fields.is_empty() { line.add(" | {fit.name}={fields.join(",")}") }
+  }
+
+  line + "\n"
 }
 
 fn Reply.text(self) -> Text {

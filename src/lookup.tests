@@ -1,0 +1,38 @@
+import ./request
+import ./roster
+
+// Returns the verdict, and the candidates' owners in order.
+fn look_up(rows: [Text], fields: Str) -> (Verdict, Text) {
+  listed = roster.parse("owner,tag,species,sex,color,markings\n{rows.join("\n")}")
+  asked = request.parse("find 1 {fields}") else panic("it begins with find")
+  finding = find(listed.animals, asked.clues)
+  (finding.verdict, finding.candidates.map(animal => copy animal.description.cut(' ').0).join(" "))
+}
+
+test "what's the same comes before what's alike, and then what's unknown" {
+  expect look_up(["A,,,,,", "B,41,,,,", "C,47,,,,", "D,52,,,,"], "tag=47") == (:possible, "C B A")
+}
+
+test "a tag's digits outweigh a color" {
+  expect look_up(["A,411,,,red,", "B,417,,,brown,"], "tag=417 color=red") == (:possible, "B A")
+}
+
+test "candidates that are equally likely keep the list's order" {
+  expect look_up(["B,,goat,,,", "A,,goat,,,", "C,,goat,,,"], "species=goat") == (:possible, "B A C")
+}
+
+test "a tag that two owners use isn't certain" {
+  expect look_up(["A,25,,,,", "B,25,,,,"], "tag=[25]") == (:possible, "A B")
+}
+
+test "an animal whose tag isn't listed keeps an exact match from being certain" {
+  expect look_up(["A,25,goat,,,", "B,,goat,,,"], "tag=[25] species=goat") == (:possible, "A B")
+}
+
+test "the only candidate is certain once something agrees with its row" {
+  rows: List<Text> = ["A,25,cow,,,", "B,,goat,,,"]
+  expect look_up(rows, "tag=999") == (:possible, "B")
+  expect look_up(rows, "tag=999 species=goat") == (:certain, "B")
+}
+
+expect look_up([], "") == (:unlisted, "")
