@@ -1,7 +1,7 @@
 // A listed animal, and how it compares with one thing that a volunteer has seen.
 import ./coat { Coat }
 import ./marking { Marking }
-import ./tag { Listing, Reading }
+import ./tag { Listing, Place, Reading }
 import ./words { Sex, Species }
 
 // Each feature's default means that its owner didn't say.
@@ -17,6 +17,8 @@ pub data Animal {
 
 pub type Clue =
   | tag(Reading)
+  // This was read where the tag is clean, so it has no look-alikes. It's none past the tag's start.
+  | tag_character(place: Place, character: u8?)
   | no_tag
   | species(Species)
   | sex(Sex)
@@ -25,7 +27,7 @@ pub type Clue =
 
 pub fn Clue.field(self) -> Str {
   match self {
-    :tag(_) | :no_tag => "tag"
+    :tag(_) | :tag_character(_, _) | :no_tag => "tag"
     :species(_) => "species"
     :sex(_) => "sex"
     :coat(_) => "color"
@@ -57,6 +59,13 @@ fn compare_tags(listing: Listing, reading: Reading) -> Fit {
   if tag.is_exact(reading, listed) { :same } else { :alike }
 }
 
+fn compare_characters(listing: Listing, place: Place, seen: u8?) -> Fit {
+  :tagged(listed) = listing else return if seen is none { :same } else { :differs }
+  character = tag.character_at(listed, place)
+  is_lost_zero = character is none and seen == '0' and tag.is_number(listed)
+  if character == seen { :same } else if is_lost_zero { :alike } else { :differs }
+}
+
 fn compare_coats(listed: Coat, seen: Coat) -> Fit {
   if listed == seen { :same } else if coat.are_alike(listed, seen) { :alike } else { :differs }
 }
@@ -64,6 +73,7 @@ fn compare_coats(listed: Coat, seen: Coat) -> Fit {
 pub fn Animal.fit(self, clue: Clue) -> Fit {
   match clue {
     :tag(reading) => compare_tags(@tag else return :unknown, reading)
+    :tag_character(place, seen) => compare_characters(@tag else return :unknown, place, seen)
     // Tags get torn off, so the lack of one says nothing against an animal that had one.
     :no_tag => if @tag == :untagged { :same } else { :unknown }
     :species(seen) => compare(@species, seen)

@@ -21,6 +21,16 @@ test "candidates that are equally likely keep the list's order" {
   expect look_up(["B,,goat,,,", "A,,goat,,,", "C,,goat,,,"], "species=goat") == (:possible, "B A C")
 }
 
+test "a character that was read clean tells look-alikes apart" {
+  expect look_up(["A,411,,,,", "B,417,,,,"], "tag=417 right1=1") == (:certain, "A")
+}
+
+test "a clean tag may be shorter than another, or show a zero that the list lost" {
+  rows: List<Text> = ["A,47,,,,", "B,847,,,,"]
+  expect look_up(rows, "tag=47 right3={each("short", "0")}") == (:certain, "A")
+  expect look_up(rows, "tag=47 right3=8") == (:certain, "B")
+}
+
 test "a tag that two owners use isn't certain" {
   expect look_up(["A,25,,,,", "B,25,,,,"], "tag=[25]") == (:possible, "A B")
 }

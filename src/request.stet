@@ -67,11 +67,25 @@ fn Request.add_fields(edit self, fields: [Str]) fails Problem {
 fn parse_count(digits: Str) -> Size? { Size.of(try digits.parse_digits(10)) }
 
 fn parse_clue(name: Str, value: Str) -> Clue? {
+  if parse_place(name) is some(place) { return parse_character(place, value) }
   match name {
     "tag" => if value is "none" | "no" { :no_tag } else { :tag(try tag.parse_reading(value)) }
     "species" => :species(try words.parse_species(value))
     "sex" => :sex(try words.parse_sex(value))
     "color" => :coat(try coat.parse(value))
     else => :marking(try marking.for_field(name), try words.parse_yes_or_no(value))
+  }
+}
+
+fn parse_place(name: Str) -> tag.Place? {
+  tag.Place.of(try parse_count(try name.strip_prefix("right")))
+}
+
+fn parse_character(place: tag.Place, value: Str) -> Clue? {
+  match value {
+    "none" => :no_tag
+    "short" => if place == 1 { :no_tag } else { :tag_character(place, none) }
+    _ if value.size == 1 => :tag_character(place, try tag.canonical(value[0]))
+    else => none
   }
 }

@@ -12,6 +12,9 @@ expect request("ear-notch=yes horns=N").clues
 expect request("tag=[4? tag=b tag=none").clues
   == [:tag([:character('4'), :hidden, :gap]), :tag([:gap, :character('B'), :gap]), :no_tag]
 
+expect request("right1=o right3=short").clues == [:tag_character(1, '0'), :tag_character(3, none)]
+expect request("right1=short right2=none").clues == [:no_tag, :no_tag]
+expect request("right0=1 right21=1 right2=47 right3=*").ignored.size == 4
 expect request("skip=12").skip == 12
 
 expect parse("find") fails Refusal { id: none, problem: :bad_id }

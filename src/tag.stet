@@ -8,6 +8,13 @@ pub type Tag = List<u8> where 1 <= it.size <= max_size
 // What an owner says about an animal's tag.
 pub type Listing = untagged | tagged(Tag)
 
+// A character's place on a tag. It's counted from the right, where lost leading zeros can't move
+// it.
+pub type Place = Int where 1 <= it <= max_size
+
+// Returns none if the tag is too short to have that place.
+pub fn character_at(tag: Tag, place: Place) -> u8? { tag.get(tag.size - place) }
+
 pub type Symbol =
   | character(u8)  // one that was read, perhaps as another that looks like it
   | hidden         // one that couldn't be read
