@@ -77,6 +77,16 @@ test "an animal with no tag may have lost it" {
   })
 }
 
+test "answering each next check leads to a certain match" {
+  with_server(() => {
+    expect ask("find 1 tag=41").contains("\nnext color Is its coat black,")
+    expect ask("find 2 tag=41 color=brown").contains("\nnext sex Is it female or male?\n")
+    expect ask("find 3 tag=41 color=brown sex=?").contains("\nnext horns Does it have horns?\n")
+    last = ask("find 4 tag=41 color=brown sex=? horns=no")
+    expect last.starts_with("certain 4 fit=1 shown=1 omitted=0\nrow 3 | Ben")
+  })
+}
+
 test "a bad request is refused, and any other datagram gets no reply" {
   with_server(() => {
     refusal = ask("find sex=f")

@@ -1,6 +1,7 @@
 // Writes the datagram that answers a request.
 import ./animal { Animal, Clue, Fit }
 import ./lookup { Verdict }
+import ./next_check
 import ./request { Id, Refusal, Request }
 import ./words
 
@@ -32,10 +33,19 @@ fn compose(animals: [Animal], request: Request) -> Reply {
     notes.push("ignored {words.shorten(request.ignored.join(" "), max_ignored_size)}\n")
   }
 
+  // This goes by all the candidates, and not just those that are shown.
+  if finding.candidates.size > 1 { notes.push(next_line(finding.candidates, request)) }
+
   room = max_size - room_for_first_line - notes.sum(note => note.size)
   shown = candidate_lines(finding.candidates, request, room)
   omitted = finding.candidates.size - shown.size
   Reply { id: request.id, verdict: finding.verdict, notes, shown, omitted }
+}
+
+fn next_line(candidates: [Animal], request: Request) -> Text {
+  best = next_check.choose(candidates, request.tried)
+    else return "next none Nothing else in the lists tells them apart.\n"
+  "next {best.field()} {best.question()}\n"
 }
 
 // Stops at the first line that's too long, so that a request with `skip` can go on from there.

@@ -2,6 +2,7 @@
 import ./animal { Clue }
 import ./coat
 import ./marking
+import ./next_check { Check }
 import ./tag
 import ./words
 
@@ -16,6 +17,7 @@ pub type Id = Text
 pub data Request {
   id: Id,
   clues: List<Clue> = [],
+  tried: List<Check> = [],   // what the volunteer has checked, or found no way to check
   ignored: List<Text> = [],  // the fields that weren't understood
   skip: Size = 0,            // how many candidates the handheld has been shown already
 }
@@ -53,39 +55,67 @@ fn Request.add_fields(edit self, fields: [Str]) fails Problem {
 
     // Fragments whose order isn't known each come in a tag field of their own.
     if not names.add(name) and name != "tag" { fail :repeated_field }
-    if value is "" | "?" { continue }
+    if value.is_empty() { continue }
     if name == "skip" {
       @skip = parse_count(value) else fail :bad_skip
-    } else if parse_clue(name, value) is some(clue) {
-      @clues.push(clue)
-    } else {
+    } else if not @add_observation(name, value) {
       @ignored.push(field)
     }
   }
 }
 
-fn parse_count(digits: Str) -> Size? { Size.of(try digits.parse_digits(10)) }
+fn cannot_tell(value: Str) -> Bool { value is "?" | "unknown" }
 
-fn parse_clue(name: Str, value: Str) -> Clue? {
-  if parse_place(name) is some(place) { return parse_character(place, value) }
+// Returns false if the value isn't understood.
+fn Request.add_tag(edit self, value: Str) -> Bool {
+  is_missing = value is "none" | "no"
+  if is_missing { @clues.push(:no_tag) }
+  if is_missing or cannot_tell(value) {
+    @tried.append(next_check.tag_checks(tag.max_size))  // There's no character to ask for.
+  } else {
+    @clues.push(:tag(tag.parse_reading(value) else return false))
+  }
+
+  true
+}
+
+// Returns false if the name or the value isn't understood.
+fn Request.add_observation(edit self, name: Str, value: Str) -> Bool {
+  if name == "tag" { return @add_tag(value) }
+  asked = parse_check(name) else return false
+  if asked is :tag_character(place) and (value == "none" or (place == 1 and value == "short")) {
+    return @add_tag("none")
+  }
+
+  if not cannot_tell(value) { @clues.push(parse_answer(asked, value) else return false) }
+  @tried.push(asked)
+  true
+}
+
+fn parse_check(name: Str) -> Check? {
+  if parse_place(name) is some(place) { return :tag_character(place) }
   match name {
-    "tag" => if value is "none" | "no" { :no_tag } else { :tag(try tag.parse_reading(value)) }
-    "species" => :species(try words.parse_species(value))
-    "sex" => :sex(try words.parse_sex(value))
-    "color" => :coat(try coat.parse(value))
-    else => :marking(try marking.for_field(name), try words.parse_yes_or_no(value))
+    "species" => :species
+    "color" => :color
+    "sex" => :sex
+    else => :marking(try marking.for_field(name))
   }
 }
+
+fn parse_count(digits: Str) -> Size? { Size.of(try digits.parse_digits(10)) }
 
 fn parse_place(name: Str) -> tag.Place? {
   tag.Place.of(try parse_count(try name.strip_prefix("right")))
 }
 
-fn parse_character(place: tag.Place, value: Str) -> Clue? {
-  match value {
-    "none" => :no_tag
-    "short" => if place == 1 { :no_tag } else { :tag_character(place, none) }
-    _ if value.size == 1 => :tag_character(place, try tag.canonical(value[0]))
-    else => none
+fn parse_answer(asked: Check, value: Str) -> Clue? {
+  match asked {
+    :species => :species(try words.parse_species(value))
+    :color => :coat(try coat.parse(value))
+    :sex => :sex(try words.parse_sex(value))
+    :marking(which) => :marking(which, try words.parse_yes_or_no(value))
+    :tag_character(place) if value == "short" => :tag_character(place, none)
+    :tag_character(place) if value.size == 1 => :tag_character(place, try tag.canonical(value[0]))
+    :tag_character(_) => none
   }
 }

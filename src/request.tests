@@ -1,7 +1,7 @@
 fn request(fields: Str) -> Request { parse("find 1 {fields}") else panic("it begins with find") }
 
 expect parse("FIND a7 Species=Doe\tsex=F\r\n")
-  == Request { id: "a7", clues: [:species(:goat), :sex(:female)] }
+  == Request { id: "a7", clues: [:species(:goat), :sex(:female)], tried: [:species, :sex] }
 
 expect request("species=? sex=").clues.is_empty()
 expect request("species=llama mane=yes").ignored == ["species=llama", "mane=yes"]
@@ -16,6 +16,16 @@ expect request("right1=o right3=short").clues == [:tag_character(1, '0'), :tag_c
 expect request("right1=short right2=none").clues == [:no_tag, :no_tag]
 expect request("right0=1 right21=1 right2=47 right3=*").ignored.size == 4
 expect request("skip=12").skip == 12
+
+test "a check has been tried once it's answered, even with a question mark" {
+  expect request("sex=f horns=? right2=7 color=mauve species= tag=4").tried
+    == [:sex, :marking(:horns), :tag_character(2)]
+  expect request(each("tag=none", "tag=?", "right2=none")).tried == next_check.tag_checks(20)
+}
+
+test "each check can be answered by the field that it names" (asked: Check) {
+  expect request("{asked.field()}=?").tried == [asked]
+}
 
 expect parse("find") fails Refusal { id: none, problem: :bad_id }
 expect parse("find sex=f") fails Refusal { id: none, problem: :bad_id }

@@ -1,0 +1,38 @@
+import ./roster
+
+// Each row begins after its owner's name.
+fn next_field(rows: [Text], tried: [Check] = []) -> Text? {
+  listed = roster.parse("owner,tag,species,sex,color,markings\nAna{rows.join("\nAna")}")
+  choose(listed.animals, tried)?.field()
+}
+
+test "the check that splits the candidates most evenly wins" {
+  expect next_field([",,,f,black,", ",,,f,black,", ",,,m,black,", ",,,m,white,"]) == "sex"
+  expect next_field([",417,,f,,", ",427,,f,,", ",437,,m,,"]) == "right2"
+}
+
+test "of two checks that are as good, the easier wins" {
+  expect next_field([",417,,f,,", ",411,,m,,"]) == "sex"
+}
+
+test "colors that people confuse don't tell animals apart" {
+  expect next_field([",,,,red,", ",,,,brown,"]) is none
+}
+
+test "a marking that one owner mentioned helps, but less than a sure difference" {
+  expect next_field([",,,,,blaze", ",,,,,"]) == "blaze"
+  expect next_field([",1,,,,blaze", ",7,,,,"]) == "right1"
+}
+
+test "a check isn't asked for twice" {
+  rows: List<Text> = [",417,,f,,", ",411,,m,,"]
+  expect next_field(rows, [:sex]) == "right1"
+  expect next_field(rows, [:sex, :tag_character(1)]) is none
+}
+
+test "nobody is sent to read a place that no candidate's tag has" {
+  expect next_field([",5,,,,", ",,,,,"], [:tag_character(1)]) is none
+}
+
+expect choose([], []) is none
+expect next_field([",417,cow,f,red,horns"]) is none
