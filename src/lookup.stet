@@ -6,19 +6,20 @@ pub type Verdict = certain | possible | unlisted
 // The likeliest candidate comes first.
 pub data Finding { verdict: Verdict, candidates: List<Animal> }
 
-pub fn find(animals: [Animal], clues: [Clue]) -> Finding {
+// `is_current` is false if there may be listed animals that haven't been loaded.
+pub fn find(animals: [Animal], is_current: Bool, clues: [Clue]) -> Finding {
   // The candidates are all the animals that fit, and no others.
   claim is_permutation(result.candidates, animals.filter(animal => animal.fits(clues)))
   claim result.candidates.size == animals.count(animal => animal.fits(clues))
   claim (result.verdict is :unlisted) == result.candidates.is_empty()
-  claim if result.verdict is :certain { result.candidates.size == 1 }
+  claim if result.verdict is :certain { is_current and result.candidates.size == 1 }
 
   candidates =
     animals.filter(animal => animal.fits(clues)).sorted_by(animal => -animal.likelihood(clues))
   verdict: Verdict = match candidates[..] {
     [] => :unlisted
     // A blank row fits anything, so being the only one left isn't enough.
-    [only] if clues.any(clue => only.fit(clue) is :same | :alike) => :certain
+    [only] if is_current and clues.any(clue => only.fit(clue) is :same | :alike) => :certain
     else => :possible
   }
 

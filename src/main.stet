@@ -5,18 +5,15 @@
 
 import cli
 import error
-import io
 import net
 import serving
-import settings
 import tasks
+import ./lists { Lists }
 import ./reply
 import ./request
-import ./roster { Roster }
 
 // No UDP datagram is larger, so a request that's too long is refused, and not silently dropped.
 const max_datagram_size = 65_535
-const max_file_size = 4 << 20
 
 data Options is cli.Cli {
   listen: net.Address,  // where the handhelds send their requests
@@ -24,18 +21,6 @@ data Options is cli.Cli {
 }
 
 data Datagram { sender: net.Peer, bytes: List<u8> }
-
-fn load(path: Path) -> Roster {
-  loaded = roster.parse(io.read_text(path, max_file_size)) catch e {
-    fail settings.invalid("--animals", "{e}")
-  }
-
-  for warning in loaded.warnings {
-    Log.line("row {warning.row}: {warning.column} {warning.words} is taken as unknown")
-  }
-
-  loaded
-}
 
 fn next_datagram(socket: net.Socket) -> tasks.Next<Datagram> {
   var bytes = List<u8>()
@@ -46,21 +31,23 @@ fn next_datagram(socket: net.Socket) -> tasks.Next<Datagram> {
   }
 }
 
-fn respond(listed: Roster, bytes: [u8]) -> Text? {
+fn respond(path: Path, bytes: [u8]) -> Text? {
   parsed = request.parse(bytes) catch refusal { return reply.refuse(refusal) }
-  reply.answer(listed.animals, try parsed)
+  asked = try parsed
+  snapshot = Lists.get()
+  reply.answer(snapshot.animals, snapshot.is_current(path), asked)
 }
 
-fn handle_datagram(socket: net.Socket, listed: Roster, datagram: Datagram) {
-  text = respond(listed, datagram.bytes) else return
+fn handle_datagram(socket: net.Socket, path: Path, datagram: Datagram) {
+  text = respond(path, datagram.bytes) else return
   _ = Udp.reply(socket, datagram.sender, text)  // If it's lost, the handheld asks again.
 }
 
-fn serve(socket: net.Socket, listed: Roster) {
+fn serve(socket: net.Socket, path: Path) {
   tasks.workers<Datagram>(
     limits: tasks.request_limits,
     () => next_datagram(socket),
-    datagram => handle_datagram(socket, listed, datagram),
+    datagram => handle_datagram(socket, path, datagram),
   )
   if not tasks.is_canceled() { fail error.other("the socket failed") }
 }
@@ -68,9 +55,15 @@ fn serve(socket: net.Socket, listed: Roster) {
 // The exit code is 2 for a bad option or list, and 1 for any other failure.
 fn main() {
   options = cli.read<Options>("eartag")
-  listed = load(options.animals.path())
+  path = options.animals.path()
+  latest = lists.Latest.new(path)
   _serving = serving.begin()
   socket = net.listen_udp(options.listen.host, options.listen.port)
   Console.line("listening on {options.listen}")
-  tasks.cancel_when(() => serve(socket, listed), () => { _ = Signal.wait_for_term() })
+  with Lists = take latest {
+    tasks.cancel_when(
+      () => tasks.cancel_when(() => serve(socket, path), () => lists.follow(path)),
+      () => { _ = Signal.wait_for_term() },
+    )
+  }
 }

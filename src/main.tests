@@ -1,9 +1,11 @@
 // These tests run the real main on a simulated network, disk and clock.
-import server/scenarios { checkpoint, run_command, send_sigterm, udp_connect_to, write_bytes }
+import server/scenarios {
+  checkpoint, run_command, send_sigterm, udp_connect_to, wait, write_bytes, write_file,
+}
 
 with scenarios
 
-const lists = """
+const three_animals = """
   owner,tag,species,sex,color,markings
   Ana,417,cattle,cow,chestnut,"white face, horns"
   Ben,2411,cattle,steer,black,polled
@@ -15,7 +17,7 @@ fn with_server(scenario: fn()) {
   scenarios.run(
     main,
     settings: ["--listen", "127.0.0.1:8090", "--animals", "animals.csv"],
-    files: [("animals.csv", lists)],
+    files: [("animals.csv", three_animals)],
     scenario,
   )
 }
@@ -107,8 +109,36 @@ test "handhelds that ask at once each get their own answer" {
   })
 }
 
+test "a newly listed twin ends a certain match at once, and is soon a candidate" {
+  with_server(() => {
+    expect ask("find 1 tag=[417]").starts_with("certain 1 fit=1")
+    write_file("animals.csv", "{three_animals}Dee,417,cattle,,,\n")
+    expect ask("find 2 tag=[417]").starts_with("possible 2 fit=1 shown=1 omitted=0\nstale ")
+    wait(3s)
+    reply = ask("find 3 tag=[417]")
+    expect reply.starts_with("possible 3 fit=2") and not reply.contains("stale")
+  })
+}
+
+test "while the file is broken, the old lists are used and nothing is certain" {
+  with_server(() => {
+    wait(3s)
+    match each(0..3) {
+      0 => write_file("animals.csv", "{three_animals}Dee,417\n")
+      1 => write_file("animals.csv", "")
+      else => scenarios.remove_file("animals.csv")
+    }
+
+    wait(10s)
+    expect ask("find 1 tag=[417]").starts_with("possible 1 fit=1 shown=1 omitted=0\nstale ")
+    write_file("animals.csv", three_animals)
+    wait(3s)
+    expect ask("find 2 tag=[417]").starts_with("certain 2 fit=1")
+  })
+}
+
 test "the server doesn't start without lists that it can read" {
-  scenarios.run(main, autostart: false, files: [("broken.csv", "{lists}\"Dee")], () => {
+  scenarios.run(main, autostart: false, files: [("broken.csv", "{three_animals}\"Dee")], () => {
     ended = run_command("--listen 127.0.0.1:8090 --animals {each("broken.csv", "missing.csv")}")
     expect ended.exit_code == 2 and ended.stderr.contains("--animals")
   })

@@ -18,17 +18,25 @@ data Reply {
   omitted: Size,
 }
 
-pub fn answer(animals: [Animal], request: Request) -> Text { compose(animals, request).text() }
+pub fn answer(animals: [Animal], is_current: Bool, request: Request) -> Text {
+  compose(animals, is_current, request).text()
+}
 
-fn compose(animals: [Animal], request: Request) -> Reply {
+fn compose(animals: [Animal], is_current: Bool, request: Request) -> Reply {
   // Every animal that fits is either shown or counted as left out.
   claim result.shown.size + result.omitted == animals.count(animal => animal.fits(request.clues))
 
   // Showing just one of several candidates doesn't make it certain.
-  claim if result.verdict is :certain { animals.count(animal => animal.fits(request.clues)) == 1 }
+  claim if result.verdict is :certain {
+    is_current and animals.count(animal => animal.fits(request.clues)) == 1
+  }
 
-  finding = lookup.find(animals, request.clues)
+  finding = lookup.find(animals, is_current, request.clues)
   var notes = List<Text>()
+  if not is_current {
+    notes.push("stale The lists have changes that aren't loaded yet.\n")
+  }
+
   if not request.ignored.is_empty() {
     notes.push("ignored {words.shorten(request.ignored.join(" "), max_ignored_size)}\n")
   }

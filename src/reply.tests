@@ -10,7 +10,7 @@ fn rows_in(reply: Str) -> List<Int> {
 }
 
 test "a shortened reply counts what it leaves out" {
-  reply = answer(flock([100; 500]), Request { id: "1" })
+  reply = answer(flock([100; 500]), is_current: true, Request { id: "1" })
   expect reply.starts_with("possible 1 fit=500 shown=9 omitted=491\n")
   expect rows_in(reply).size == 9
 }
@@ -19,7 +19,7 @@ test "paging shows each candidate once, and each page's counts match its lines" 
   animals = flock(sizes + sizes + sizes)
   var seen = List<Int>()
   while seen.size < animals.size {
-    reply = answer(animals, Request { id: "1", skip: seen.size })
+    reply = answer(animals, is_current: true, Request { id: "1", skip: seen.size })
     rows = rows_in(reply)
     expect reply.size <= 1200 and not rows.is_empty()
     expect reply.contains(
@@ -32,11 +32,14 @@ test "paging shows each candidate once, and each page's counts match its lines" 
 }
 
 test "skipping past the end leaves everything out" {
-  reply = answer(flock([1, 1]), Request { id: "1", skip: each(2, 3, 1 << 56) })
+  reply = answer(flock([1, 1]), is_current: true, Request { id: "1", skip: each(2, 3, 1 << 56) })
   expect reply.starts_with("possible 1 fit=2 shown=0 omitted=2\n")
 }
 
 test "the next check takes in the candidates that were left out" {
-  reply = answer(flock([100; 50]) + [Animal { row: 50, sex: :male }], Request { id: "1" })
+  reply = answer(flock([100; 50]) + [Animal { row: 50, sex: :male }], is_current: true, Request {
+    id: "1",
+  })
+
   expect not rows_in(reply).has(50) and reply.contains("\nnext sex ")
 }

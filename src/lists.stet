@@ -1,0 +1,50 @@
+// Keeps the owners' lists up to date with their file, as more trailers arrive.
+import io
+import settings
+import system { Stat }
+import ./animal { Animal }
+import ./roster
+
+const max_file_size = 4 << 20
+const max_animals = 10_000
+const reload_interval = 1s
+
+// The animals that the file held, and its size and time just before it was read.
+pub type Snapshot { pub readonly animals: List<Animal>, stat: Stat? }
+
+pub type Latest { snapshot: Frozen<Snapshot> }
+
+pub fn Latest.new(path: Path) -> Latest { Latest { snapshot: load(path) } }
+pub fn Latest.get(self) -> Frozen<Snapshot> { @snapshot }
+pub fn Latest.set(edit self, take snapshot: Frozen<Snapshot>) { @snapshot = snapshot }
+
+pub shared port Lists = Latest { get, set }
+
+fn load(path: Path) -> Frozen<Snapshot> {
+  stat = io.stat(path) catch e { fail settings.invalid("--animals", "{e}") }
+  loaded = roster.parse(io.read_text(path, max_file_size)) catch e {
+    fail settings.invalid("--animals", "{e}")
+  }
+
+  if loaded.animals.size > max_animals {
+    fail settings.invalid("--animals", "it lists more than {max_animals} animals")
+  }
+
+  for warning in loaded.warnings {
+    Log.line("row {warning.row}: {warning.column} {warning.words} is taken as unknown")
+  }
+
+  Log.line("{loaded.animals.size} animals are listed")
+  Frozen.of(Snapshot { animals: loaded.animals, stat })
+}
+
+// Runs until it's canceled. If the file can't be read, the last good lists stay in use.
+pub fn follow(path: Path) {
+  settings.on_reload([path], reload_interval, _ => load(path), snapshot => Lists.set(snapshot))
+}
+
+// If this is false, the file may list animals that the snapshot doesn't have.
+pub fn Snapshot.is_current(self, path: Path) -> Bool {
+  stat = io.stat(path) catch _ { return false }
+  stat is not none and stat == @stat
+}
