@@ -8,12 +8,17 @@ import error
 import net
 import serving
 import tasks
+import server/rate
 import ./lists { Lists }
 import ./reply
 import ./request
 
 // No UDP datagram is larger, so a request that's too long is refused, and not silently dropped.
 const max_datagram_size = 65_535
+
+// A reply is larger than its request, and a sender can be forged. This limits how much any one
+// address can be sent, and how much of the server's time a stuck handheld can take.
+const lookups = rate.Rate { name: "lookups", n: 10, per: 1s, burst: 50 }
 
 data Options is cli.Cli {
   listen: net.Address,  // where the handhelds send their requests
@@ -39,6 +44,8 @@ fn respond(path: Path, bytes: [u8]) -> Text? {
 }
 
 fn handle_datagram(socket: net.Socket, path: Path, datagram: Datagram) {
+  sender = datagram.sender.endpoint() else return
+  if not rate.spend(lookups, "{sender.address}", 1) { return }
   text = respond(path, datagram.bytes) else return
   _ = Udp.reply(socket, datagram.sender, text)  // If it's lost, the handheld asks again.
 }

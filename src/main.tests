@@ -109,6 +109,14 @@ test "handhelds that ask at once each get their own answer" {
   })
 }
 
+test "one address gets only so many replies at once" {
+  with_server(() => {
+    replies = tasks.map_index(60, i => ask("find 1", "handheld-{i}"))
+    expect replies.count(reply => not reply.is_empty()) == 50
+    expect ask("find 2").starts_with("possible 2")
+  })
+}
+
 test "a newly listed twin ends a certain match at once, and is soon a candidate" {
   with_server(() => {
     expect ask("find 1 tag=[417]").starts_with("certain 1 fit=1")

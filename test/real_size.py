@@ -1,0 +1,85 @@
+#!/usr/bin/env python3
+"""Runs the built server on real sockets, with the largest lists and requests that it allows."""
+import os
+import re
+import socket
+import subprocess
+import time
+
+ADDRESS = ("127.0.0.1", int(os.environ["PORT"]))
+COMMAND = [os.environ["PROGRAM"], "--listen", "%s:%d" % ADDRESS, "--animals", "animals.csv"]
+COLORS = ["black", "gray", "white", "tan", "red", "brown"]
+
+
+def write_lists(count):
+    """Gives each animal a tag of 20 digits. 10,000 of them come to nearly 4 MiB."""
+    with open("animals.csv", "w", encoding="utf-8") as file:
+        file.write("owner,tag,species,sex,color,markings\n")
+        for n in range(count):
+            coat = "/".join(color for bit, color in enumerate(COLORS) if (n % 63 + 1) >> bit & 1)
+            file.write(f"{'ñ' * 90},{'8' * 15}{n:05},goat,{'fm'[n % 2]},{coat},{'horns;' * 30}\n")
+
+
+def handheld():
+    client = socket.socket(socket.AF_INET, socket.SOCK_DGRAM)
+    client.settimeout(30)
+    client.connect(ADDRESS)
+    return client
+
+
+def ask(request):
+    """Checks a reply's size and counts, and returns its verdict and how many animals fit."""
+    with handheld() as client:
+        start = time.monotonic()
+        client.send(request.encode())
+        reply = client.recv(65535)
+    print(f"{time.monotonic() - start:.3f} s: {request[:50]}")
+    first, *rest = reply.decode().splitlines()
+    verdict, *counts = re.fullmatch(r"(\w+) 1 fit=(\d+) shown=(\d+) omitted=(\d+)", first).groups()
+    fit, shown, omitted = map(int, counts)
+    assert len(reply) <= 1200
+    assert shown == sum(line.startswith("row ") for line in rest) > 0
+    assert omitted == fit - shown
+    return verdict, fit
+
+
+def check_lookups():
+    assert ask("find 1") == ("possible", 10_000)
+    assert ask("find 1 sex=f") == ("possible", 5_000)
+    assert ask("find 1 right1=4 right2=3 right3=2 right4=1") == ("certain", 1)
+    assert ask("find 1 tag=8".ljust(512, "*")) == ("possible", 10_000)
+    assert ask("find 1" + " tag=8" * 84) == ("possible", 10_000)
+
+
+def check_flood():
+    """A flood gets only so many replies, and then the server answers as usual."""
+    with handheld() as client:
+        start = time.monotonic()
+        for _ in range(200):
+            client.send(b"find 1 species=cow")
+        client.recv(65535)
+        replies = 1
+        client.settimeout(1)
+        try:
+            while client.recv(65535):
+                replies += 1
+        except socket.timeout:
+            pass
+        assert replies <= 50 + 10 * (time.monotonic() - start), replies
+    assert ask("find 1 sex=m") == ("possible", 5_000)
+
+
+write_lists(10_001)
+refused = subprocess.run(COMMAND, capture_output=True, timeout=30)
+assert refused.returncode == 2 and b"more than 10000" in refused.stderr, refused
+
+write_lists(10_000)
+server = subprocess.Popen(COMMAND, stdout=subprocess.PIPE)
+try:
+    assert server.stdout.readline().startswith(b"listening on ")
+    check_lookups()
+    check_flood()
+    server.terminate()
+    assert server.wait(10) == 0
+finally:
+    server.kill()
