@@ -71,6 +71,15 @@ fn compare_coats(listed: Coat, seen: Coat) -> Fit {
 }
 
 pub fn Animal.fit(self, clue: Clue) -> Fit {
+  // A tag or a color that's only similar doesn't rule the animal out.
+  claim if clue is :tag(reading) and @tag is some(:tagged(listed)) {
+    (result is :same | :alike) == tag.is_close(reading, listed)
+  }
+
+  claim if clue is :coat(seen) and @coat is some(listed) and coat.are_alike(listed, seen) {
+    result is :same | :alike
+  }
+
   match clue {
     :tag(reading) => compare_tags(@tag else return :unknown, reading)
     :tag_character(place, seen) => compare_characters(@tag else return :unknown, place, seen)
@@ -87,4 +96,20 @@ pub fn Animal.fits(self, clues: [Clue]) -> Bool { clues.all(clue => @fit(clue) i
 
 pub fn Animal.likelihood(self, clues: [Clue]) -> Int {
   clues.sum(clue => clue.weight() * @fit(clue).points)
+}
+
+// An animal that fits would still fit if its owner had left any of its features out.
+pub proof fn listing_less_rules_nothing_out(full: Animal, vague: Animal, clues: List<Clue>) {
+  require vague.tag is none or vague.tag == full.tag
+  require vague.species is none or vague.species == full.species
+  require vague.sex is none or vague.sex == full.sex
+  require vague.coat is none or vague.coat == full.coat
+  require every which, is_present in vague.markings { full.markings.get(which) == is_present }
+  claim if full.fits(clues) { vague.fits(clues) }
+}
+
+// It would also still fit if the volunteer had seen only some of those things.
+pub proof fn seeing_less_rules_nothing_out(animal: Animal, more: List<Clue>, fewer: List<Clue>) {
+  require every clue in fewer { more.has(clue) }
+  claim if animal.fits(more) { animal.fits(fewer) }
 }

@@ -116,15 +116,44 @@ fn Symbol.can_precede_tag(self, allowance: Allowance) -> Bool {
   self is :gap or (allowance.leading_zeros and self is :hidden | :character('0'))
 }
 
+// Whether the reading's first `symbols` can stand for the tag's first `characters`.
+spec fn spells(
+  reading: [Symbol],
+  symbols: Int,
+  tag: [u8],
+  characters: Int,
+  allowance: Allowance,
+) -> Bool {
+  decreases symbols + characters
+
+  if not (0 <= characters <= tag.size) { return false }
+  last = reading.get(symbols - 1) else return characters == 0
+  if characters == 0 {
+    last.can_precede_tag(allowance) and spells(reading, symbols - 1, tag, 0, allowance)
+  } else if last is :gap {
+    spells(reading, symbols - 1, tag, characters, allowance)
+      or spells(reading, symbols, tag, characters - 1, allowance)
+  } else {
+    last.can_stand_for(tag[characters - 1], allowance)
+      and spells(reading, symbols - 1, tag, characters - 1, allowance)
+  }
+}
+
 // Never backtracks, so a reading that's full of gaps takes no longer than any other.
 fn matches(reading: [Symbol], tag: Tag, allowance: Allowance) -> Bool {
+  claim result == spells(reading, reading.size, tag, tag.size, allowance)
+
   // covers[n] says whether the symbols so far can stand for the tag's first n characters.
   var covers = [false; max_size + 1]
   covers[0] = true
-  for symbol in reading {
+  for at, symbol in reading {
+    invariant every k in 0..=tag.size { covers[k] == spells(reading, at, tag, k, allowance) }
+
     var next = [false; max_size + 1]
     next[0] = covers[0] and symbol.can_precede_tag(allowance)
     for n, character in tag {
+      invariant every k in 0..=n { next[k] == spells(reading, at + 1, tag, k, allowance) }
+
       next[n + 1] = if symbol is :gap {
         covers[n + 1] or next[n]
       } else {
@@ -136,4 +165,54 @@ fn matches(reading: [Symbol], tag: Tag, allowance: Allowance) -> Bool {
   }
 
   covers[tag.size]
+}
+
+// Whether mud and misreading could have turned the tag into this reading. Each symbol stands for
+// the characters between two `edges`.
+pub spec fn is_smudged(tag: [u8], reading: [Symbol], edges: [Int]) -> Bool {
+  edges.size == reading.size + 1
+    and edges[0] == 0
+    and edges[reading.size] == tag.size
+    and every i, symbol in reading {
+      0 <= edges[i] <= edges[i + 1] <= tag.size and match symbol {
+        :gap => true
+        :hidden => edges[i + 1] == edges[i] + 1
+        :character(seen) => edges[i + 1] == edges[i] + 1 and looks_like(seen, tag[edges[i]])
+      }
+    }
+}
+
+pub proof fn mud_never_hides_a_tag(tag: Tag, reading: Reading, edges: [Int]) {
+  require is_smudged(tag, reading, edges)
+  claim is_close(reading, tag)
+
+  smudge_spells(tag, reading, edges, reading.size, tag.size, Allowance { look_alikes: true })
+  smudge_spells(tag, reading, edges, reading.size, tag.size, Allowance {
+    look_alikes: true,
+    leading_zeros: true,
+  })
+}
+
+// The first `symbols` spell the tag up to their edge, or to anywhere within a gap that ends them.
+proof fn smudge_spells(
+  tag: [u8],
+  reading: [Symbol],
+  edges: [Int],
+  symbols: Int,
+  characters: Int,
+  allowance: Allowance,
+) {
+  require is_smudged(tag, reading, edges), allowance.look_alikes
+  require 0 <= symbols <= reading.size, 0 <= characters <= edges[symbols]
+  require characters == edges[symbols]
+    or (symbols > 0 and reading[symbols - 1] is :gap and edges[symbols - 1] <= characters)
+  claim spells(reading, symbols, tag, characters, allowance)
+  decreases symbols + characters
+
+  if symbols == 0 { return }
+  if reading[symbols - 1] is :gap and characters > edges[symbols - 1] {
+    smudge_spells(tag, reading, edges, symbols, characters - 1, allowance)
+  } else {
+    smudge_spells(tag, reading, edges, symbols - 1, edges[symbols - 1], allowance)
+  }
 }
