@@ -61,10 +61,28 @@ fn Check.answer_for(self, animal: Animal) -> Clue? {
 // Takes each candidate in turn to be the animal in the pen, and gives two points for each one that
 // its answer would rule out. An answer that isn't listed could go either way, so it gets one point
 // for each candidate whose answer is.
+spec fn usefulness(option: Check, candidates: [Animal]) -> Int {
+  candidates.sum(animal => points_if_it_is(animal, option, candidates))
+}
+
+spec fn points_if_it_is(animal: Animal, option: Check, candidates: [Animal]) -> Int {
+  match option.answer_for(animal) {
+    some(answer) => 2 * candidates.count(other => other.fit(answer) is :differs)
+    none => candidates.count(other => option.answer_for(other) is not none)
+  }
+}
+
 fn Check.score(self, candidates: [Animal]) -> Int {
+  claim result == usefulness(self, candidates)
+
   listed = candidates.count(animal => @answer_for(animal) is not none)
   var ruled_out = Map<Clue, Int>(), total = 0  // Few answers differ, so each is tried just once.
-  for animal in candidates {
+  for at, animal in candidates {
+    invariant total == candidates[..at].sum(each => points_if_it_is(each, self, candidates))
+    invariant every answer, count in ruled_out {
+      count == candidates.count(other => other.fit(answer) is :differs)
+    }
+
     if @answer_for(animal) is some(answer) {
       if not ruled_out.has(answer) {
         ruled_out[answer] = candidates.count(other => other.fit(answer) is :differs)
@@ -82,8 +100,26 @@ fn Check.score(self, candidates: [Animal]) -> Int {
 // Returns none if no check would help, other than those that were `tried` already. Of checks that
 // help equally, it returns the easiest.
 pub fn choose(candidates: [Animal], tried: [Check]) -> Check? {
+  claim if result is some(chosen) { not tried.has(chosen) and usefulness(chosen, candidates) > 0 }
+  claim every other in possible_checks(candidates) {
+    tried.has(other)
+      or usefulness(other, candidates)
+        <= if result is some(chosen) { usefulness(chosen, candidates) } else { 0 }
+  }
+
+  options = possible_checks(candidates)
   var best: Check? = none, best_score = 0
-  for option in possible_checks(candidates) {
+  for at, option in options {
+    invariant if best is some(chosen) {
+      not tried.has(chosen) and 0 < best_score and best_score == usefulness(chosen, candidates)
+    } else {
+      best_score == 0
+    }
+
+    invariant every other in options[..at] {
+      tried.has(other) or usefulness(other, candidates) <= best_score
+    }
+
     if tried.has(option) { continue }
     score = option.score(candidates)
     if score > best_score {
