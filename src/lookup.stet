@@ -14,6 +14,21 @@ pub fn find(animals: [Animal], is_current: Bool, clues: [Clue]) -> Finding {
   claim (result.verdict is :unlisted) == result.candidates.is_empty()
   claim if result.verdict is :certain { is_current and result.candidates.size == 1 }
 
+  // Nobody is sent home with a neighbor's animal: if two rows fit, even identical ones, neither is
+  // certain.
+  claim if result.verdict is :certain {
+    every i, one in animals {
+      every j, other in animals { i == j or not (one.fits(clues) and other.fits(clues)) }
+    }
+  }
+
+  // An animal that's been singled out is called certain.
+  claim if is_current
+      and result.candidates[..] is [only]
+      and clues.any(clue => only.fit(clue) is :same | :alike) {
+    result.verdict is :certain
+  }
+
   candidates =
     animals.filter(animal => animal.fits(clues)).sorted_by(animal => -animal.likelihood(clues))
   verdict: Verdict = match candidates[..] {

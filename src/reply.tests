@@ -1,3 +1,6 @@
+import ./marking { Marking }
+import ./roster
+
 fn flock(description_sizes: [u8]) -> List<Animal> {
   List.filled_by(description_sizes.size, row => Animal {
     row,
@@ -15,7 +18,9 @@ test "a shortened reply counts what it leaves out" {
   expect rows_in(reply).size == 9
 }
 
-test "paging shows each candidate once, and each page's counts match its lines" (sizes: List<u8>) {
+type Sizes = List<u8> where it.size <= 100
+
+test "paging shows each candidate once, and each page's counts match its lines" (sizes: Sizes) {
   animals = flock(sizes + sizes + sizes)
   var seen = List<Int>()
   while seen.size < animals.size {
@@ -42,4 +47,15 @@ test "the next check takes in the candidates that were left out" {
   })
 
   expect not rows_in(reply).has(50) and reply.contains("\nnext sex ")
+}
+
+test "there's room for the longest candidate after the longest notes" {
+  row = List.filled(6, "x".repeat(200)).join(",")
+  listed = roster.parse("owner,tag,species,sex,color,markings\n{row}\n{row}\n")
+  markings = Marking.all.map(which => "{which.field}=no").join(" ")
+  asked = request.parse(
+    "find {"1".repeat(16)} tag=1 species=goat sex=f color=red {markings} x={"y".repeat(200)}"
+  ) else panic("it begins with find")
+  reply = answer(listed.animals, is_current: false, asked)
+  expect reply.size <= 1200 and rows_in(reply) == [2]
 }

@@ -35,6 +35,8 @@ pub data Refusal { id: Id?, problem: Problem }
 // Returns none for a datagram that isn't meant for this server. Those get no reply, or two servers
 // could answer each other's errors forever.
 pub fn parse(datagram: [u8]) -> Request? fails Refusal {
+  claim never panics
+
   text = datagram.first_items(max_request_size).utf8_lossy()
   parts = text.words().list()
   if not (try parts.first()).equals_no_case_ascii("find") { return none }

@@ -1,0 +1,131 @@
+// Plays whole lookups in generated herds, from the CSV file's text to the replies' text. The true
+// animals are modeled here, without the server's types or tables.
+import ./reply
+import ./request
+import ./roster
+
+// There are few of each, so that animals often resemble each other.
+table Digit | printed: Str | misread: Str {
+  zero      | "0"          | "0"
+  one       | "1"          | "7"
+  three     | "3"          | "8"
+  seven     | "7"          | "1"
+  eight     | "8"          | "0"
+}
+
+table Shade | owner_says: Str | volunteer_says: Str {
+  dark      | "Black"         | "dark-brown"
+  rusty     | "chestnut"      | "red/white"
+  sooty     | "cream"         | "grey"
+}
+
+type Mud = clear | misleading | covering | smeared
+
+data Resident {
+  last_digit: (Digit, Mud),
+  other_digits: [(Digit, Mud)?; 3],
+  is_goat: Bool,
+  is_female: Bool,
+  shade: Shade,
+  has_horns: Bool,
+  is_listed: [Bool; 5],  // whether the owner filled in each cell
+  loses_zeros: Bool,
+}
+
+type Herd = List<Resident> where it.size <= 100
+
+fn Resident.digits(self) -> List<(Digit, Mud)> {
+  @other_digits.filter_map(digit => digit) + [@last_digit]
+}
+
+fn Resident.tag(self) -> Text { @digits().map(((digit, _)) => digit.printed).join("") }
+
+fn Resident.row(self) -> Text {
+  cells: List<Text> = [
+    if @loses_zeros { "{@tag().to_int() else panic("it's all digits")}" } else { @tag() },
+    if @is_goat { "Goat" } else { "lamb" },
+    if @is_female { "F" } else { "wether" },
+    @shade.owner_says,
+    if @has_horns { "horned" } else { "polled" },
+  ]
+  "Ana,{List.filled_by(5, i => if @is_listed[i] { cells[i] } else { "" }).join(",")}\n"
+}
+
+fn Resident.muddy_tag(self) -> Text {
+  symbols = @digits().map(((digit, mud)) => match mud {
+    :clear => digit.printed
+    :misleading => digit.misread
+    :covering => "?"
+    :smeared => "*"
+  })
+
+  "[{symbols.join("")}]"
+}
+
+fn Resident.observe(self, field: Str) -> Text {
+  if field.strip_prefix("right")?.to_int() is some(place) {
+    tag = @tag()
+    return if place > tag.size { "short" } else { "{Char(tag[tag.size - place])}" }
+  }
+
+  match field {
+    "species" => if @is_goat { "goat" } else { "sheep" }
+    "sex" => if @is_female { "female" } else { "male" }
+    "color" => @shade.volunteer_says
+    "horns" => if @has_horns { "yes" } else { "no" }
+    else => panic("no owner listed that")
+  }
+}
+
+const header = "owner,tag,species,sex,color,markings\n"
+
+fn ask(listed: roster.Roster, datagram: [u8]) -> Text {
+  asked = request.parse(datagram) catch refusal { return reply.refuse(refusal) }
+  reply.answer(listed.animals, is_current: true, asked else return "")
+}
+
+// Pages through the candidates, and returns their rows.
+fn all_rows(listed: roster.Roster, fields: Str) -> List<Int> {
+  var rows = List<Int>()
+  loop {
+    page = ask(listed, "find 1 {fields} skip={rows.size}")
+    shown = page.lines().filter_map(line => (try line.strip_prefix("row ")).cut(' ').0.to_int())
+    if shown.is_empty() { return rows }
+    rows.extend(shown)
+  }
+}
+
+test "a volunteer who makes each check never loses the animal, or is made certain of another" (
+  before: Herd,
+  penned: Resident,
+  after: Herd,
+) {
+  herd = before + [penned] + after
+  listed = roster.parse(header + herd.map(resident => resident.row()).join(""))
+  var fields = "tag={penned.muddy_tag()}"
+  loop {
+    rows = all_rows(listed, fields)
+    expect rows.has(before.size + 2)
+
+    text = ask(listed, "find 1 {fields}")
+    expect text.contains(" fit={rows.size} ")
+    if rows.size == 1 { return }
+    expect text.starts_with("possible ")
+
+    (_, some(advice)) = text.cut_text("\nnext ") else panic("there's no next line")
+    (field, _) = advice.cut(' ')
+    if field == "none" { return }
+    expect not fields.contains(" {field}=")
+    fields.add(" {field}={penned.observe(field)}")
+  }
+}
+
+test "whatever is typed, the reply fits in a datagram" (cell: Text, typed: List<u8>) {
+  quoted = "\"{cell.replace("\"", "\"\"")}\""
+  listed = roster.parse("{header}{List.filled(6, quoted).join(",")}\nAna,47,goat,f,red,horns")
+  for start in [
+    "", "find ", "find 1 ", "find 1 tag=4", "find 1 color=", "find 1 right", "find 1 skip=",
+  ] {
+    expect ask(listed, concat([start, typed])).size <= 1200
+  }
+}
