@@ -11,3 +11,19 @@
 4. My animal isn't ruled out by mud on its tag, a digit that looks like another, or another name for its color.
 5. The check that I'm asked to make next is the one that best tells the candidates apart.
 6. No datagram stops the server, and every reply fits in one datagram.
+
+## Other rules
+- A tag, species, sex or color cell that isn't wholly understood is logged and taken as unknown, and its animal stays listed. So is a tag of over 20 characters, or with a doubt or a remark, such as `47?` or `yellow 47`.
+- A marking that an owner doesn't mention, or lists both ways, is unknown. Markings that have no field are shown to the volunteer, but not matched.
+- An animal that's seen with no tag may have lost it, so that rules nothing out. One that's seen with a tag isn't one that was listed with `none`.
+- Case, `-` and `#` make no difference in a tag, O is 0, and I is 1. A listed number may have lost its leading zeros, so 47 fits a reading of `[0047]`.
+- A reading with no readable character is ignored, and so is one of more than three letters and no digit, such as `muddy`.
+- Two coats fit if any color of one is, or may be called, a color of the other.
+- Steers and wethers are male.
+- Candidates are ordered by what agrees: 2 points for a feature that's the same, 1 for one that's alike, and a tag counts once for each character read. An unknown feature neither adds nor takes away. Ties keep the file's order.
+- To score a check, each candidate in turn is taken to be the animal in the pen. The check gets 2 points for each candidate that this one's listed answer would rule out. If its answer isn't listed, the check gets 1 for each candidate whose answer is. Ties go to the easier check: species, color, sex, markings, and then the tag from its right.
+- A check is never asked for once it's been answered, or for a place beyond the longest of the candidates' tags.
+- `omitted` includes the candidates that `skip` passed over.
+- A reply shows up to 80 bytes of each cell, and up to 100 of the ignored fields.
+- A datagram that doesn't begin with `find` gets no reply. Nor does one from an address that has sent more than 10 a second, after a burst of 50.
+- A file that can't be read stops the server from starting, with exit code 2. If it breaks later, the last good lists stay in use.
