@@ -129,3 +129,8 @@ test "whatever is typed, the reply fits in a datagram" (cell: Text, typed: List<
     expect ask(listed, concat([start, typed])).size <= 1200
   }
 }
+
+test "a tag that's all mud is ignored, and the volunteer is still told what to check" {
+  listed = roster.parse("{header}Ana,1,,,,\nAna,7,,,,\n")
+  expect ask(listed, "find 1 tag=[?]").contains(" omitted=0\nignored tag=[?]\nnext right1 ")
+}
