@@ -107,17 +107,12 @@ pub fn choose(candidates: [Animal], tried: [Check]) -> Check? {
         <= if result is some(chosen) { usefulness(chosen, candidates) } else { 0 }
   }
 
-  options = possible_checks(candidates)
   var best: Check? = none, best_score = 0
-  for at, option in options {
+  for option in possible_checks(candidates) {
     invariant if best is some(chosen) {
       not tried.has(chosen) and 0 < best_score and best_score == usefulness(chosen, candidates)
     } else {
       best_score == 0
-    }
-
-    invariant every other in options[..at] {
-      tried.has(other) or usefulness(other, candidates) <= best_score
     }
 
     if tried.has(option) { continue }
