@@ -13,11 +13,17 @@ const three_animals = """
 
   """
 
-fn with_server(scenario: fn()) {
+fn with_server(scenario: fn()) { with_lists(three_animals, scenario) }
+
+fn with_rows(rows: [Text], scenario: fn()) {
+  with_lists("owner,tag,species,sex,color,markings\n{rows.join("\n")}\n", scenario)
+}
+
+fn with_lists(contents: Str, scenario: fn()) {
   scenarios.run(
     main,
     settings: ["--listen", "127.0.0.1:8090", "--animals", "animals.csv"],
-    files: [("animals.csv", three_animals)],
+    files: [("animals.csv", contents)],
     scenario,
   )
 }
@@ -70,6 +76,30 @@ test "an exact tag isn't certain while another looks like it" {
       "row 2 | Ana | 417 | cattle | cow | chestnut | white face, horns | alike=tag,color | unknown=blaze",
     ]
     expect ask("find 2 tag=[417]").starts_with("certain 2 fit=1")
+  })
+}
+
+test "a misread zero that the list lost doesn't make another animal certain" {
+  with_rows(["Ana,47,cattle,f,red,", "Ben,847,cattle,f,red,"], () => {
+    expect ask("find 1 tag=[847]").lines() == [
+      "possible 1 fit=2 shown=2 omitted=0",
+      "next right3 Wipe the tag clean. What is character 3 from the right?",
+      "row 3 | Ben | 847 | cattle | f | red | ?",
+      "row 2 | Ana | 47 | cattle | f | red | ? | alike=tag",
+    ]
+
+    certain = "certain 1 fit=1 shown=1 omitted=0"
+    expect ask("find 1 tag=[847] right3=0").starts_with("{certain}\nrow 2 | Ana")
+    expect ask("find 1 tag=[847] right3=8").starts_with("{certain}\nrow 3 | Ben")
+
+    // 5 looks like 8, but not like 0.
+    expect ask("find 1 tag=[547]").starts_with("{certain}\nrow 3 | Ben")
+  })
+}
+
+test "a listed tag with a letter in it has lost no zeros" {
+  with_rows(["Ana,K7,goat,f,tan,"], () => {
+    expect ask("find 1 tag=[8K7]") == "unlisted 1 fit=0 shown=0 omitted=0\n"
   })
 }
 
