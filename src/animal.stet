@@ -1,7 +1,7 @@
 // A listed animal, and how it compares with one thing that a volunteer has seen.
 import ./coat { Coat }
 import ./marking { Marking }
-import ./tag { Listing, Place, Reading }
+import ./tag { Listing, Place, Reading, Tag }
 import ./words { Sex, Species }
 
 // Each feature's default means that its owner didn't say.
@@ -112,4 +112,16 @@ pub proof fn listing_less_rules_nothing_out(full: Animal, vague: Animal, clues: 
 pub proof fn seeing_less_rules_nothing_out(animal: Animal, more: List<Clue>, fewer: List<Clue>) {
   require every clue in fewer { more.has(clue) }
   claim if animal.fits(more) { animal.fits(fewer) }
+}
+
+// And it would still fit if its tag were listed without its leading zeros.
+pub proof fn losing_zeros_rules_nothing_out(animal: Animal, short: Tag, clue: Clue) {
+  require animal.tag is some(:tagged(full)) and tag.has_lost_zeros(short, full)
+  claim if animal.fit(clue) is not :differs {
+    Animal { ..animal, tag: :tagged(short) }.fit(clue) is not :differs
+  }
+
+  if animal.tag is some(:tagged(full)) and clue is :tag(reading) {
+    tag.lost_zeros_never_hide_a_tag(short, full, reading)
+  }
 }

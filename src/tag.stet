@@ -216,3 +216,37 @@ proof fn smudge_spells(
     smudge_spells(tag, reading, edges, symbols - 1, edges[symbols - 1], allowance)
   }
 }
+
+// Whether `full` is a number, and `short` is what's left of it without some of its leading zeros.
+pub spec fn has_lost_zeros(short: Tag, full: Tag) -> Bool {
+  lost = full.size - short.size
+  is_number(full)
+    and lost >= 0
+    and short[..] == full[lost..]
+    and every i in 0..lost { full[i] == '0' }
+}
+
+pub proof fn lost_zeros_never_hide_a_tag(short: Tag, full: Tag, reading: Reading) {
+  require has_lost_zeros(short, full)
+  claim if is_close(reading, full) { is_close(reading, short) }
+
+  short_tag_spells(short, full, reading, reading.size, full.size)
+}
+
+// Symbols that spell the start of the full tag also spell as much of it as the short one has.
+proof fn short_tag_spells(short: Tag, full: Tag, reading: [Symbol], symbols: Int, characters: Int) {
+  require has_lost_zeros(short, full), 0 <= symbols <= reading.size, 0 <= characters <= full.size
+
+  spec allowance = Allowance { look_alikes: true, leading_zeros: true }
+  claim if spells(reading, symbols, full, characters, allowance) {
+    spells(reading, symbols, short, max(characters - (full.size - short.size), 0), allowance)
+  }
+
+  decreases symbols + characters
+
+  if symbols == 0 { return }
+  short_tag_spells(short, full, reading, symbols - 1, characters)
+  if characters == 0 { return }
+  short_tag_spells(short, full, reading, symbols, characters - 1)
+  short_tag_spells(short, full, reading, symbols - 1, characters - 1)
+}

@@ -6,7 +6,7 @@ import ./roster
 
 // There are few of each, so that animals often resemble each other.
 table Digit | printed: Str | misread: Str {
-  zero      | "0"          | "0"
+  zero      | "0"          | "8"
   one       | "1"          | "7"
   three     | "3"          | "8"
   seven     | "7"          | "1"
