@@ -11,12 +11,14 @@
 4. My animal isn't ruled out by mud on its tag, a digit that looks like another, or another name for its color.
 5. The check that I'm asked to make next is the one that best tells the candidates apart.
 6. No datagram stops the server, and every reply fits in one datagram.
+7. Whatever fits an all-digit tag listed with its leading zeros also fits it listed without them.
 
 ## Other rules
 - A tag, species, sex or color cell that isn't wholly understood is logged and taken as unknown, and its animal stays listed. So is a tag of over 20 characters, or with a doubt or a remark, such as `47?` or `yellow 47`.
 - A marking that an owner doesn't mention, or lists both ways, is unknown. Markings that have no field are shown to the volunteer, but not matched.
 - An animal that's seen with no tag may have lost it, so that rules nothing out. One that's seen with a tag isn't one that was listed with `none`.
-- Case, `-` and `#` make no difference in a tag, O is 0, and I is 1. A listed number may have lost its leading zeros, so 47 fits a reading of `[0047]`.
+- Case, `-` and `#` make no difference in a tag, O is 0, and I is 1.
+- A listed number may have lost its leading zeros, and those may be misread like any others. So 47 fits `tag=[0047]`, `tag=[847]` and `right3=0`, with `alike=tag`, but not `right3=8`. A listed tag with a letter in it, other than O or I, has lost no zeros.
 - A reading with no readable character is ignored, and so is one of more than three letters and no digit, such as `muddy`.
 - Two coats fit if any color of one is, or may be called, a color of the other.
 - Steers and wethers are male.

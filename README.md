@@ -70,6 +70,7 @@ These are proved of the lists and the request as they were read:
 - The candidates are exactly the animals that fit, and a match is certain only when no other fits.
 - An animal that fits would still fit if its owner had left features out, or the volunteer had made fewer observations.
 - A reading never rules out the tag that it came from, however many characters were hidden or taken for their look-alikes. Nor does a color that the server's table calls similar rule out a coat.
+- Whatever fits an all-digit tag listed with its leading zeros also fits it listed without them.
 - The candidates that are shown and the number left out add up to the number that fit.
 - Of the checks that the server considers, none that's untried scores higher than the one it chooses. [NOTES.md](NOTES.md) says how they're scored.
 

@@ -41,8 +41,8 @@ test "an animal whose tag isn't listed keeps an exact match from being certain" 
 
 test "the only candidate is certain once something agrees with its row" {
   rows: List<Text> = ["A,25,cow,,,", "B,,goat,,,"]
-  expect look_up(rows, "tag=999") == (:possible, "B")
-  expect look_up(rows, "tag=999 species=goat") == (:certain, "B")
+  expect look_up(rows, "tag=[999]") == (:possible, "B")
+  expect look_up(rows, "tag=[999] species=goat") == (:certain, "B")
 }
 
 expect look_up([], "") == (:unlisted, "")

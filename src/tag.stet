@@ -112,8 +112,9 @@ fn Symbol.can_stand_for(self, character: u8, allowance: Allowance) -> Bool {
   }
 }
 
+// A zero that the list lost can be hidden or misread like any other.
 fn Symbol.can_precede_tag(self, allowance: Allowance) -> Bool {
-  self is :gap or (allowance.leading_zeros and self is :hidden | :character('0'))
+  self is :gap or (allowance.leading_zeros and @can_stand_for('0', allowance))
 }
 
 // Whether the reading's first `symbols` can stand for the tag's first `characters`.

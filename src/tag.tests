@@ -27,8 +27,12 @@ test "case, dashes, O and I make no difference" {
 
 test "a listed number may have lost its leading zeros" {
   expect compare(each("[0047]", "047", "[??47]", "[00"), "47") == :close
-  expect compare("[847]", "47") == :different
   expect compare("[0k7]", "k7") == :different
+}
+
+test "a lost zero may be misread, but only as a character that looks like it" {
+  expect compare(each("[847]", "[6947]", "[D?47]", "[8*7]", "84"), "47") == :close
+  expect compare(each("[547]", "[5847]", "[8547]", "[478]"), "47") == :different
 }
 
 test "many gaps don't slow a match down" {
