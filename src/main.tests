@@ -13,6 +13,8 @@ const three_animals = """
 
   """
 
+const sample_lists: Str = embed "../animals.csv"
+
 fn with_server(scenario: fn()) { with_lists(three_animals, scenario) }
 
 fn with_rows(rows: [Text], scenario: fn()) {
@@ -100,6 +102,23 @@ test "a misread zero that the list lost doesn't make another animal certain" {
 test "a listed tag with a letter in it has lost no zeros" {
   with_rows(["Ana,K7,goat,f,tan,"], () => {
     expect ask("find 1 tag=[8K7]") == "unlisted 1 fit=0 shown=0 omitted=0\n"
+  })
+}
+
+test "a stray whose tag was read isn't certain on a row whose tag is blank" {
+  with_lists(sample_lists, () => {
+    possible = "possible 1 fit=1 shown=1 omitted=0"
+    goat = "row 11 | Eli Stone | ? | goat | ? | chocolate | blue collar, limps"
+    expect ask("find 1 tag=[999] color=red") == "{possible}\n{goat} | alike=color | unknown=tag\n"
+    expect ask("find 1 right1=9 species=goat") == "{possible}\n{goat} | unknown=tag\n"
+  })
+}
+
+test "a row whose tag is blank can be certain if no character was read" {
+  with_lists(sample_lists, () => {
+    unread = each("", "tag=?", "tag=none", "tag=[??]", "right1=?", "right3=short", "right1=47")
+    reply = ask("find 1 species=goat sex=f color=black {unread}")
+    expect reply.starts_with("certain 1 fit=1") and reply.contains("\nrow 11 | Eli Stone")
   })
 }
 
