@@ -22,6 +22,15 @@ pub fn find(animals: [Animal], is_current: Bool, clues: [Clue]) -> Finding {
     }
   }
 
+  // Nor with a stray whose tag was read, on the strength of a row that doesn't give one.
+  claim if result.verdict is :certain {
+    every clue in clues {
+      if clue is :tag(_) | :tag_character(_, some(_)) {
+        result.candidates.all(animal => animal.tag is some(:tagged(_)))
+      }
+    }
+  }
+
   // An animal that's been singled out is called certain.
   claim if is_current
       and result.candidates[..] is [only]

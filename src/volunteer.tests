@@ -120,6 +120,19 @@ test "a volunteer who makes each check never loses the animal, or is made certai
   }
 }
 
+test "a row with an unknown tag is certain only until a character is read" (penned: Resident) {
+  row = Resident { ..penned, is_listed: [false, true, true, true, true] }.row()
+  listed = roster.parse(header + row.replace("Ana,", "Ana,{each("", "unknown", "yellow 47")}"))
+  var observations: List<(Text, Text)> = [("tag", penned.muddy_tag())]
+  for field in ["right1", "right3", "right5"] { observations.push((field, penned.observe(field))) }
+
+  for (field, value) in observations {
+    verdict = if value.bytes.any(byte => byte.is_digit()) { "possible" } else { "certain" }
+    text = ask(listed, "find 1 sex={penned.observe("sex")} {field}={value}")
+    expect text.starts_with("{verdict} 1 fit=1 shown=1 omitted=0\n")
+  }
+}
+
 test "whatever is typed, the reply fits in a datagram" (cell: Text, typed: List<u8>) {
   quoted = "\"{cell.replace("\"", "\"\"")}\""
   listed = roster.parse("{header}{List.filled(6, quoted).join(",")}\nAna,47,goat,f,red,horns")
