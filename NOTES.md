@@ -1,8 +1,7 @@
 # Notes
 
 ## Open questions
-- **Is the only animal that fits always certain?** The spec says "only when", and not "whenever". An animal whose row is blank fits anything, so a certain match also needs one thing that was seen to agree with its row. A stray that's on no list can still be taken for a listed animal that it resembles.
-- **Who may ask?** The spec has no sign-in, so anyone who can reach the port can read the owners' names and their animals' descriptions.
+None.
 
 ## Rules that must always hold
 1. An animal is called a certain match only when no other listed animal fits.
@@ -12,6 +11,7 @@
 5. The check that I'm asked to make next is the one that best tells the candidates apart.
 6. No datagram stops the server, and every reply fits in one datagram.
 7. Whatever fits an all-digit tag listed with its leading zeros also fits it listed without them.
+8. Once I've read part of a tag, I'm never told `certain` of an animal whose tag the lists don't know.
 
 ## Other rules
 - A tag, species, sex or color cell that isn't wholly understood is logged and taken as unknown, and its animal stays listed. So is a tag of over 20 characters, or with a doubt or a remark, such as `47?` or `yellow 47`.

@@ -6,8 +6,8 @@ descriptions, and names the most useful thing to check next.
     stet build
     tmp/main --listen 127.0.0.1:4170 --animals animals.csv
 
-To serve handhelds, listen on the machine's address on the fairground's network. There's no sign-in
-or encryption, so keep it off the internet.
+To serve handhelds, listen on the machine's address on the fairground's network. Anyone on that
+network may ask. There's no sign-in or encryption, so keep it off the internet.
 
 ## A lookup
 
@@ -57,6 +57,13 @@ A reply is one datagram of up to 1,200 bytes, with these lines in this order.
 
 A malformed request gets just `error ID MESSAGE`.
 
+The verdict is `certain` when just one animal fits, and something that was seen agrees with its row.
+But if that row's tag is blank or not understood, and any character was read in `tag` or `rightN`, it's
+only `possible`. `?`, `none`, `short` and ignored fields read no character.
+
+**A stray whose tag resembles a listed one can still be taken for that animal, even with `certain`.**
+The server only knows the animals that are listed.
+
 ## The owners' lists
 
 They go in one UTF-8 CSV file like [animals.csv](animals.csv), with a row for each animal and the
@@ -68,6 +75,7 @@ The file may have 10,000 animals and 4 MiB, and the server takes up changes with
 
 These are proved of the lists and the request as they were read:
 - The candidates are exactly the animals that fit, and a match is certain only when no other fits.
+- Once a character of a tag has been read, a match is never certain for an animal whose tag is unknown.
 - An animal that fits would still fit if its owner had left features out, or the volunteer had made fewer observations.
 - A reading never rules out the tag that it came from, however many characters were hidden or taken for their look-alikes. Nor does a color that the server's table calls similar rule out a coat.
 - Whatever fits an all-digit tag listed with its leading zeros also fits it listed without them.

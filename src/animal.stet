@@ -35,6 +35,9 @@ pub fn Clue.field(self) -> Str {
   }
 }
 
+// `tag.parse_reading` gives no reading without a character in it.
+pub fn Clue.reads_a_character(self) -> Bool { self is :tag(_) | :tag_character(_, some(_)) }
+
 // Each character that was read counts for as much as any other feature.
 fn Clue.weight(self) -> Size {
   if self is :tag(reading) { tag.characters_read(reading) } else { 1 }

@@ -31,9 +31,10 @@ pub fn find(animals: [Animal], is_current: Bool, clues: [Clue]) -> Finding {
     }
   }
 
-  // An animal that's been singled out is called certain.
+  // Any other animal that's been singled out is called certain.
   claim if is_current
       and result.candidates[..] is [only]
+      and (only.tag is not none or not clues.any(clue => clue.reads_a_character()))
       and clues.any(clue => only.fit(clue) is :same | :alike) {
     result.verdict is :certain
   }
@@ -42,10 +43,16 @@ pub fn find(animals: [Animal], is_current: Bool, clues: [Clue]) -> Finding {
     animals.filter(animal => animal.fits(clues)).sorted_by(animal => -animal.likelihood(clues))
   verdict: Verdict = match candidates[..] {
     [] => :unlisted
-    // A blank row fits anything, so being the only one left isn't enough.
-    [only] if is_current and clues.any(clue => only.fit(clue) is :same | :alike) => :certain
+    [only] if is_current and is_confirmed(only, clues) => :certain
     else => :possible
   }
 
   Finding { verdict, candidates }
+}
+
+// A blank row fits anything, so being the only one left isn't enough. And a row with an unknown tag
+// is what's left when a stray's tag has ruled out all the others.
+fn is_confirmed(animal: Animal, clues: [Clue]) -> Bool {
+  if animal.tag is none and clues.any(clue => clue.reads_a_character()) { return false }
+  clues.any(clue => animal.fit(clue) is :same | :alike)
 }

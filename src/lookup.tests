@@ -42,7 +42,15 @@ test "an animal whose tag isn't listed keeps an exact match from being certain" 
 test "the only candidate is certain once something agrees with its row" {
   rows: List<Text> = ["A,25,cow,,,", "B,,goat,,,"]
   expect look_up(rows, "tag=[999]") == (:possible, "B")
-  expect look_up(rows, "tag=[999] species=goat") == (:certain, "B")
+  expect look_up(rows[1..], "sex=f") == (:possible, "B")
+  expect look_up(rows, "species=goat") == (:certain, "B")
+}
+
+test "once a character is read, the only candidate is certain only if its tag is listed" {
+  rows: List<Text> = ["A,25,cow,,,", "B,,goat,,,"]
+  expect look_up(rows, "tag=[999] species=goat") == (:possible, "B")
+  expect look_up(rows, "tag=none tag=[999] species=goat") == (:possible, "B")
+  expect look_up(rows, "tag=[25] species=cow") == (:certain, "A")
 }
 
 expect look_up([], "") == (:unlisted, "")
