@@ -69,6 +69,40 @@ test "a marking rules out only the animals whose owners said the opposite" {
   })
 }
 
+test "half of a phrase doesn't rule one ewe out and make another certain" {
+  face = each("black and white face", "black/white face")
+  with_rows(["Ana,417,sheep,f,white,{face}", "Ben,411,sheep,f,white,"], () => {
+    expect ask("find 1 tag=41? white-face=no").lines() == [
+      "possible 1 fit=2 shown=2 omitted=0",
+      "next right1 Wipe the tag clean. What is character 1 from the right?",
+      "row 2 | Ana | 417 | sheep | f | white | {face} | unknown=white-face",
+      "row 3 | Ben | 411 | sheep | f | white | ? | unknown=white-face",
+    ]
+  })
+}
+
+test "a cell's other phrases count when one isn't understood" {
+  with_rows([`Ana,417,sheep,f,white,"black/white face, horns"`], () => {
+    reply = ask("find 1 tag=417 white-face=no")
+    expect reply.starts_with("certain 1 fit=1") and reply.ends_with(" | unknown=white-face\n")
+    expect ask("find 1 tag=417 horns=no") == "unlisted 1 fit=0 shown=0 omitted=0\n"
+  })
+}
+
+test "a phrase isn't matched if its denial may cover a later part" {
+  with_rows(["Ana,417,cattle,f,red,no horns and brand"], () => {
+    reply = ask("find 1 tag=417 horns=yes brand=no")
+    expect reply.starts_with("certain 1 fit=1") and reply.ends_with(" | unknown=horns,brand\n")
+  })
+}
+
+test "a phrase whose denials are clear rules an animal out" {
+  markings = each("no horns and no brand", "white face and polled")
+  with_rows(["Ana,417,cattle,f,red,{markings}"], () => {
+    expect ask("find 1 tag=417 horns=yes brand=no") == "unlisted 1 fit=0 shown=0 omitted=0\n"
+  })
+}
+
 test "an exact tag isn't certain while another looks like it" {
   with_server(() => {
     reply = ask("find 1 tag=411 color=brown blaze=no")
