@@ -13,3 +13,72 @@ test "owners can use each field's name" {
   expect parse(marking.field).get(marking) == true
   expect parse("no {marking.field}").get(marking) == false
 }
+
+// What an owner may write as one part of a phrase, and what it says by itself.
+table Part | words: Str   | about: Marking? | has_it: Bool {
+  horned   | "horned"     | :horns          | true
+  polled   | "polled"     | :horns          | false
+  no_horns | "no horns"   | :horns          | false
+  face     | "white face" | :white_face     | true
+  brand    | "brand"      | :brand          | true
+  no_brand | "no-brand"   | :brand          | false
+  notch    | "notch"      | :ear_notch      | true
+  black    | "black"      | none            | true
+  no_scar  | "no scar"    | none            | false
+}
+
+table Joiner | text: Str {
+  word       | " and "
+  slash      | "/"
+  ampersand  | " & "
+  plus       | "+"
+}
+
+data Phrase { first: Part, others: [(Joiner, Part)?; 2] }
+
+fn Phrase.parts(self) -> List<Part> { [@first] + @others.filter_map(other => (try other).1) }
+
+fn Phrase.written(self) -> Text {
+  var text: Text = @first.words
+  for other in @others {
+    if other is some((joiner, part)) { text.add("{joiner.text}{part.words}") }
+  }
+
+  text
+}
+
+fn Phrase.is_clear(self) -> Bool {
+  parts = @parts()
+  parts.all(part => part.about is not none)
+    and parts.map(part => part is :no_horns | :no_brand).is_sorted()
+}
+
+// Each marking that a clear phrase gives is known, unless one also gives the opposite.
+fn expect_meaning(phrases: [Phrase], separator: Str) {
+  markings = parse(phrases.map(phrase => phrase.written()).join(separator))
+  parts = phrases.filter(phrase => phrase.is_clear()).flat_map(phrase => phrase.parts())
+  for marking in Marking.all {
+    is_given = parts.any(part => part.about == marking and part.has_it)
+    is_denied = parts.any(part => part.about == marking and not part.has_it)
+    expected: Bool? = if is_given == is_denied { none } else { is_given }
+    expect markings.get(marking) == expected
+  }
+}
+
+test "a phrase says all that its parts do, or else nothing" {
+  joiner = each(Joiner.all)
+  for first in Part.all {
+    for second in Part.all {
+      expect_meaning([Phrase { first, others: [(joiner, second), none] }], "")
+      for third in Part.all {
+        expect_meaning([Phrase { first, others: [(joiner, second), (joiner, third)] }], "")
+      }
+    }
+  }
+}
+
+type Phrases = List<Phrase> where it.size <= 4
+
+test "a cell says just what its clear phrases do" (phrases: Phrases) {
+  expect_meaning(phrases, each(", ", ";"))
+}
