@@ -68,8 +68,14 @@ The server only knows the animals that are listed.
 
 They go in one UTF-8 CSV file like [animals.csv](animals.csv), with a row for each animal and the
 columns `owner`, `tag`, `species`, `sex`, `color` and `markings`. Other columns are never sent. Give
-one whole tag, or `none`, and leave blank what isn't known. A marking may be denied, as in `no horns`.
-The file may have 10,000 animals and 4 MiB, and the server takes up changes within a few seconds.
+one whole tag, or `none`, and leave blank what isn't known. The file may have 10,000 animals and
+4 MiB, and the server takes up changes within a few seconds.
+
+A marking may be denied, as in `no horns`. Commas and semicolons end a phrase of markings, and within
+a phrase `and`, `/`, `&` and `+` join parts. A phrase counts only if every part is understood, and no
+part that begins with `no` is followed by one that doesn't. Otherwise the whole phrase is shown but
+not matched, and the cell's other phrases still count. So `white face and polled` and
+`no horns and no brand` count, while `black and white face` and `no horns and brand` don't.
 
 ## What's proved, and what's tested
 
@@ -84,6 +90,7 @@ These are proved of the lists and the request as they were read:
 
 It's also proved that reading a request never panics, whatever its bytes.
 
-These are only tested: what the words in lists and requests are taken to mean, the order of the
-candidates, a reply's text and size, noticing that the file has changed, and the limit on a sender's
-pace. Which characters and colors look alike is a judgment, in src/tag.stet and src/coat.stet.
+These are only tested: what the words in lists and requests are taken to mean, including which phrases
+of markings count, the order of the candidates, a reply's text and size, noticing that the file has
+changed, and the limit on a sender's pace. Which characters and colors look alike is a judgment, in
+src/tag.stet and src/coat.stet.

@@ -16,7 +16,8 @@ pub table Marking | field: Str    | question: Str {
   ear_notch       | "ear-notch"   | "Is either ear notched?"
 }
 
-const separators = ascii_set(",;/&+")
+const phrase_ends = ascii_set(",;")
+const joiners = ascii_set("/&+")
 
 pub fn for_field(field: Str) -> Marking? {
   Marking.all.first_where(marking => marking.field == field)
@@ -38,18 +39,31 @@ fn named(name: Str) -> Marking? {
   }
 }
 
-// Returns the marking that a phrase is about, and whether the animal has it.
-fn parse_phrase(phrase: Str) -> (Marking, Bool)? {
-  name = phrase.trim().replace(" ", "-")
+// Returns the marking that one part of a phrase is about, and whether the animal has it.
+fn parse_part(name: Str) -> (Marking, Bool)? {
   if name is "polled" | "dehorned" | "disbudded" | "hornless" { return (:horns, false) }
   if name.strip_prefix("no-") is some(lacking) { return (try named(lacking), false) }
   (try named(name), true)
 }
 
-// Reads an owner's lower-case text, such as "white face, no horns". A phrase that isn't about one
-// of these markings is left for the volunteer to read in the reply.
+// Returns none unless the whole phrase is clear, since one part can change another's meaning, as in
+// "black and white face" or "no horns and brand".
+fn parse_phrase(phrase: Str) -> List<(Marking, Bool)>? {
+  var said = List<(Marking, Bool)>(), is_after_no = false
+  for part in phrase.replace(" and ", "&").split_in(joiners) {
+    name = part.trim().replace(" ", "-")
+    begins_with_no = name.starts_with("no-")
+    if is_after_no and not begins_with_no { return none }
+    is_after_no = begins_with_no
+    said.push(try parse_part(name))
+  }
+
+  said
+}
+
+// Reads an owner's lower-case text, such as "white face, no horns". A phrase that isn't clear is
+// left for the volunteer to read in the reply.
 pub fn parse(text: Str) -> Map<Marking, Bool> {
-  phrases = text.replace(" and ", ",")
-  said = phrases.split_in(separators).filter_map(phrase => parse_phrase(phrase))
+  said = text.split_in(phrase_ends).flat_map(phrase => parse_phrase(phrase) else [])
   Map.of_pairs(said.filter(((marking, has_it)) => not said.has((marking, not has_it))))
 }

@@ -8,6 +8,10 @@ test "an owner can say that a marking is there, or that it isn't" {
 
 test "a marking that's listed both ways is unknown" { expect parse("horned, no horns").is_empty() }
 
+test "a phrase with nothing on one side of a joiner isn't matched" {
+  expect parse(each("black, brown, and white face", "horns/", "horns and")).is_empty()
+}
+
 test "owners can use each field's name" {
   marking = each(Marking.all)
   expect parse(marking.field).get(marking) == true
