@@ -18,6 +18,34 @@ test "owners can use each field's name" {
   expect parse("no {marking.field}").get(marking) == false
 }
 
+test "each everyday word names its marking, which can be denied" {
+  for (marking, names) in [
+    (Marking.horns, "horns,horned"),
+    (:white_face, "white face,whiteface,bald face,baldy"),
+    (:black_face, "black face,blackface"),
+    (:belt, "belt,belted"),
+    (:spots, "spots,spotted,patches"),
+    (:blaze, "blaze"),
+    (:star, "star"),
+    (:socks, "socks,sock,stockings,white feet"),
+    (:beard, "beard,bearded"),
+    (:docked_tail, "docked tail,docked"),
+    (:brand, "brand,branded"),
+    (:wattles, "wattles"),
+    (:ear_notch, "ear notch,notch,notched ear"),
+  ] {
+    for name in names.split(',') {
+      expect (name, parse(name)) == (name, Map.of_pairs([(marking, true)]))
+      expect (name, parse("no {name}")) == (name, Map.of_pairs([(marking, false)]))
+    }
+  }
+}
+
+test "each word for an animal without horns denies them" {
+  expect parse(each("polled", "dehorned", "disbudded", "hornless"))
+    == Map.of_pairs([(Marking.horns, false)])
+}
+
 // What an owner may write as one part of a phrase, and what it says by itself.
 table Part | words: Str   | about: Marking? | has_it: Bool {
   horned   | "horned"     | :horns          | true

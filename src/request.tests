@@ -27,6 +27,23 @@ test "each check can be answered by the field that it names" (asked: Check) {
   expect request("{asked.field()}=?").tried == [asked]
 }
 
+test "what the volunteer couldn't tell is no clue" (asked: Check) {
+  for name in [asked.field(), "tag"] {
+    for value in ["?", "unknown", ""] {
+      parsed = request("{name}={value}")
+      expect parsed.clues.is_empty() and parsed.ignored.is_empty()
+    }
+  }
+}
+
+test "an answer that isn't understood is no clue, and its check can still be asked" (asked: Check) {
+  for field in ["{asked.field()}=maybe", "tag=maybe"] {
+    expect request(field) == Request { id: "1", ignored: [field] }
+  }
+}
+
+expect request("tag=no") == request("tag=none")
+
 expect parse("find") fails Refusal { id: none, problem: :bad_id }
 expect parse("find sex=f") fails Refusal { id: none, problem: :bad_id }
 expect parse("find {"1".repeat(17)}") fails Refusal { id: none, problem: :bad_id }

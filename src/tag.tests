@@ -21,6 +21,23 @@ test "characters that look alike are close" {
   expect compare("[112]", "118") == :different
 }
 
+const look_alike_pairs = """
+  06 08 09 0C 0D 0Q 14 17 1L 1T 27 2Z 35 38 3B 49 4A 56 58 5S 68 69 6G 7T 7Z 89 8B 8S
+  BR CG EF FP HN KX MN PR UV VY
+  """
+
+test "each pair of look-alikes is close both ways round, and no other pair is" {
+  characters = "0123456789ABCDEFGHJKLMNPQRSTUVWXYZ"  // O and I are 0 and 1.
+  for seen in characters.chars {
+    for listed in characters.chars {
+      is_pair =
+        look_alike_pairs.words().any(pair => pair == "{seen}{listed}" or pair == "{listed}{seen}")
+      expected: Match = if seen == listed { :exact } else if is_pair { :close } else { :different }
+      expect (seen, listed, compare("[{seen}2]", "{listed}2")) == (seen, listed, expected)
+    }
+  }
+}
+
 test "case, dashes, O and I make no difference" {
   expect compare(each("[0r1256]", "[OR-I2-56]"), "or12-56") == :exact
 }
@@ -45,7 +62,20 @@ test "an owner's doubts and remarks aren't a tag" {
 }
 
 expect parse_listing("840 003 123") == parse_listing("#840003123")
-expect parse_listing("no tag") == :untagged
+
+test "an owner can say that there's no tag" {
+  expect parse_listing(each("none", "no tag", "untagged")) == :untagged
+}
+
+test "a tag of 20 characters is the longest" {
+  expect parse_listing("7".repeat(20)) is some(:tagged(_))
+  expect parse_listing("7".repeat(21)) is none
+}
+
+test "three letters may be on a tag, but four need a digit" {
+  expect compare(each("usa", "usab1", "#12"), "usab12") == :exact
+  expect parse_reading("usab") is none
+}
 
 test "a volunteer's remarks, or mud alone, aren't a reading" {
   expect parse_reading(each("muddy", "n/a", "???", "*", "[]", "[", "4[7")) is none
