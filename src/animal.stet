@@ -83,6 +83,18 @@ pub fn Animal.fit(self, clue: Clue) -> Fit {
     result is :same | :alike
   }
 
+  // A tag that's been torn off doesn't either.
+  claim if clue is :no_tag { result is not :differs }
+
+  // But a character that was read clean rules out a tag that has another in that place. Unless it's
+  // a zero, it also rules out one that's too short.
+  claim if clue is :tag_character(place, seen) and @tag is some(:tagged(listed)) {
+    match listed.reversed().get(place - 1) {
+      some(character) => result == if seen == character { :same } else { :differs }
+      none => seen is none or seen == '0' or result is :differs
+    }
+  }
+
   match clue {
     :tag(reading) => compare_tags(@tag else return :unknown, reading)
     :tag_character(place, seen) => compare_characters(@tag else return :unknown, place, seen)
@@ -126,5 +138,37 @@ pub proof fn losing_zeros_rules_nothing_out(animal: Animal, short: Tag, clue: Cl
 
   if animal.tag is some(:tagged(full)) and clue is :tag(reading) {
     tag.lost_zeros_never_hide_a_tag(short, full, reading)
+  }
+}
+
+// Whether the row could be that of an animal whose tag has this printed on it.
+spec fn Animal.may_wear(self, printed: Tag) -> Bool {
+  match @tag {
+    none => true
+    some(:untagged) => false
+    some(:tagged(listed)) => listed == printed or tag.has_lost_zeros(listed, printed)
+  }
+}
+
+// A true `rightN` answer never rules the animal out, even if it's a zero that the list lost. The
+// answer is `short`, or none here, past the start of the printed tag.
+pub proof fn a_true_character_rules_nothing_out(animal: Animal, printed: Tag, place: Place) {
+  require animal.may_wear(printed)
+  claim animal.fit(:tag_character(place, printed.reversed().get(place - 1))) is not :differs
+}
+
+// Nor does a muddy reading, even if the list has lost zeros as well.
+pub proof fn a_muddy_reading_rules_nothing_out(
+  animal: Animal,
+  printed: Tag,
+  reading: Reading,
+  edges: [Int],
+) {
+  require animal.may_wear(printed), tag.is_smudged(printed, reading, edges)
+  claim animal.fit(:tag(reading)) is not :differs
+
+  tag.mud_never_hides_a_tag(printed, reading, edges)
+  if animal.tag is some(:tagged(listed)) and listed != printed {
+    tag.lost_zeros_never_hide_a_tag(listed, printed, reading)
   }
 }

@@ -31,6 +31,35 @@ test "a clean tag may be shorter than another, or show a zero that the list lost
   expect look_up(rows, "tag=47 right3=8") == (:certain, "B")
 }
 
+test "a true answer for any place keeps the animal, however many zeros the list lost" {
+  (printed, listed) = each(
+    ("0047", "47"),
+    ("0047", "047"),
+    ("0047", "0047"),
+    ("000", "0"),
+    ("00000000000000000009", "9"),
+    ("98765432109876543210", "98765432109876543210"),
+    ("OR12I0056", "or12-i0056"),
+  )
+  answers = List.filled_by(20, i => {
+    answer = if i < printed.size {
+      printed[printed.size - i - 1..printed.size - i]
+    } else {
+      "short"
+    }
+
+    "right{i + 1}={answer}"
+  })
+
+  for fields in answers + [answers.join(" ")] {
+    expect look_up(["A,{listed},,,,"], fields) == (:certain, "A")
+  }
+}
+
+test "only a number can have lost a zero, and an animal that's listed with no tag has none" {
+  expect look_up(["A,K7,,,,", "B,none,,,,", "C,47,,,,"], "right3=0") == (:certain, "C")
+}
+
 test "a tag that two owners use isn't certain" {
   expect look_up(["A,25,,,,", "B,25,,,,"], "tag=[25]") == (:possible, "A B")
 }

@@ -221,7 +221,7 @@ proof fn smudge_spells(
 // Whether `full` is a number, and `short` is what's left of it without some of its leading zeros.
 pub spec fn has_lost_zeros(short: Tag, full: Tag) -> Bool {
   lost = full.size - short.size
-  is_number(full)
+  full.all(character => character is '0'..='9')
     and lost >= 0
     and short[..] == full[lost..]
     and every i in 0..lost { full[i] == '0' }
