@@ -1,5 +1,6 @@
 // Chooses the one observation that would best tell the candidates apart.
 import ./animal { Animal, Clue }
+import ./coat
 import ./marking { Marking }
 import ./tag { Listing, Place }
 
@@ -45,6 +46,12 @@ fn possible_checks(candidates: [Animal]) -> List<Check> {
 fn Check.answer_for(self, animal: Animal) -> Clue? {
   // Reporting it can't rule the animal out.
   claim if result is some(clue) { animal.fit(clue) is :same }
+  claim (result is not none) == is_listed(self, animal)
+  claim if result is some(clue) {
+    every other: Animal {
+      (other.fit(clue) is :differs) == rules_out(self, animal, other)
+    }
+  }
 
   match self {
     :species => :species(try animal.species)
@@ -66,10 +73,43 @@ spec fn usefulness(option: Check, candidates: [Animal]) -> Int {
 }
 
 spec fn points_if_it_is(animal: Animal, option: Check, candidates: [Animal]) -> Int {
-  match option.answer_for(animal) {
-    some(answer) => 2 * candidates.count(other => other.fit(answer) is :differs)
-    none => candidates.count(other => option.answer_for(other) is not none)
+  if is_listed(option, animal) {
+    2 * candidates.count(other => rules_out(option, animal, other))
+  } else {
+    candidates.count(other => is_listed(option, other))
   }
+}
+
+// This and `rules_out` go by the rows alone. They check `answer_for` and `fit`, so they call
+// neither.
+spec fn is_listed(option: Check, animal: Animal) -> Bool {
+  match option {
+    :species => animal.species is not none
+    :color => animal.coat is not none
+    :sex => animal.sex is not none
+    :marking(which) => animal.markings.has(which)
+    :tag_character(_) => animal.tag is not none
+  }
+}
+
+// Whether making the check on `penned` would rule `other` out, if it's just as its owner listed it.
+spec fn rules_out(option: Check, penned: Animal, other: Animal) -> Bool {
+  is_listed(option, penned) and is_listed(option, other) and match option {
+    :species => penned.species != other.species
+    :color =>
+      penned.coat is some(seen) and other.coat is some(listed) and not coat.are_alike(listed, seen)
+    :sex => penned.sex != other.sex
+    :marking(which) => penned.markings.get(which) != other.markings.get(which)
+    :tag_character(place) => penned.tag is some(:tagged(worn))
+      and not could_show(other.tag, place, worn.reversed().get(place - 1))
+  }
+}
+
+// Past its start, a tag shows nothing, or a zero if it's a number.
+spec fn could_show(listing: Listing?, place: Place, seen: u8?) -> Bool {
+  some(:tagged(listed)) = listing else return seen is none
+  if place <= listed.size { return seen == listed.reversed()[place - 1] }
+  seen is none or (seen == '0' and listed.all(character => character is '0'..='9'))
 }
 
 fn Check.score(self, candidates: [Animal]) -> Int {
