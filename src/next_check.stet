@@ -28,13 +28,34 @@ pub fn Check.question(self) -> Text {
 }
 
 pub fn tag_checks(last: Place) -> List<Check> {
-  List.filled_by(last, i => Check.tag_character(i + 1))
+  claim every option: Check {
+    result.has(option) == (option is :tag_character(place) and place <= last)
+  }
+
+  checks = List.filled_by(last, i => Check.tag_character(i + 1))
+  prove every place: Place { place > last or checks[place - 1] == :tag_character(place) }
+  checks
+}
+
+// The first place never is, since it also shows whether there's a tag at all.
+spec fn is_past_every_tag(option: Check, candidates: [Animal]) -> Bool {
+  option is :tag_character(place) and place > 1 and every animal in candidates {
+    if animal.tag is some(:tagged(listed)) { place > listed.size }
+  }
 }
 
 // The easiest come first: those that can be made from the fence, and then those that take handling.
 fn possible_checks(candidates: [Animal]) -> List<Check> {
+  claim every option: Check {
+    result.has(option) == not is_past_every_tag(option, candidates)
+  }
+
   var longest_tag: Place = 1
-  for animal in candidates {
+  for at, animal in candidates {
+    invariant every place: Place {
+      is_past_every_tag(:tag_character(place), candidates[..at]) == (place > longest_tag)
+    }
+
     if animal.tag is some(:tagged(listed)) { longest_tag = max(longest_tag, listed.size) }
   }
 
@@ -112,6 +133,12 @@ spec fn could_show(listing: Listing?, place: Place, seen: u8?) -> Bool {
   seen is none or (seen == '0' and listed.all(character => character is '0'..='9'))
 }
 
+spec fn tells_none_apart(option: Check, candidates: [Animal]) -> Bool {
+  every penned in candidates {
+    every other in candidates { not rules_out(option, penned, other) }
+  }
+}
+
 fn Check.score(self, candidates: [Animal]) -> Int {
   claim result == usefulness(self, candidates)
 
@@ -141,14 +168,30 @@ fn Check.score(self, candidates: [Animal]) -> Int {
 // help equally, it returns the easiest.
 pub fn choose(candidates: [Animal], tried: [Check]) -> Check? {
   claim if result is some(chosen) { not tried.has(chosen) and usefulness(chosen, candidates) > 0 }
-  claim every other in possible_checks(candidates) {
+
+  // No untried check of any kind is more useful. The exception is a place past every listed tag,
+  // which only gets points from an unknown tag, and is never asked for.
+  claim every other: Check {
     tried.has(other)
+      or (is_past_every_tag(other, candidates) and candidates.any(animal => animal.tag is none))
       or usefulness(other, candidates)
         <= if result is some(chosen) { usefulness(chosen, candidates) } else { 0 }
   }
 
+  claim if result is some(chosen) { not is_past_every_tag(chosen, candidates) }
+
+  // Nobody is told to give up while some untried check would tell two of the rows apart.
+  claim if result is none {
+    every other: Check { tried.has(other) or tells_none_apart(other, candidates) }
+  }
+
   var best: Check? = none, best_score = 0
-  for option in possible_checks(candidates) {
+  options = possible_checks(candidates)
+  for at, option in options {
+    invariant every other in options[..at] {
+      tried.has(other) or usefulness(other, candidates) <= best_score
+    }
+
     invariant if best is some(chosen) {
       not tried.has(chosen) and 0 < best_score and best_score == usefulness(chosen, candidates)
     } else {
@@ -163,5 +206,30 @@ pub fn choose(candidates: [Animal], tried: [Check]) -> Check? {
     }
   }
 
+  prove every other: Check {
+    if is_past_every_tag(other, candidates) or usefulness(other, candidates) <= 0 {
+      tells_none_apart(other, candidates)
+    }
+  } by {
+    a_check_is_useful_if_it_tells_rows_apart(other, candidates)
+  }
+
+  prove every other: Check {
+    if is_past_every_tag(other, candidates) and not candidates.any(animal => animal.tag is none) {
+      usefulness(other, candidates) == 0
+    }
+  } by {
+    a_check_is_useful_if_it_tells_rows_apart(other, candidates)
+  }
+
   best
+}
+
+proof fn a_check_is_useful_if_it_tells_rows_apart(option: Check, candidates: [Animal]) {
+  claim tells_none_apart(option, candidates) or usefulness(option, candidates) > 0
+  claim if is_past_every_tag(option, candidates) { tells_none_apart(option, candidates) }
+  claim if tells_none_apart(option, candidates)
+      and candidates.all(animal => is_listed(option, animal)) {
+    usefulness(option, candidates) == 0
+  }
 }

@@ -15,6 +15,20 @@ test "of two checks that are as good, the easier wins" {
   expect next_field([",417,,f,,", ",411,,m,,"]) == "sex"
 }
 
+test "if two animals differ in everything, each check is asked for in order of ease" {
+  markings = "horns white-face black-face belt spots blaze star socks beard docked-tail brand wattles ear-notch"
+  listed = roster.parse("""
+    owner,tag,species,sex,color,markings
+    Ana,{"1".repeat(20)},goat,f,black,{markings.replace(" ", ";")}
+    Ben,{"2".repeat(20)},sheep,m,white,no {markings.replace(" ", ";no ")}
+    """)
+  var tried = List<Check>()
+  while choose(listed.animals, tried) is some(next) { tried.push(next) }
+
+  places = List.filled_by(20, i => "right{i + 1}").join(" ")
+  expect tried.map(each => each.field()).join(" ") == "species color sex {markings} {places}"
+}
+
 test "colors that people confuse don't tell animals apart" {
   expect next_field([",,,,red,", ",,,,brown,"]) is none
 }
@@ -32,6 +46,10 @@ test "a check isn't asked for twice" {
 
 test "nobody is sent to read a place that no candidate's tag has" {
   expect next_field([",5,,,,", ",,,,,"], [:tag_character(1)]) is none
+}
+
+test "the first place is still asked for, to see whether there's a tag at all" {
+  expect next_field([",none,,,,", ",,,,,"]) == "right1"
 }
 
 expect choose([], []) is none
