@@ -20,6 +20,10 @@ const max_datagram_size = 65_535
 // address can be sent, and how much of the server's time a stuck handheld can take.
 const lookups = rate.Rate { name: "lookups", n: 10, per: 1s, burst: 50 }
 
+// Whatever the server sends fits in one datagram.
+claim before Udp.reply(_, _, bytes) { bytes.size <= 1200 }
+claim never uses Udp except [net.listen_udp, Udp.receive, Udp.reply]
+
 data Options is cli.Cli {
   listen: net.Address,  // where the handhelds send their requests
   animals: cli.File,    // the owners' lists, as one CSV file

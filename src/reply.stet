@@ -19,6 +19,8 @@ data Reply {
 }
 
 pub fn answer(animals: [Animal], is_current: Bool, request: Request) -> Text {
+  claim result.size <= 1200
+
   compose(animals, is_current, request).text()
 }
 
@@ -30,6 +32,9 @@ fn compose(animals: [Animal], is_current: Bool, request: Request) -> Reply {
   claim if result.verdict is :certain {
     is_current and animals.count(animal => animal.fits(request.clues)) == 1
   }
+
+  claim result.notes.join("").size + result.shown.join("").size <= max_size - room_for_first_line
+  claim result.shown.size < 1000
 
   finding = lookup.find(animals, is_current, request.clues)
   var notes = List<Text>()
@@ -44,13 +49,17 @@ fn compose(animals: [Animal], is_current: Bool, request: Request) -> Reply {
   // This goes by all the candidates, and not just those that are shown.
   if finding.candidates.size > 1 { notes.push(next_line(finding.candidates, request)) }
 
+  proof joined_size(notes)
   room = max_size - room_for_first_line - notes.sum(note => note.size)
   shown = candidate_lines(finding.candidates, request, room)
+  proof joined_size(shown)
   omitted = finding.candidates.size - shown.size
   Reply { id: request.id, verdict: finding.verdict, notes, shown, omitted }
 }
 
 fn next_line(candidates: [Animal], request: Request) -> Text {
+  claim result.size <= 80
+
   best = next_check.choose(candidates, request.tried)
     else return "next none Nothing else in the lists tells them apart.\n"
   "next {best.field()} {best.question()}\n"
@@ -59,9 +68,12 @@ fn next_line(candidates: [Animal], request: Request) -> Text {
 // Stops at the first line that's too long, so that a request with `skip` can go on from there.
 fn candidate_lines(candidates: [Animal], request: Request, room: Int) -> List<Text> {
   claim result.size <= candidates.size
+  claim 2 * result.size <= result.sum(line => line.size) <= max(room, 0)
 
   var lines = List<Text>(), used = 0
   for position, animal in candidates {
+    invariant 2 * lines.size <= used <= max(room, 0) and used == lines.sum(each => each.size)
+
     if position < request.skip { continue }
     line = candidate_line(animal, request.clues)
     used += line.size
@@ -74,6 +86,8 @@ fn candidate_lines(candidates: [Animal], request: Request, room: Int) -> List<Te
 
 // Ends with the fields that fit less than exactly, so that the volunteer can judge the match.
 fn candidate_line(animal: Animal, clues: [Clue]) -> Text {
+  claim result.size >= 2
+
   var line = "row {animal.row} | {animal.description}"
   for fit in [Fit.alike, Fit.unknown] {
     var fields = List<Str>()
@@ -88,11 +102,30 @@ fn candidate_line(animal: Animal, clues: [Clue]) -> Text {
 }
 
 fn Reply.text(self) -> Text {
+  claim if @shown.size < 1000 and @shown.size + @omitted <= Size.max_items() {
+    result.size <= room_for_first_line + @notes.join("").size + @shown.join("").size
+  }
+
+  proof few_digits(@shown.size, 3)
+  proof few_digits(@omitted, 15)
+  proof few_digits(@shown.size + @omitted, 15)
   counts = "fit={@shown.size + @omitted} shown={@shown.size} omitted={@omitted}"
   "{@verdict.name} {@id} {counts}\n{@notes.join("")}{@shown.join("")}"
 }
 
 pub fn refuse(refusal: Refusal) -> Text {
+  claim result.size <= 1200
+
   id: Str = refusal.id else "-"
   "error {id} {refusal.problem.message}\n"
 }
+
+proof fn few_digits(n: Int, digits: Int) {
+  require n >= 0, digits >= 1
+  claim if n < pow10(digits) { signed_decimal(n).size <= digits }
+  decreases digits
+
+  if digits > 1 { few_digits(n / 10, digits - 1) }
+}
+
+proof fn joined_size(lines: [Text]) { claim lines.join("").size == lines.sum(line => line.size) }
