@@ -2,12 +2,16 @@
 import ./coat { Coat }
 import ./marking { Marking }
 import ./tag { Listing, Place, Reading, Tag }
-import ./words { Sex, Species }
+import ./words { OneLine, Sex, Species }
+
+// A reply always has room for this much.
+pub const max_description_size = 500
+pub type Description = OneLine where it.size <= max_description_size
 
 // Each feature's default means that its owner didn't say.
 pub data Animal {
-  row: Size,               // its row in the spreadsheet
-  description: Text = "",  // the owner's own words, for replies
+  row: Size,                      // its row in the spreadsheet
+  description: Description = "",  // the owner's own words, for replies
   tag: Listing? = none,
   species: Species? = none,
   sex: Sex? = none,

@@ -4,7 +4,7 @@ import ./coat
 import ./marking
 import ./next_check { Check }
 import ./tag
-import ./words
+import ./words { OneLine }
 
 const max_request_size = 512
 const max_id_size = 16
@@ -17,9 +17,9 @@ pub type Id = Text
 pub data Request {
   id: Id,
   clues: List<Clue> = [],
-  tried: List<Check> = [],   // what the volunteer has checked, or found no way to check
-  ignored: List<Text> = [],  // the fields that weren't understood
-  skip: Size = 0,            // how many candidates the handheld has been shown already
+  tried: List<Check> = [],      // what the volunteer has checked, or found no way to check
+  ignored: List<OneLine> = [],  // the fields that weren't understood
+  skip: Size = 0,               // how many candidates the handheld has been shown already
 }
 
 pub table Problem | message: Str {

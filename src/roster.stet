@@ -74,12 +74,17 @@ fn Roster.understand<T: Owned>(
 fn normalize(cell: Str) -> Text { unicode.words(cell).join(" ").lower_ascii() }
 
 fn Cells.description(self) -> Text {
+  // Whatever the cells hold, they make a Description.
+  claim result.size <= animal.max_description_size and not result.has('\n')
+
   [@owner, @tag, @species, @sex, @color, @markings].map(cell => display(cell)).join(" | ")
 }
 
 // Keeps a cell from breaking up a reply's lines or columns, or sending a handheld control codes.
 fn display(cell: Str) -> Text {
+  claim result.size <= max_displayed_size and not result.has('\n')
+
   parts = unicode.split_where(cell, c => c == '|' or c.is_space() or c.is_unsafe_to_print())
-  text = parts.filter(part => not part.is_empty()).join(" ")
+  text = parts.join(" ").words().list().join(" ")
   if text.is_empty() { "?" } else { words.shorten(text, max_displayed_size) }
 }

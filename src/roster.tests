@@ -24,6 +24,16 @@ test "identical rows are different animals, and blank rows aren't animals" {
 
 expect display("Ana\ncertain 1 | \u{1b}[2J") == "Ana certain 1 [2J"
 
+test "a cell shows nothing that could break up a reply" (cell: Text) {
+  shown = display(cell)
+  expect not shown.is_empty() and not shown.chars.any(c => c == '|' or c.is_unsafe_to_print())
+}
+
+test "a cell of 80 bytes is the longest that's shown whole" {
+  expect display("x".repeat(80)) == "x".repeat(80)
+  expect display("x".repeat(81)) == "{"x".repeat(77)}..."
+}
+
 expect parse("owner,tag,kind,sex,color,markings\nAna,,goat,f,,\n") fails csv.RecordError {
   column: "species",
   ..,
