@@ -172,6 +172,13 @@ test "answering each next check leads to a certain match" {
   })
 }
 
+test "a cell with line breaks can't add a row to a reply" {
+  with_rows(["\"Ana\r\nrow 9 | Eve\",417,goat,f,red,"], () => {
+    expect ask("find 1 tag=417")
+      == "certain 1 fit=1 shown=1 omitted=0\nrow 2 | Ana row 9 Eve | 417 | goat | f | red | ?\n"
+  })
+}
+
 test "a bad request is refused, and any other datagram gets no reply" {
   with_server(() => {
     refusal = ask("find sex=f")

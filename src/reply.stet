@@ -5,21 +5,48 @@ import ./next_check
 import ./request { Id, Refusal, Request }
 import ./words
 
+part proofs/reply
+
 // A datagram of this size crosses Wi-Fi or a VPN in one piece.
 pub const max_size = 1200
 const room_for_first_line = 80
 const max_ignored_size = 100
 
-data Reply {
+type Reply {
   id: Id,
   verdict: Verdict,
   notes: List<Text>,  // the lines that come before the candidates
   shown: List<Text>,  // a line for each candidate that there's room for
   omitted: Size,
 }
+  claim every note in @notes { is_line(note) and not note.starts_with("row ") }
+  claim every line in @shown { is_line(line) and line.starts_with("row ") }
+
+// A reply's lines as a handheld reads them, each with its ending.
+spec fn lines_in(text: [u8]) -> [[u8]] {
+  decreases text.size
+
+  end = text.find('\n') else return if text.is_empty() { [] } else { [text] }
+  [text[..end + 1]] + lines_in(text[end + 1..])
+}
+
+spec fn row_lines(text: [u8]) -> [[u8]] { lines_in(text).filter(line => line.starts_with("row ")) }
+
+spec fn first_line(verdict: Verdict, id: Id, fit: Int, shown: Int) -> [u8] {
+  "{verdict.name} {id} fit={fit} shown={shown} omitted={fit - shown}\n"
+}
 
 pub fn answer(animals: [Animal], is_current: Bool, request: Request) -> Text {
   claim result.size <= 1200
+
+  // The first line has the lookup's verdict, and counts the animals that fit, the rows that follow
+  // and the rest.
+  spec finding = lookup.find(animals, is_current, request.clues)
+  spec fit = animals.count(animal => animal.fits(request.clues))
+  claim result.starts_with(first_line(finding.verdict, request.id, fit, row_lines(result).size))
+
+  // Nobody reads "certain" while another animal fits, or may have been listed since.
+  claim if result.starts_with("certain") { is_current and fit == 1 }
 
   compose(animals, is_current, request).text()
 }
@@ -35,6 +62,8 @@ fn compose(animals: [Animal], is_current: Bool, request: Request) -> Reply {
 
   claim result.notes.join("").size + result.shown.join("").size <= max_size - room_for_first_line
   claim result.shown.size < 1000
+  claim result.id == request.id
+    and result.verdict == lookup.find(animals, is_current, request.clues).verdict
 
   finding = lookup.find(animals, is_current, request.clues)
   var notes = List<Text>()
@@ -58,7 +87,7 @@ fn compose(animals: [Animal], is_current: Bool, request: Request) -> Reply {
 }
 
 fn next_line(candidates: [Animal], request: Request) -> Text {
-  claim result.size <= 80
+  claim result.size <= 80 and is_line(result) and result.starts_with("next ")
 
   best = next_check.choose(candidates, request.tried)
     else return "next none Nothing else in the lists tells them apart.\n"
@@ -68,6 +97,7 @@ fn next_line(candidates: [Animal], request: Request) -> Text {
 // Stops at the first line that's too long, so that a request with `skip` can go on from there.
 fn candidate_lines(candidates: [Animal], request: Request, room: Int) -> List<Text> {
   claim result.size <= candidates.size
+  claim every line in result { is_line(line) and line.starts_with("row ") }
   claim 2 * result.size <= result.sum(line => line.size) <= max(room, 0)
 
   var lines = List<Text>(), used = 0
@@ -86,22 +116,29 @@ fn candidate_lines(candidates: [Animal], request: Request, room: Int) -> List<Te
 
 // Ends with the fields that fit less than exactly, so that the volunteer can judge the match.
 fn candidate_line(animal: Animal, clues: [Clue]) -> Text {
-  claim result.size >= 2
+  claim is_line(result) and result.starts_with("row ")
 
-  var line = "row {animal.row} | {animal.description}"
-  for fit in [Fit.alike, Fit.unknown] {
-    var fields = List<Str>()
-    for clue in clues {
-      if animal.fit(clue) == fit { fields.push_unique(clue.field()) }
-    }
+  remarks = remark(:alike, animal, clues) + remark(:unknown, animal, clues)
+  "row {animal.row} | {animal.description}{remarks}\n"
+}
 
-    if not fields.is_empty() { line.add(" | {fit.name}={fields.join(",")}") }
+// Names the fields that have this fit, if there are any.
+fn remark(fit: Fit, animal: Animal, clues: [Clue]) -> Text {
+  claim not result.has('\n')
+
+  var fields = List<Str>()
+  for clue in clues {
+    invariant every field in fields { not field.has('\n') }
+
+    if animal.fit(clue) == fit { fields.push_unique(clue.field()) }
   }
 
-  line + "\n"
+  if fields.is_empty() { "" } else { " | {fit.name}={fields.join(",")}" }
 }
 
 fn Reply.text(self) -> Text {
+  claim result.starts_with(first_line(@verdict, @id, @shown.size + @omitted, @shown.size))
+  claim row_lines(result) == @shown.map(line => line.bytes)
   claim if @shown.size < 1000 and @shown.size + @omitted <= Size.max_items() {
     result.size <= room_for_first_line + @notes.join("").size + @shown.join("").size
   }
@@ -110,7 +147,9 @@ fn Reply.text(self) -> Text {
   proof few_digits(@omitted, 15)
   proof few_digits(@shown.size + @omitted, 15)
   counts = "fit={@shown.size + @omitted} shown={@shown.size} omitted={@omitted}"
-  "{@verdict.name} {@id} {counts}\n{@notes.join("")}{@shown.join("")}"
+  first = "{@verdict.name} {@id} {counts}\n"
+  proof rows_read_back(first, @notes, @shown)
+  first + @notes.join("") + @shown.join("")
 }
 
 pub fn refuse(refusal: Refusal) -> Text {
@@ -119,13 +158,3 @@ pub fn refuse(refusal: Refusal) -> Text {
   id: Str = refusal.id else "-"
   "error {id} {refusal.problem.message}\n"
 }
-
-proof fn few_digits(n: Int, digits: Int) {
-  require n >= 0, digits >= 1
-  claim if n < pow10(digits) { signed_decimal(n).size <= digits }
-  decreases digits
-
-  if digits > 1 { few_digits(n / 10, digits - 1) }
-}
-
-proof fn joined_size(lines: [Text]) { claim lines.join("").size == lines.sum(line => line.size) }
