@@ -1,6 +1,7 @@
 // Writes the datagram that answers a request.
 import ./animal { Animal, Clue, Fit }
 import ./lookup { Verdict }
+import ./marking { Marking }
 import ./next_check
 import ./request { Id, Refusal, Request }
 import ./words
@@ -11,6 +12,7 @@ part proofs/reply
 pub const max_size = 1200
 const room_for_first_line = 80
 const max_ignored_size = 100
+const max_row_size = 800  // The longest notes leave at least this much room.
 
 type Reply {
   id: Id,
@@ -36,6 +38,18 @@ spec fn first_line(verdict: Verdict, id: Id, fit: Int, shown: Int) -> [u8] {
   "{verdict.name} {id} fit={fit} shown={shown} omitted={fit - shown}\n"
 }
 
+spec fn shows(line: [u8], animal: Animal) -> Bool {
+  line.starts_with("row {animal.row} | {animal.description}")
+}
+
+// Whether the lines show the candidates that come after the first `skip`, in order and with no
+// gaps. There's at least one line unless no candidate is left.
+spec fn is_page(lines: [[u8]], candidates: [Animal], skip: Int) -> Bool {
+  if not (0 <= skip < candidates.size) { return lines.is_empty() }
+  1 <= lines.size <= candidates.size - skip
+    and every i, line in lines { shows(line, candidates[skip + i]) }
+}
+
 pub fn answer(animals: [Animal], is_current: Bool, request: Request) -> Text {
   claim result.size <= 1200
 
@@ -47,6 +61,9 @@ pub fn answer(animals: [Animal], is_current: Bool, request: Request) -> Text {
 
   // Nobody reads "certain" while another animal fits, or may have been listed since.
   claim if result.starts_with("certain") { is_current and fit == 1 }
+
+  // The rows go on from `skip`, and there's always room for the next one.
+  claim is_page(row_lines(result), finding.candidates, request.skip)
 
   compose(animals, is_current, request).text()
 }
@@ -62,8 +79,10 @@ fn compose(animals: [Animal], is_current: Bool, request: Request) -> Reply {
 
   claim result.notes.join("").size + result.shown.join("").size <= max_size - room_for_first_line
   claim result.shown.size < 1000
-  claim result.id == request.id
-    and result.verdict == lookup.find(animals, is_current, request.clues).verdict
+
+  spec found = lookup.find(animals, is_current, request.clues)
+  claim result.id == request.id and result.verdict == found.verdict
+  claim is_page(result.shown.map(line => line.bytes), found.candidates, request.skip)
 
   finding = lookup.find(animals, is_current, request.clues)
   var notes = List<Text>()
@@ -96,13 +115,17 @@ fn next_line(candidates: [Animal], request: Request) -> Text {
 
 // Stops at the first line that's too long, so that a request with `skip` can go on from there.
 fn candidate_lines(candidates: [Animal], request: Request, room: Int) -> List<Text> {
+  proved require room >= max_row_size
+  claim is_page(result.map(line => line.bytes), candidates, request.skip)
   claim result.size <= candidates.size
   claim every line in result { is_line(line) and line.starts_with("row ") }
-  claim 2 * result.size <= result.sum(line => line.size) <= max(room, 0)
+  claim 2 * result.size <= result.sum(line => line.size) <= room
 
   var lines = List<Text>(), used = 0
   for position, animal in candidates {
-    invariant 2 * lines.size <= used <= max(room, 0) and used == lines.sum(each => each.size)
+    invariant 2 * lines.size <= used <= room and used == lines.sum(each => each.size)
+    invariant lines.size == max(position - request.skip, 0)
+    invariant every i, each in lines { shows(each, candidates[request.skip + i]) }
 
     if position < request.skip { continue }
     line = candidate_line(animal, request.clues)
@@ -117,6 +140,7 @@ fn candidate_lines(candidates: [Animal], request: Request, room: Int) -> List<Te
 // Ends with the fields that fit less than exactly, so that the volunteer can judge the match.
 fn candidate_line(animal: Animal, clues: [Clue]) -> Text {
   claim is_line(result) and result.starts_with("row ")
+  claim shows(result, animal) and result.size <= max_row_size
 
   remarks = remark(:alike, animal, clues) + remark(:unknown, animal, clues)
   "row {animal.row} | {animal.description}{remarks}\n"
@@ -125,14 +149,21 @@ fn candidate_line(animal: Animal, clues: [Clue]) -> Text {
 // Names the fields that have this fit, if there are any.
 fn remark(fit: Fit, animal: Animal, clues: [Clue]) -> Text {
   claim not result.has('\n')
+  claim result.size <= 11 + 12 * fields_that_may_be(fit).size
 
   var fields = List<Str>()
   for clue in clues {
-    invariant every field in fields { not field.has('\n') }
+    invariant every field in fields {
+      not field.has('\n') and field.size <= 11 and fields_that_may_be(fit).has(field)
+    }
+
+    invariant fields.all_distinct(field => field.bytes)
 
     if animal.fit(clue) == fit { fields.push_unique(clue.field()) }
   }
 
+  proof pigeonhole(fields, field => field.bytes, fields_that_may_be(fit))
+  proof listed_size(fields, 11)
   if fields.is_empty() { "" } else { " | {fit.name}={fields.join(",")}" }
 }
 

@@ -51,3 +51,14 @@ proof fn line_reads_back(start: [u8], line: [u8]) {
 
   if start.find('\n') is some(end) { line_reads_back(start[end + 1..], line) }
 }
+
+// Only a tag or a color can be alike.
+spec fn fields_that_may_be(fit: Fit) -> [[u8]] {
+  if fit is :alike { return ["tag", "color"] }
+  ["tag", "color", "species", "sex"] + Marking.all.map(which => which.field.bytes)
+}
+
+proof fn listed_size(fields: [Str], longest: Int) {
+  require every field in fields { field.size <= longest }
+  claim fields.join(",").size <= (longest + 1) * fields.size
+}
