@@ -189,3 +189,35 @@ pub fn refuse(refusal: Refusal) -> Text {
   id: Str = refusal.id else "-"
   "error {id} {refusal.problem.message}\n"
 }
+
+spec fn rows_of(pages: [Text]) -> [[u8]] { pages.flat_map(page => row_lines(page)) }
+
+// A handheld that keeps asking, and skips as many rows as it has been shown, is shown each
+// candidate once and in order. That's if the lists don't change meanwhile.
+pub proof fn paging_reaches_each_candidate_once(
+  animals: [Animal],
+  is_current: Bool,
+  clues: [Clue],
+  requests: [Request],
+  pages: [Text],
+) {
+  require requests.size >= pages.size
+  require every i, page in pages {
+    requests[i].clues == clues
+      and requests[i].skip == rows_of(pages[..i]).size
+      and answer(animals, is_current, requests[i]) returns _
+      and page == answer(animals, is_current, requests[i])
+  }
+
+  spec candidates = lookup.find(animals, is_current, clues).candidates
+  claim min(pages.size, candidates.size) <= rows_of(pages).size <= candidates.size
+  claim every i, line in rows_of(pages) { shows(line, candidates[i]) }
+
+  decreases pages.size
+
+  last = pages.last() else return
+  earlier = pages[..pages.size - 1]
+  paging_reaches_each_candidate_once(animals, is_current, clues, requests, earlier)
+  prove rows_of(pages) == rows_of(earlier) + row_lines(last)
+  prove is_page(row_lines(last), candidates, rows_of(earlier).size)
+}

@@ -36,6 +36,26 @@ test "paging shows each candidate once, and each page's counts match its lines" 
   expect seen == animals.map(animal => animal.row)
 }
 
+test "paging goes by likelihood, and passes over no row for being long" {
+  animals = List.filled_by(30, row => Animal {
+    row,
+    description: "x".repeat(if row % 2 == 0 { 500 } else { 1 }),
+    sex: match row % 3 {
+      0 => none
+      1 => :female
+      else => :male
+    },
+  })
+
+  var seen = List<Int>()
+  for _ in animals {
+    asked = Request { id: "1", clues: [:sex(:female)], skip: seen.size }
+    seen.extend(rows_in(answer(animals, is_current: true, asked)))
+  }
+
+  expect seen == List.filled_by(10, i => 3 * i + 1) + List.filled_by(10, i => 3 * i)
+}
+
 test "skipping past the end leaves everything out" {
   reply = answer(flock([1, 1]), is_current: true, Request { id: "1", skip: each(2, 3, 1 << 56) })
   expect reply.starts_with("possible 1 fit=2 shown=0 omitted=2\n")
