@@ -2,7 +2,7 @@
 import ./animal { Animal, Clue, Fit }
 import ./lookup { Verdict }
 import ./marking { Marking }
-import ./next_check
+import ./next_check { Check }
 import ./request { Id, Refusal, Request }
 import ./words
 
@@ -50,6 +50,11 @@ spec fn is_page(lines: [[u8]], candidates: [Animal], skip: Int) -> Bool {
     and every i, line in lines { shows(line, candidates[skip + i]) }
 }
 
+spec fn asks_for(line: [u8], chosen: Check?) -> Bool {
+  best = chosen else return line.starts_with("next none ")
+  line.starts_with("next {best.field()} ")
+}
+
 pub fn answer(animals: [Animal], is_current: Bool, request: Request) -> Text {
   claim result.size <= 1200
 
@@ -64,6 +69,13 @@ pub fn answer(animals: [Animal], is_current: Bool, request: Request) -> Text {
 
   // The rows go on from `skip`, and there's always room for the next one.
   claim is_page(row_lines(result), finding.candidates, request.skip)
+
+  // The check that's asked for is the one chosen for all the candidates, shown or not.
+  claim if fit > 1 {
+    any line in lines_in(result) {
+      asks_for(line, next_check.choose(finding.candidates, request.tried))
+    }
+  }
 
   compose(animals, is_current, request).text()
 }
@@ -83,6 +95,10 @@ fn compose(animals: [Animal], is_current: Bool, request: Request) -> Reply {
   spec found = lookup.find(animals, is_current, request.clues)
   claim result.id == request.id and result.verdict == found.verdict
   claim is_page(result.shown.map(line => line.bytes), found.candidates, request.skip)
+  claim if found.candidates.size > 1 {
+    result.notes.last() is some(note)
+      and asks_for(note, next_check.choose(found.candidates, request.tried))
+  }
 
   finding = lookup.find(animals, is_current, request.clues)
   var notes = List<Text>()
@@ -107,6 +123,7 @@ fn compose(animals: [Animal], is_current: Bool, request: Request) -> Reply {
 
 fn next_line(candidates: [Animal], request: Request) -> Text {
   claim result.size <= 80 and is_line(result) and result.starts_with("next ")
+  claim asks_for(result, next_check.choose(candidates, request.tried))
 
   best = next_check.choose(candidates, request.tried)
     else return "next none Nothing else in the lists tells them apart.\n"
@@ -169,6 +186,7 @@ fn remark(fit: Fit, animal: Animal, clues: [Clue]) -> Text {
 
 fn Reply.text(self) -> Text {
   claim result.starts_with(first_line(@verdict, @id, @shown.size + @omitted, @shown.size))
+  claim every note in @notes { lines_in(result).has(note) }
   claim row_lines(result) == @shown.map(line => line.bytes)
   claim if @shown.size < 1000 and @shown.size + @omitted <= Size.max_items() {
     result.size <= room_for_first_line + @notes.join("").size + @shown.join("").size

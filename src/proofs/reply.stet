@@ -19,6 +19,7 @@ proof fn rows_read_back(first: [u8], notes: [Text], rows: [Text]) {
   require is_line(first), not first.starts_with("row ")
   require every note in notes { is_line(note) and not note.starts_with("row ") }
   require every row in rows { is_line(row) and row.starts_with("row ") }
+  claim every note in notes { lines_in(first + notes.join("") + rows.join("")).has(note) }
   claim row_lines(first + notes.join("") + rows.join("")) == rows.map(line => line.bytes)
 
   line_reads_back([], first)
@@ -27,6 +28,7 @@ proof fn rows_read_back(first: [u8], notes: [Text], rows: [Text]) {
   spec head = [first] + notes.map(line => line.bytes)
   spec tail = rows.map(line => line.bytes)
   prove lines_in(first + notes.join("") + rows.join("")) == head + tail
+  prove every i, note in notes { (head + tail)[i + 1] == note }
   prove head.filter(line => line.starts_with("row ")).is_empty()
   prove tail.filter(line => line.starts_with("row ")) == tail
 }
