@@ -111,10 +111,32 @@ pub fn Animal.fit(self, clue: Clue) -> Fit {
   }
 }
 
-pub fn Animal.fits(self, clues: [Clue]) -> Bool { clues.all(clue => @fit(clue) is not :differs) }
+pub fn Animal.fits(self, clues: [Clue]) -> Bool {
+  // Other claims are about one clue at a time, so nothing else may rule the animal out.
+  claim result == not any clue in clues { @fit(clue) is :differs }
+
+  clues.all(clue => @fit(clue) is not :differs)
+}
 
 pub fn Animal.likelihood(self, clues: [Clue]) -> Int {
   clues.sum(clue => clue.weight() * @fit(clue).points)
+}
+
+spec fn Animal.says_nothing_of(self, clue: Clue) -> Bool {
+  match clue {
+    :tag(_) | :tag_character(_, _) | :no_tag => @tag is none
+    :species(_) => @species is none
+    :sex(_) => @sex is none
+    :coat(_) => @coat is none
+    :marking(which, _) => not @markings.has(which)
+  }
+}
+
+// Seeing a feature that the owner didn't list neither confirms the animal nor costs it any points.
+pub proof fn an_unlisted_feature_counts_for_nothing(animal: Animal, clues: List<Clue>, at: Size) {
+  require at < clues.size and animal.says_nothing_of(clues[at])
+  claim animal.fit(clues[at]) is :unknown
+  claim animal.likelihood(clues) == animal.likelihood(clues.without(at))
 }
 
 // An animal that fits would still fit if its owner had left any of its features out.

@@ -27,6 +27,12 @@ claim every a: Color {
 
 // One color in common is enough, since one person's "red" cow is another's "red and white".
 pub fn are_alike(listed: Coat, seen: Coat) -> Bool {
+  claim every color in listed {
+    every name in seen {
+      if may_be_called(color, name) { result }
+    }
+  }
+
   listed.any(color => seen.any(name => may_be_called(color, name)))
 }
 

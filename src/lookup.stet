@@ -14,6 +14,11 @@ pub fn find(animals: [Animal], is_current: Bool, clues: [Clue]) -> Finding {
   claim (result.verdict is :unlisted) == result.candidates.is_empty()
   claim if result.verdict is :certain { is_current and result.candidates.size == 1 }
 
+  // The likeliest come first.
+  claim every i in 1..result.candidates.size {
+    result.candidates[i - 1].likelihood(clues) >= result.candidates[i].likelihood(clues)
+  }
+
   // Nobody is sent home with a neighbor's animal: if two rows fit, even identical ones, neither is
   // certain.
   claim if result.verdict is :certain {
