@@ -49,6 +49,17 @@ def check_lookups():
     assert ask("find 1 right1=4 right2=3 right3=2 right4=1") == ("certain", 1)
     assert ask("find 1 tag=8".ljust(512, "*")) == ("possible", 10_000)
     assert ask("find 1" + " tag=8" * 84) == ("possible", 10_000)
+    assert ask("find 1 tag=".ljust(512, "9")) == ("possible", 10_000)
+
+
+def check_odd_datagrams():
+    """None of these stops the server, and nor does a sender that has left before its reply."""
+    largest = 65_507
+    for datagram in [b"", b"\xff" * largest, b"find 1 ".ljust(largest, b"x"), b"find 1 tag=\xff\0"]:
+        with handheld() as client:
+            client.setsockopt(socket.SOL_SOCKET, socket.SO_SNDBUF, 2 * largest)
+            client.send(datagram)
+        assert ask("find 1 sex=f") == ("possible", 5_000)
 
 
 def check_flood():
@@ -78,6 +89,7 @@ server = subprocess.Popen(COMMAND, stdout=subprocess.PIPE)
 try:
     assert server.stdout.readline().startswith(b"listening on ")
     check_lookups()
+    check_odd_datagrams()
     check_flood()
     server.terminate()
     assert server.wait(10) == 0
