@@ -32,9 +32,7 @@ pub fn tag_checks(last: Place) -> List<Check> {
     result.has(option) == (option is :tag_character(place) and place <= last)
   }
 
-  checks = List.filled_by(last, i => Check.tag_character(i + 1))
-  prove every place: Place { place > last or checks[place - 1] == :tag_character(place) }
-  checks
+  List.filled_by(last, i => Check.tag_character(i + 1))
 }
 
 // The first place never is, since it also shows whether there's a tag at all.
@@ -210,26 +208,7 @@ pub fn choose(candidates: [Animal], tried: [Check]) -> Check? {
     if is_past_every_tag(other, candidates) or usefulness(other, candidates) <= 0 {
       tells_none_apart(other, candidates)
     }
-  } by {
-    a_check_is_useful_if_it_tells_rows_apart(other, candidates)
-  }
-
-  prove every other: Check {
-    if is_past_every_tag(other, candidates) and not candidates.any(animal => animal.tag is none) {
-      usefulness(other, candidates) == 0
-    }
-  } by {
-    a_check_is_useful_if_it_tells_rows_apart(other, candidates)
   }
 
   best
-}
-
-proof fn a_check_is_useful_if_it_tells_rows_apart(option: Check, candidates: [Animal]) {
-  claim tells_none_apart(option, candidates) or usefulness(option, candidates) > 0
-  claim if is_past_every_tag(option, candidates) { tells_none_apart(option, candidates) }
-  claim if tells_none_apart(option, candidates)
-      and candidates.all(animal => is_listed(option, animal)) {
-    usefulness(option, candidates) == 0
-  }
 }

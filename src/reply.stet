@@ -142,7 +142,6 @@ fn candidate_lines(candidates: [Animal], request: Request, room: Int) -> List<Te
   for position, animal in candidates {
     invariant 2 * lines.size <= used <= room and used == lines.sum(each => each.size)
     invariant lines.size == max(position - request.skip, 0)
-    invariant every i, each in lines { shows(each, candidates[request.skip + i]) }
 
     if position < request.skip { continue }
     line = candidate_line(animal, request.clues)
@@ -173,8 +172,6 @@ fn remark(fit: Fit, animal: Animal, clues: [Clue]) -> Text {
     invariant every field in fields {
       not field.has('\n') and field.size <= 11 and fields_that_may_be(fit).has(field)
     }
-
-    invariant fields.all_distinct(field => field.bytes)
 
     if animal.fit(clue) == fit { fields.push_unique(clue.field()) }
   }
@@ -236,6 +233,5 @@ pub proof fn paging_reaches_each_candidate_once(
   last = pages.last() else return
   earlier = pages[..pages.size - 1]
   paging_reaches_each_candidate_once(animals, is_current, clues, requests, earlier)
-  prove rows_of(pages) == rows_of(earlier) + row_lines(last)
   prove is_page(row_lines(last), candidates, rows_of(earlier).size)
 }

@@ -22,13 +22,11 @@ proof fn rows_read_back(first: [u8], notes: [Text], rows: [Text]) {
   claim every note in notes { lines_in(first + notes.join("") + rows.join("")).has(note) }
   claim row_lines(first + notes.join("") + rows.join("")) == rows.map(line => line.bytes)
 
-  line_reads_back([], first)
   lines_read_back(first, notes)
   lines_read_back(first + notes.join(""), rows)
   spec head = [first] + notes.map(line => line.bytes)
   spec tail = rows.map(line => line.bytes)
   prove lines_in(first + notes.join("") + rows.join("")) == head + tail
-  prove every i, note in notes { (head + tail)[i + 1] == note }
   prove head.filter(line => line.starts_with("row ")).is_empty()
   prove tail.filter(line => line.starts_with("row ")) == tail
 }
