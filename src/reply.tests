@@ -79,3 +79,16 @@ test "there's room for the longest candidate after the longest notes" {
   reply = answer(listed.animals, is_current: false, asked)
   expect reply.size <= 1200 and rows_in(reply) == [2]
 }
+
+test "a row names each field that it can't confirm, once" {
+  asked = request.parse("find 1 tag=4 species=goat right1=7 sex=f color=red belt=no")
+    else panic("it begins with find")
+  expect answer(flock([1]), is_current: true, asked)
+    .ends_with("\nrow 0 | x | unknown=tag,species,sex,color,belt\n")
+}
+
+test "a reply shows up to 100 bytes of the ignored fields" {
+  (size, shown) = each((100, "x".repeat(100)), (101, "{"x".repeat(97)}..."))
+  expect answer([], is_current: true, Request { id: "1", ignored: ["x".repeat(size)] })
+    == "unlisted 1 fit=0 shown=0 omitted=0\nignored {shown}\n"
+}

@@ -17,6 +17,12 @@ test "an animal stays listed when a cell isn't understood" {
   expect roster.warnings == [Warning { row: 2, column: "species", words: "shep" }]
 }
 
+test "an owner who doesn't know gets no warning" {
+  roster = parse("{header}Ana{",{each("", "?", "Unknown")}".repeat(5)}\n")
+  expect Animal { ..roster.animals[0], description: "" } == Animal { row: 2 }
+  expect roster.warnings.is_empty()
+}
+
 test "identical rows are different animals, and blank rows aren't animals" {
   roster = parse("{header}Ana,,goat,f,,\n\n, ,,,,\nAna,,goat,f,,\n")
   expect roster.animals.map(animal => animal.row) == [2, 5]

@@ -1,0 +1,21 @@
+import ./request
+import ./roster
+
+fn points_for(fields: Str) -> Int {
+  listed = roster.parse("owner,tag,species,sex,color,markings\nAna,417,goat,,red,horns")
+  asked = request.parse("find 1 {fields}") else panic("it begins with find")
+  listed.animals[0].likelihood(asked.clues)
+}
+
+test points_for {
+  "species=goat"        => 2
+  "horns=yes color=red" => 4
+  "color=brown"         => 1
+  "sex=f"               => 0
+  "tag=none"            => 0
+  "tag=417"             => 6
+  "tag=4?7"             => 4
+  "tag=411"             => 3
+  "right1=7"            => 2
+  "right4=0"            => 1
+}
