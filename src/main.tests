@@ -207,6 +207,16 @@ test "one address gets only so many replies at once" {
   })
 }
 
+test "after its burst, an address gets 10 replies a second" {
+  with_server(() => {
+    for allowed in [50, 10, 10] {
+      // This takes a second, since some of them wait that long for a reply.
+      replies = tasks.map_index(60, i => ask("find 1", "handheld-{i}"))
+      expect replies.count(reply => not reply.is_empty()) == allowed
+    }
+  })
+}
+
 test "a newly listed twin ends a certain match at once, and is soon a candidate" {
   with_server(() => {
     expect ask("find 1 tag=[417]").starts_with("certain 1 fit=1")

@@ -20,9 +20,16 @@ def write_lists(count):
             file.write(f"{'ñ' * 90},{'8' * 15}{n:05},goat,{'fm'[n % 2]},{coat},{'horns;' * 30}\n")
 
 
-def handheld():
+def pad_lists(size):
+    """Adds blank lines until the file has this many bytes."""
+    with open("animals.csv", "ab") as file:
+        file.write(b"\n" * (size - file.tell()))
+
+
+def handheld(address="127.0.0.1"):
     client = socket.socket(socket.AF_INET, socket.SOCK_DGRAM)
     client.settimeout(30)
+    client.bind((address, 0))
     client.connect(ADDRESS)
     return client
 
@@ -62,6 +69,14 @@ def check_odd_datagrams():
         assert ask("find 1 sex=f") == ("possible", 5_000)
 
 
+def check_other_address():
+    """Another address still has its whole burst."""
+    with handheld("127.0.0.2") as client:
+        for _ in range(50):
+            client.send(b"find 1 species=cow")
+            assert client.recv(65535).startswith(b"unlisted 1 ")
+
+
 def check_flood():
     """A flood gets only so many replies, and then the server answers as usual."""
     with handheld() as client:
@@ -77,6 +92,7 @@ def check_flood():
         except socket.timeout:
             pass
         assert replies <= 50 + 10 * (time.monotonic() - start), replies
+    check_other_address()
     assert ask("find 1 sex=m") == ("possible", 5_000)
 
 
@@ -85,6 +101,12 @@ refused = subprocess.run(COMMAND, capture_output=True, timeout=30)
 assert refused.returncode == 2 and b"more than 10000" in refused.stderr, refused
 
 write_lists(10_000)
+pad_lists((4 << 20) + 1)
+refused = subprocess.run(COMMAND, capture_output=True, timeout=30)
+assert refused.returncode == 2 and b"--animals" in refused.stderr, refused
+
+write_lists(10_000)
+pad_lists(4 << 20)
 server = subprocess.Popen(COMMAND, stdout=subprocess.PIPE)
 try:
     assert server.stdout.readline().startswith(b"listening on ")
