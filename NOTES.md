@@ -6,8 +6,8 @@
 ## Rules that must always hold
 1. An animal is called a certain match only when no other listed animal fits.
 2. What the owner didn't list, or the volunteer couldn't see, never counts against an animal.
-3. A shortened reply says exactly how many candidates were left out.
-4. My animal isn't ruled out by mud on its tag, a digit that looks like another, or another name for its color.
+3. A shortened reply says exactly how many candidates were left out, and paging with `skip` reaches each one once.
+4. My animal isn't ruled out by mud on its tag, a digit that looks like another, a true `rightN` answer, or another name for its color.
 5. The check that I'm asked to make next is the one that best tells the candidates apart.
 6. No datagram stops the server, and every reply fits in one datagram.
 7. Whatever fits an all-digit tag listed with its leading zeros also fits it listed without them.
@@ -27,6 +27,7 @@
 - Candidates are ordered by what agrees: 2 points for a feature that's the same, 1 for one that's alike, and a tag counts once for each character read. An unknown feature neither adds nor takes away. Ties keep the file's order.
 - To score a check, each candidate in turn is taken to be the animal in the pen. The check gets 2 points for each candidate that this one's listed answer would rule out. If its answer isn't listed, the check gets 1 for each candidate whose answer is. Ties go to the easier check: species, color, sex, markings, and then the tag from its right.
 - A check is never asked for once it's been answered, or for a place beyond the longest of the candidates' tags. `right1` may be asked for even if none has a listed tag, since it shows whether there's a tag at all.
+- `tag=none` and `tag=?` count as answering every `rightN`.
 - `omitted` includes the candidates that `skip` passed over.
 - A reply shows up to 80 bytes of each cell, and up to 100 of the ignored fields.
 - A datagram that doesn't begin with `find` gets no reply. Nor does one from an address that has sent more than 10 a second, after a burst of 50.

@@ -69,7 +69,9 @@ The server only knows the animals that are listed.
 They go in one UTF-8 CSV file like [animals.csv](animals.csv), with a row for each animal and the
 columns `owner`, `tag`, `species`, `sex`, `color` and `markings`. Other columns are never sent. Give
 one whole tag, or `none`, and leave blank what isn't known. The file may have 10,000 animals and
-4 MiB, and the server takes up changes within a few seconds.
+4 MiB, and the server takes up changes within a few seconds. It's safest to rename a new file over the
+old one. A file that's written in place may be loaded half-written if its writer stalls, and a change
+that keeps both its size and its time isn't noticed.
 
 A marking may be denied, as in `no horns`. Commas and semicolons end a phrase of markings, and within
 a phrase `and`, `/`, `&` and `+` join parts. A phrase counts only if every part is understood, and no
@@ -79,18 +81,35 @@ not matched, and the cell's other phrases still count. So `white face and polled
 
 ## What's proved, and what's tested
 
-These are proved of the lists and the request as they were read:
+These are proved of the lists and the request as they were read.
+
+**Matching**
 - The candidates are exactly the animals that fit, and a match is certain only when no other fits.
 - Once a character of a tag has been read, a match is never certain for an animal whose tag is unknown.
 - An animal that fits would still fit if its owner had left features out, or the volunteer had made fewer observations.
+- The candidates are in order of their points, and a feature that the owner didn't list neither adds any nor takes any away. How many the other features get is only tested.
 - A reading never rules out the tag that it came from, however many characters were hidden or taken for their look-alikes. Nor does a color that the server's table calls similar rule out a coat.
+- A true `rightN` answer never rules the animal out, even where the list lost its leading zeros. Nor does seeing that it has no tag.
 - Whatever fits an all-digit tag listed with its leading zeros also fits it listed without them.
-- The candidates that are shown and the number left out add up to the number that fit.
-- Of the checks that the server considers, none that's untried scores higher than the one it chooses. [NOTES.md](NOTES.md) says how they're scored.
 
-It's also proved that reading a request never panics, whatever its bytes.
+**The next check**
+- No untried check scores higher than the one that's chosen, by the measure in [NOTES.md](NOTES.md), worked out from the rows alone. That leaves out one case: a place past every listed tag is never asked for, though it can score when a candidate's tag is unknown.
+- It's `none` only if no untried check, of any place or feature, would tell two candidates apart by what's listed.
 
-These are only tested: what the words in lists and requests are taken to mean, including which phrases
-of markings count, the order of the candidates, a reply's text and size, noticing that the file has
-changed, and the limit on a sender's pace. Which characters and colors look alike is a judgment, in
-src/tag.stet and src/coat.stet.
+**A reply's text**
+- Its first line has the lookup's verdict and the request's id. `fit` is the number of animals that fit, `shown` is the number of `row` lines, and `omitted` is the rest.
+- Its rows are the candidates after `skip`, in order and with no gaps, and there's at least one if any is left. No cell or ignored field can add a row.
+- A handheld that keeps skipping the rows that it has seen is shown each candidate once, as long as the lists and its observations stay the same.
+- If several animals fit, it asks for the check that was chosen for all of them, shown or not.
+
+It's also proved that every datagram the server sends has at most 1,200 bytes, errors included, and
+that reading a request never panics, whatever its bytes. The other proofs are about lookups that
+finish. Overflow and a lookup's time are checked as it runs, and a failure there ends only that request.
+
+These are only tested:
+- What the words in lists and requests are taken to mean, including which phrases of markings count.
+- Which characters and colors look alike. That's a judgment, in src/tag.stet and src/coat.stet, and the proofs take it as given. The tests have every pair and every everyday word.
+- How ties are broken, how a row's cells are worded, how many rows go in a reply, and the rest of a reply's text. The wording of most questions about markings isn't checked.
+- That the server looks in the lists that it has loaded, and sends the reply to the handheld that asked.
+- Noticing that the file has changed, which is what keeps a match from being certain until it's loaded.
+- That no datagram stops the server, and the limits on a sender's pace and on the file's size.
