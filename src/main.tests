@@ -290,6 +290,15 @@ test "while the file is broken, the old lists are used and nothing is certain" {
   })
 }
 
+test "a file that's cut off in its first line doesn't replace the lists" {
+  with_server(() => {
+    wait(3s)
+    write_file("animals.csv", "owner,ta")
+    wait(10s)
+    expect ask("find 1 tag=[417]").starts_with("possible 1 fit=1 shown=1 omitted=0\nstale ")
+  })
+}
+
 test "the server doesn't start without lists that it can read" {
   scenarios.run(main, autostart: false, files: [("broken.csv", "{three_animals}\"Dee")], () => {
     ended = run_command("--listen 127.0.0.1:8090 --animals {each("broken.csv", "missing.csv")}")
