@@ -46,3 +46,14 @@ expect parse("owner,tag,kind,sex,color,markings\nAna,,goat,f,,\n") fails csv.Rec
 }
 
 expect parse("{header}Ana,,goat\n") fails csv.ParseError { line: 2, .. }
+
+test "a file is read only if it has every column, whether or not it has a row" {
+  columns = ["owner", "tag", "species", "sex", "color", "markings"].filter(_ => each(true, false))
+  row = each("", columns.map(_ => "").join(","), columns.map(_ => "?").join(","))
+  text = "{columns.join(",")}\n{row}"
+  if columns.size == 6 {
+    expect parse(text).animals.size == if row.has('?') { 1 } else { 0 }
+  } else {
+    expect parse(text) fails csv.RecordError { .. }
+  }
+}
