@@ -31,6 +31,13 @@ pub fn parse(text: Str) -> Roster {
   var reader = csv.named_reader(text, ',')
   reader.rename_columns(name => name.trim().lower_ascii())
 
+  // `decode` only checks this if there's a row, and a file of one garbled line isn't an empty list.
+  for column in csv.column_names<Cells>() {
+    if not reader.names.has(column) {
+      fail csv.RecordError { column, line: reader.line, message: "this column is missing" }
+    }
+  }
+
   var roster = Roster {}
   while reader.next() {
     if reader.row.all(cell => cell.is_blank()) { continue }
