@@ -162,6 +162,12 @@ test "an animal with no tag may have lost it" {
   })
 }
 
+test "an animal that has lost its tag isn't ruled out for having no third character" {
+  with_rows(["Ana,147,,,,", "Ben,847,,,,", "Cho,none,,,,"], () => {
+    expect ask("find 1 tag=none right3=short").starts_with("possible 1 fit=3 ")
+  })
+}
+
 test "answering each next check leads to a certain match" {
   with_server(() => {
     expect ask("find 1 tag=41").contains("\nnext color Is its coat black,")
