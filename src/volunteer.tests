@@ -3,6 +3,7 @@
 import ./reply
 import ./request
 import ./roster
+import ./tag { Place }
 
 // There are few of each, so that animals often resemble each other.
 table Digit | printed: Str | misread: Str {
@@ -117,6 +118,21 @@ test "a volunteer who makes each check never loses the animal, or is made certai
     if field == "none" { return }
     expect not fields.contains(" {field}=")
     fields.add(" {field}={penned.observe(field)}")
+  }
+}
+
+test "however a volunteer says that there's no tag, every animal may have lost one" (
+  herd: Herd,
+  place: Place,
+) {
+  listed = roster.parse(header + herd.map(resident => resident.row()).join(""))
+  for no_tag in ["tag=none", "tag=no", "right1=short", "right1=none", "right3=none"] {
+    if no_tag.starts_with("right{place}=") { continue }  // A field can't be given twice.
+    for answer in ["right{place}=short", "right{place}=none", "right{place}=?"] {
+      for fields in ["{no_tag} {answer}", "{answer} {no_tag}"] {
+        expect ask(listed, "find 1 {fields}").contains(" fit={herd.size} ")
+      }
+    }
   }
 }
 
