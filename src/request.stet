@@ -64,6 +64,11 @@ fn Request.add_fields(edit self, fields: [Str]) fails Problem {
       @ignored.push(field)
     }
   }
+
+  // With no tag in the ear, `short` says nothing about the one that the animal may have lost.
+  if @clues.has(:no_tag) and not @clues.any(clue => clue.reads_a_character()) {
+    @clues.retain(clue => clue is not :tag_character(_, none))
+  }
 }
 
 fn cannot_tell(value: Str) -> Bool { value is "?" | "unknown" }
