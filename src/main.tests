@@ -168,6 +168,12 @@ test "an animal that has lost its tag isn't ruled out for having no third charac
   })
 }
 
+test "a volunteer who has read part of a tag isn't told to give up on the rest" {
+  with_rows(["Ana,47,,,,", "Ben,41,,,,"], () => {
+    expect ask("find 1 tag=4 {each("right3=none", "tag=?")}").contains("\nnext right1 ")
+  })
+}
+
 test "answering each next check leads to a certain match" {
   with_server(() => {
     expect ask("find 1 tag=41").contains("\nnext color Is its coat black,")
