@@ -23,6 +23,29 @@ test "a check has been tried once it's answered, even with a question mark" {
   expect request(each("tag=none", "tag=?", "right2=none")).tried == next_check.tag_checks(20)
 }
 
+test "once a character is read, no place counts as tried unless it was answered" {
+  (read_it, read_at) = each(("tag=4", 0), ("tag=[4?7]", 0), ("right2=7", 2))
+  for (other, other_at) in [
+    ("tag=?", 0),
+    ("tag=unknown", 0),
+    ("tag=none", 0),
+    ("tag=no", 0),
+    ("right1=short", 1),
+    ("right1=none", 1),
+    ("right3=short", 3),
+    ("right3=none", 3),
+    ("right3=?", 3),
+  ] {
+    for fields in ["{read_it} {other}", "{other} {read_it}"] {
+      tried = request(fields).tried
+      for place in 1..=20 {
+        is_answered = place == read_at or place == other_at
+        expect (fields, place, tried.has(:tag_character(place))) == (fields, place, is_answered)
+      }
+    }
+  }
+}
+
 test "each check can be answered by the field that it names" (asked: Check) {
   expect request("{asked.field()}=?").tried == [asked]
 }
