@@ -27,7 +27,7 @@
 - Candidates are ordered by what agrees: 2 points for a feature that's the same, 1 for one that's alike, and a tag counts once for each character read. An unknown feature neither adds nor takes away. Ties keep the file's order.
 - To score a check, each candidate in turn is taken to be the animal in the pen. The check gets 2 points for each candidate that this one's listed answer would rule out. If its answer isn't listed, the check gets 1 for each candidate whose answer is. Ties go to the easier check: species, color, sex, markings, and then the tag from its right.
 - A check is never asked for once it's been answered, or for a place beyond the longest of the candidates' tags. `right1` may be asked for even if none has a listed tag, since it shows whether there's a tag at all.
-- `tag=none` and `tag=?` count as answering every `rightN`.
+- `rightN=none` and `right1=short` say that there's no tag, as `tag=none` does. Those and `tag=?` count as answering every `rightN`, unless a character has been read.
 - `omitted` includes the candidates that `skip` passed over.
 - A reply shows up to 80 bytes of each cell, and up to 100 of the ignored fields.
 - A datagram that doesn't begin with `find` gets no reply. Nor does one from an address that has sent more than 10 a second, after a burst of 50.

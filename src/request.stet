@@ -49,7 +49,7 @@ pub fn parse(datagram: [u8]) -> Request? fails Refusal {
 }
 
 fn Request.add_fields(edit self, fields: [Str]) fails Problem {
-  var names = Set<Text>()
+  var names = Set<Text>(), is_tag_unreadable = false
   for field in fields {
     lowered = field.lower_ascii()
     (name, some(value)) = lowered.cut('=') else fail :bad_field
@@ -60,14 +60,23 @@ fn Request.add_fields(edit self, fields: [Str]) fails Problem {
     if value.is_empty() { continue }
     if name == "skip" {
       @skip = parse_count(value) else fail :bad_skip
+    } else if name == "tag" and cannot_tell(value) {
+      is_tag_unreadable = true
     } else if not @add_observation(name, value) {
       @ignored.push(field)
     }
   }
 
+  if @clues.any(clue => clue.reads_a_character()) { return }
+
   // With no tag in the ear, `short` says nothing about the one that the animal may have lost.
-  if @clues.has(:no_tag) and not @clues.any(clue => clue.reads_a_character()) {
-    @clues.retain(clue => clue is not :tag_character(_, none))
+  is_tag_missing = @clues.has(:no_tag)
+  if is_tag_missing { @clues.retain(clue => clue is not :tag_character(_, none)) }
+
+  // There's no character to ask for.
+  if is_tag_missing or is_tag_unreadable {
+    @tried =
+      @tried.filter(each => each is not :tag_character(_)) + next_check.tag_checks(tag.max_size)
   }
 }
 
@@ -75,10 +84,8 @@ fn cannot_tell(value: Str) -> Bool { value is "?" | "unknown" }
 
 // Returns false if the value isn't understood.
 fn Request.add_tag(edit self, value: Str) -> Bool {
-  is_missing = value is "none" | "no"
-  if is_missing { @clues.push(:no_tag) }
-  if is_missing or cannot_tell(value) {
-    @tried.append(next_check.tag_checks(tag.max_size))  // There's no character to ask for.
+  if value is "none" | "no" {
+    @clues.push(:no_tag)
   } else {
     @clues.push(:tag(tag.parse_reading(value) else return false))
   }
@@ -90,10 +97,6 @@ fn Request.add_tag(edit self, value: Str) -> Bool {
 fn Request.add_observation(edit self, name: Str, value: Str) -> Bool {
   if name == "tag" { return @add_tag(value) }
   asked = parse_check(name) else return false
-  if asked is :tag_character(place) and (value == "none" or (place == 1 and value == "short")) {
-    return @add_tag("none")
-  }
-
   if not cannot_tell(value) { @clues.push(parse_answer(asked, value) else return false) }
   @tried.push(asked)
   true
@@ -121,6 +124,7 @@ fn parse_answer(asked: Check, value: Str) -> Clue? {
     :color => :coat(try coat.parse(value))
     :sex => :sex(try words.parse_sex(value))
     :marking(which) => :marking(which, try words.parse_yes_or_no(value))
+    :tag_character(place) if value == "none" or (place == 1 and value == "short") => :no_tag
     :tag_character(place) if value == "short" => :tag_character(place, none)
     :tag_character(place) if value.size == 1 => :tag_character(place, try tag.canonical(value[0]))
     :tag_character(_) => none
