@@ -133,6 +133,12 @@ test "a misread zero that the list lost doesn't make another animal certain" {
   })
 }
 
+test "mud on a dash doesn't rule one animal out and make another certain" {
+  with_rows(["Ana,12-38,,,,", "Ben,12538,,,,"], () => {
+    expect ask("find 1 tag=[12?38]").starts_with("possible 1 fit=2 ")
+  })
+}
+
 test "a listed tag with a letter in it has lost no zeros" {
   with_rows(["Ana,K7,goat,f,tan,"], () => {
     expect ask("find 1 tag=[8K7]") == "unlisted 1 fit=0 shown=0 omitted=0\n"
