@@ -42,6 +42,19 @@ test "case, dashes, O and I make no difference" {
   expect compare(each("[0r1256]", "[OR-I2-56]"), "or12-56") == :exact
 }
 
+test "mud may hide anything that's printed on a tag, or a space" {
+  printed = each("#k7", "k#7", "12-38", "4 k7", "k--7", "k7-", "a1-2-3")
+  muddy = printed.char_list().map(c => "{each(c, '?', '*')}").join("").replace(" ", "")
+  if muddy.bytes.any(byte => byte.is_digit() or byte.is_letter()) {
+    expect (muddy, compare("[{muddy}]", printed)) == (muddy, :exact)
+  }
+}
+
+test "a hidden character needs something on the tag to stand for" {
+  expect compare(each("[k?2-38]", "[k2-3?8]", "[?k2-38]", "[k2-38?]", "[k2538]"), "k2-38")
+    == :different
+}
+
 test "a listed number may have lost its leading zeros" {
   expect compare(each("[0047]", "047", "[??47]", "[00"), "47") == :close
   expect compare("[0k7]", "k7") == :different
