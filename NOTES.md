@@ -19,7 +19,7 @@
 - A marking is unknown if the phrases that count don't mention it, or give it both ways.
 - A part of a phrase isn't understood if it's empty, or names a marking that has no field. So nothing in `black, brown, and white face` is matched. Only the word `no` begins a denial, so `polled and brand` and `notch and brand` both count.
 - An animal that's seen with no tag may have lost it, so that rules nothing out, and nor does `short` then, unless a character has been read. One on which a character has been read isn't one that was listed with `none`.
-- Case, `-` and `#` make no difference in a tag, O is 0, and I is 1.
+- Case, `-` and `#` make no difference in a tag, O is 0, and I is 1. But where the listed tag has a dash, a space or a `#`, one or more `?` may stand for it.
 - A listed number may have lost its leading zeros, and those may be misread like any others. So 47 fits `tag=[0047]`, `tag=[847]` and `right3=0`, with `alike=tag`, but not `right3=8`. A listed tag with a letter in it, other than O or I, has lost no zeros.
 - A reading with no readable character is ignored, and so is one of more than three letters and no digit, such as `muddy`.
 - Two coats fit if any color of one is, or may be called, a color of the other.

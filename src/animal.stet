@@ -93,7 +93,7 @@ pub fn Animal.fit(self, clue: Clue) -> Fit {
   // But a character that was read clean rules out a tag that has another in that place. Unless it's
   // a zero, it also rules out one that's too short.
   claim if clue is :tag_character(place, seen) and @tag is some(:tagged(listed)) {
-    match listed.reversed().get(place - 1) {
+    match listed.characters.reversed().get(place - 1) {
       some(character) => result == if seen == character { :same } else { :differs }
       none => seen is none or seen == '0' or result is :differs
     }
@@ -180,7 +180,8 @@ spec fn Animal.may_wear(self, printed: Tag) -> Bool {
 // answer is `short`, or none here, past the start of the printed tag.
 pub proof fn a_true_character_rules_nothing_out(animal: Animal, printed: Tag, place: Place) {
   require animal.may_wear(printed)
-  claim animal.fit(:tag_character(place, printed.reversed().get(place - 1))) is not :differs
+  claim animal.fit(:tag_character(place, printed.characters.reversed().get(place - 1)))
+    is not :differs
 }
 
 // Nor does a muddy reading, even if the list has lost zeros as well.

@@ -38,7 +38,7 @@ pub fn tag_checks(last: Place) -> List<Check> {
 // The first place never is, since it also shows whether there's a tag at all.
 spec fn is_past_every_tag(option: Check, candidates: [Animal]) -> Bool {
   option is :tag_character(place) and place > 1 and every animal in candidates {
-    if animal.tag is some(:tagged(listed)) { place > listed.size }
+    if animal.tag is some(:tagged(listed)) { place > listed.characters.size }
   }
 }
 
@@ -54,7 +54,9 @@ fn possible_checks(candidates: [Animal]) -> List<Check> {
       is_past_every_tag(:tag_character(place), candidates[..at]) == (place > longest_tag)
     }
 
-    if animal.tag is some(:tagged(listed)) { longest_tag = max(longest_tag, listed.size) }
+    if animal.tag is some(:tagged(listed)) {
+      longest_tag = max(longest_tag, listed.characters.size)
+    }
   }
 
   at_a_glance: List<Check> = [:species, :color, :sex]
@@ -120,15 +122,15 @@ spec fn rules_out(option: Check, penned: Animal, other: Animal) -> Bool {
     :sex => penned.sex != other.sex
     :marking(which) => penned.markings.get(which) != other.markings.get(which)
     :tag_character(place) => penned.tag is some(:tagged(worn))
-      and not could_show(other.tag, place, worn.reversed().get(place - 1))
+      and not could_show(other.tag, place, worn.characters.reversed().get(place - 1))
   }
 }
 
 // Past its start, a tag shows nothing, or a zero if it's a number.
 spec fn could_show(listing: Listing?, place: Place, seen: u8?) -> Bool {
   some(:tagged(listed)) = listing else return seen is none
-  if place <= listed.size { return seen == listed.reversed()[place - 1] }
-  seen is none or (seen == '0' and listed.all(character => character is '0'..='9'))
+  if place <= listed.characters.size { return seen == listed.characters.reversed()[place - 1] }
+  seen is none or (seen == '0' and listed.characters.all(character => character is '0'..='9'))
 }
 
 spec fn tells_none_apart(option: Check, candidates: [Animal]) -> Bool {

@@ -2,8 +2,14 @@
 
 pub const max_size = 20  // An official tag has up to 15 digits.
 
-// Its digits and capital letters, as `canonical` gives them.
-pub type Tag = List<u8> where 1 <= it.size <= max_size
+// Digits and capital letters, as `canonical` gives them.
+pub type Characters = List<u8> where 1 <= it.size <= max_size
+
+pub data Tag {
+  characters: Characters,
+  // Whether a dash, a space or a # comes after its first n characters.
+  has_separator: [Bool; max_size + 1],
+}
 
 // What an owner says about an animal's tag.
 pub type Listing = untagged | tagged(Tag)
@@ -13,11 +19,13 @@ pub type Listing = untagged | tagged(Tag)
 pub type Place = Int where 1 <= it <= max_size
 
 // Returns none if the tag is too short to have that place.
-pub fn character_at(tag: Tag, place: Place) -> u8? { tag.get(tag.size - place) }
+pub fn character_at(tag: Tag, place: Place) -> u8? {
+  tag.characters.get(tag.characters.size - place)
+}
 
 pub type Symbol =
   | character(u8)  // one that was read, perhaps as another that looks like it
-  | hidden         // one that couldn't be read
+  | hidden         // one that couldn't be read, which may really be a separator
   | gap            // any number that couldn't be read, or none
 
 // Covers a tag from edge to edge, so a fragment has a gap on each side.
@@ -38,12 +46,17 @@ pub fn canonical(byte: u8) -> u8? {
 pub fn parse_listing(text: Str) -> Listing? {
   if text is "none" | "no tag" | "untagged" { return :untagged }
   if not text.words().all(word => word.bytes.any(byte => byte.is_digit())) { return none }
-  var characters = List<u8>()
+  var characters = List<u8>(), has_separator = [false; max_size + 1]
   for byte in text.bytes {
-    if byte is not ' ' | '-' | '#' { characters.push(try canonical(byte)) }
+    if characters.size > max_size { return none }
+    if byte is ' ' | '-' | '#' {
+      has_separator[characters.size] = true
+    } else {
+      characters.push(try canonical(byte))
+    }
   }
 
-  :tagged(try Tag.of(characters))
+  :tagged(Tag { characters: try Characters.of(characters), has_separator })
 }
 
 // Reads a volunteer's text, such as "4?7*2". It may lie anywhere on the tag, unless a bracket says
@@ -103,7 +116,7 @@ pub fn is_close(reading: [Symbol], tag: Tag) -> Bool {
   matches(reading, tag, Allowance { look_alikes: true, leading_zeros: is_number(tag) })
 }
 
-pub fn is_number(tag: Tag) -> Bool { tag.all(character => character.is_digit()) }
+pub fn is_number(tag: Tag) -> Bool { tag.characters.all(character => character.is_digit()) }
 
 fn Symbol.can_stand_for(self, character: u8, allowance: Allowance) -> Bool {
   match self {
@@ -117,68 +130,86 @@ fn Symbol.can_precede_tag(self, allowance: Allowance) -> Bool {
   self is :gap or (allowance.leading_zeros and @can_stand_for('0', allowance))
 }
 
+// Nobody can tell that there's only a dash under the mud.
+fn Symbol.can_hide_separator(self, tag: Tag, after: Size) -> Bool {
+  require after <= max_size
+
+  self is :hidden and tag.has_separator[after]
+}
+
 // Whether the reading's first `symbols` can stand for the tag's first `characters`.
 spec fn spells(
   reading: [Symbol],
   symbols: Int,
-  tag: [u8],
+  tag: Tag,
   characters: Int,
   allowance: Allowance,
 ) -> Bool {
   decreases symbols + characters
 
-  if not (0 <= characters <= tag.size) { return false }
+  if not (0 <= characters <= tag.characters.size) { return false }
   last = reading.get(symbols - 1) else return characters == 0
+  if last is :hidden
+      and tag.has_separator[characters]
+      and spells(reading, symbols - 1, tag, characters, allowance) {
+    return true
+  }
+
   if characters == 0 {
     last.can_precede_tag(allowance) and spells(reading, symbols - 1, tag, 0, allowance)
   } else if last is :gap {
     spells(reading, symbols - 1, tag, characters, allowance)
       or spells(reading, symbols, tag, characters - 1, allowance)
   } else {
-    last.can_stand_for(tag[characters - 1], allowance)
+    last.can_stand_for(tag.characters[characters - 1], allowance)
       and spells(reading, symbols - 1, tag, characters - 1, allowance)
   }
 }
 
 // Never backtracks, so a reading that's full of gaps takes no longer than any other.
 fn matches(reading: [Symbol], tag: Tag, allowance: Allowance) -> Bool {
-  claim result == spells(reading, reading.size, tag, tag.size, allowance)
+  claim result == spells(reading, reading.size, tag, tag.characters.size, allowance)
 
   // covers[n] says whether the symbols so far can stand for the tag's first n characters.
   var covers = [false; max_size + 1]
   covers[0] = true
   for at, symbol in reading {
-    invariant every k in 0..=tag.size { covers[k] == spells(reading, at, tag, k, allowance) }
+    invariant every k in 0..=tag.characters.size {
+      covers[k] == spells(reading, at, tag, k, allowance)
+    }
 
     var next = [false; max_size + 1]
-    next[0] = covers[0] and symbol.can_precede_tag(allowance)
-    for n, character in tag {
+    next[0] = covers[0] and (symbol.can_precede_tag(allowance) or symbol.can_hide_separator(tag, 0))
+    for n, character in tag.characters {
       invariant every k in 0..=n { next[k] == spells(reading, at + 1, tag, k, allowance) }
 
       next[n + 1] = if symbol is :gap {
         covers[n + 1] or next[n]
       } else {
-        covers[n] and symbol.can_stand_for(character, allowance)
+        (covers[n] and symbol.can_stand_for(character, allowance))
+          or (covers[n + 1] and symbol.can_hide_separator(tag, n + 1))
       }
     }
 
     covers = next
   }
 
-  covers[tag.size]
+  covers[tag.characters.size]
 }
 
 // Whether mud and misreading could have turned the tag into this reading. Each symbol stands for
 // the characters between two `edges`.
-pub spec fn is_smudged(tag: [u8], reading: [Symbol], edges: [Int]) -> Bool {
+pub spec fn is_smudged(tag: Tag, reading: [Symbol], edges: [Int]) -> Bool {
   edges.size == reading.size + 1
     and edges[0] == 0
-    and edges[reading.size] == tag.size
+    and edges[reading.size] == tag.characters.size
     and every i, symbol in reading {
-      0 <= edges[i] <= edges[i + 1] <= tag.size and match symbol {
+      0 <= edges[i] <= edges[i + 1] <= tag.characters.size and match symbol {
         :gap => true
-        :hidden => edges[i + 1] == edges[i] + 1
-        :character(seen) => edges[i + 1] == edges[i] + 1 and looks_like(seen, tag[edges[i]])
+        :hidden =>
+          edges[i + 1] == edges[i] + 1 or (edges[i + 1] == edges[i] and tag.has_separator[edges[i]])
+        :character(seen) =>
+          edges[i + 1] == edges[i] + 1 and looks_like(seen, tag.characters[edges[i]])
       }
     }
 }
@@ -187,8 +218,11 @@ pub proof fn mud_never_hides_a_tag(tag: Tag, reading: Reading, edges: [Int]) {
   require is_smudged(tag, reading, edges)
   claim is_close(reading, tag)
 
-  smudge_spells(tag, reading, edges, reading.size, tag.size, Allowance { look_alikes: true })
-  smudge_spells(tag, reading, edges, reading.size, tag.size, Allowance {
+  smudge_spells(tag, reading, edges, reading.size, tag.characters.size, Allowance {
+    look_alikes: true,
+  })
+
+  smudge_spells(tag, reading, edges, reading.size, tag.characters.size, Allowance {
     look_alikes: true,
     leading_zeros: true,
   })
@@ -196,7 +230,7 @@ pub proof fn mud_never_hides_a_tag(tag: Tag, reading: Reading, edges: [Int]) {
 
 // The first `symbols` spell the tag up to their edge, or to anywhere within a gap that ends them.
 proof fn smudge_spells(
-  tag: [u8],
+  tag: Tag,
   reading: [Symbol],
   edges: [Int],
   symbols: Int,
@@ -220,27 +254,38 @@ proof fn smudge_spells(
 
 // Whether `full` is a number, and `short` is what's left of it without some of its leading zeros.
 pub spec fn has_lost_zeros(short: Tag, full: Tag) -> Bool {
-  lost = full.size - short.size
-  full.all(character => character is '0'..='9')
+  lost = full.characters.size - short.characters.size
+  full.characters.all(character => character is '0'..='9')
     and lost >= 0
-    and short[..] == full[lost..]
-    and every i in 0..lost { full[i] == '0' }
+    and short.characters[..] == full.characters[lost..]
+    and every i in 0..lost { full.characters[i] == '0' }
+    and every n in 1..=short.characters.size {
+      short.has_separator[n] == full.has_separator[lost + n]
+    }
 }
 
 pub proof fn lost_zeros_never_hide_a_tag(short: Tag, full: Tag, reading: Reading) {
   require has_lost_zeros(short, full)
   claim if is_close(reading, full) { is_close(reading, short) }
 
-  short_tag_spells(short, full, reading, reading.size, full.size)
+  short_tag_spells(short, full, reading, reading.size, full.characters.size)
 }
 
 // Symbols that spell the start of the full tag also spell as much of it as the short one has.
 proof fn short_tag_spells(short: Tag, full: Tag, reading: [Symbol], symbols: Int, characters: Int) {
-  require has_lost_zeros(short, full), 0 <= symbols <= reading.size, 0 <= characters <= full.size
+  require has_lost_zeros(short, full),
+    0 <= symbols <= reading.size,
+    0 <= characters <= full.characters.size
 
   spec allowance = Allowance { look_alikes: true, leading_zeros: true }
   claim if spells(reading, symbols, full, characters, allowance) {
-    spells(reading, symbols, short, max(characters - (full.size - short.size), 0), allowance)
+    spells(
+      reading,
+      symbols,
+      short,
+      max(characters - (full.characters.size - short.characters.size), 0),
+      allowance,
+    )
   }
 
   decreases symbols + characters

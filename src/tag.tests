@@ -74,7 +74,10 @@ test "an owner's doubts and remarks aren't a tag" {
     is none
 }
 
-expect parse_listing("840 003 123") == parse_listing("#840003123")
+test "a space or a # isn't one of a tag's characters" {
+  expect parse_listing(each("840 003 123", "#840003123")) is some(:tagged(tag))
+    and tag.characters[..] == "840003123".bytes
+}
 
 test "an owner can say that there's no tag" {
   expect parse_listing(each("none", "no tag", "untagged")) == :untagged
