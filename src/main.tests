@@ -139,6 +139,14 @@ test "mud on a dash doesn't rule one animal out and make another certain" {
   })
 }
 
+test "a volunteer who has to count past a dash is told to leave it out" {
+  with_rows(["Ana,CA12-0038,,,,", "Ben,CA22-0038,,,,"], () => {
+    question = ask("find 1 tag=0038").lines()[1]
+    expect question.starts_with("next right6 ") and question.contains("only letters and digits")
+    expect ask("find 1 tag=0038 right6=1").contains(" fit=1 shown=1 omitted=0\nrow 2 | Ana")
+  })
+}
+
 test "a listed tag with a letter in it has lost no zeros" {
   with_rows(["Ana,K7,goat,f,tan,"], () => {
     expect ask("find 1 tag=[8K7]") == "unlisted 1 fit=0 shown=0 omitted=0\n"
