@@ -121,6 +121,22 @@ test "a volunteer who makes each check never loses the animal, or is made certai
   }
 }
 
+test "a volunteer who counts just as the question says is made certain of the right tag" {
+  printed = each("CA12-0038", "840 003 123", "K#47", "4-7-", "1-2-3")
+  at = each(0..printed.size)
+  if not printed[at].is_digit() { return }
+  listed = roster.parse("{header}Ana,{printed},,,,\nBen,{printed[..at]}5{printed[at + 1..]},,,,\n")
+  question = ask(listed, "find 1").lines()[1]
+  field = question.words().list()[1]
+  place = field.trim_prefix("right").to_int() else panic("only the tags differ")
+
+  skips_separators = question.contains("Count only letters and digits.")
+  counted =
+    printed.bytes.filter(byte => byte.is_letter() or byte.is_digit() or not skips_separators)
+  expect ask(listed, "find 1 {field}={Char(counted[counted.size - place])}")
+    .starts_with("certain 1 fit=1 shown=1 omitted=0\nrow 2 | Ana")
+}
+
 test "however a volunteer says that there's no tag, every animal may have lost one" (
   herd: Herd,
   place: Place,
