@@ -17,7 +17,7 @@ In bash, with the sample lists above:
     $ ask() { echo "$1" >&3; dd bs=1200 count=1 status=none <&3; }
     $ ask 'find 1 tag=41? species=cow color=chestnut'
     possible 1 fit=3 shown=3 omitted=0
-    next right1 Wipe the tag clean. What is character 1 from the right?
+    next right1 Wipe the tag clean. What is character 1 from the right? Count only letters and digits. Say short if it has fewer, or none if there's no tag.
     row 2 | Ana Ruiz | 417 | cattle | cow | red | white face, horns
     row 3 | Ana Ruiz | 411 | cattle | heifer | dark red | white face
     row 5 | Ben Okafor | 2477 | cattle | cow | brown | polled | alike=tag,color
@@ -34,7 +34,7 @@ that's been seen each time, and send it again if no reply comes. Every field is 
 | Field | Value |
 |-|-|
 | `tag` | What can be read, anywhere on the tag. `?` is one unreadable character, `*` is any number, and `[` and `]` are the tag's edges: `47`, `4?7`, `[4*7`, `[417]`. It may be given several times. `none` means that the animal has no tag. |
-| `right1` to `right20` | One character, counted from the right, that was read for sure. `short` means that the tag doesn't have that many. |
+| `right1` to `right20` | One character that was read for sure, counting only letters and digits from the right. `short` means that the tag doesn't have that many, and `none` that there's no tag. |
 | `species` | `cattle`, `sheep`, `goat`, or a word such as `calf` or `ewe` |
 | `sex` | `female`, `male`, `f`, `m`, or a word such as `heifer` or `wether` |
 | `color` | One or more everyday names, as in `dark-red/white` or `chestnut` |

@@ -15,6 +15,9 @@ const three_animals = """
 
 const sample_lists: Str = embed "../animals.csv"
 
+const counting_advice =
+  "Count only letters and digits. Say short if it has fewer, or none if there's no tag."
+
 fn with_server(scenario: fn()) { with_lists(three_animals, scenario) }
 
 fn with_rows(rows: [Text], scenario: fn()) {
@@ -74,7 +77,7 @@ test "half of a phrase doesn't rule one ewe out and make another certain" {
   with_rows(["Ana,417,sheep,f,white,{face}", "Ben,411,sheep,f,white,"], () => {
     expect ask("find 1 tag=41? white-face=no").lines() == [
       "possible 1 fit=2 shown=2 omitted=0",
-      "next right1 Wipe the tag clean. What is character 1 from the right?",
+      "next right1 Wipe the tag clean. What is character 1 from the right? {counting_advice}",
       "row 2 | Ana | 417 | sheep | f | white | {face} | unknown=white-face",
       "row 3 | Ben | 411 | sheep | f | white | ? | unknown=white-face",
     ]
@@ -119,7 +122,7 @@ test "a misread zero that the list lost doesn't make another animal certain" {
   with_rows(["Ana,47,cattle,f,red,", "Ben,847,cattle,f,red,"], () => {
     expect ask("find 1 tag=[847]").lines() == [
       "possible 1 fit=2 shown=2 omitted=0",
-      "next right3 Wipe the tag clean. What is character 3 from the right?",
+      "next right3 Wipe the tag clean. What is character 3 from the right? {counting_advice}",
       "row 3 | Ben | 847 | cattle | f | red | ?",
       "row 2 | Ana | 47 | cattle | f | red | ? | alike=tag",
     ]

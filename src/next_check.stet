@@ -17,13 +17,17 @@ pub fn Check.field(self) -> Text {
   }
 }
 
+const how_to_count =
+  "Count only letters and digits. Say short if it has fewer, or none if there's no tag."
+
 pub fn Check.question(self) -> Text {
   match self {
     :species => "Is it cattle, sheep or goat?"
     :color => "Is its coat black, gray, white, tan, red or brown?"
     :sex => "Is it female or male?"
     :marking(which) => which.question
-    :tag_character(place) => "Wipe the tag clean. What is character {place} from the right?"
+    :tag_character(place) =>
+      "Wipe the tag clean. What is character {place} from the right? {how_to_count}"
   }
 }
 

@@ -122,7 +122,7 @@ fn compose(animals: [Animal], is_current: Bool, request: Request) -> Reply {
 }
 
 fn next_line(candidates: [Animal], request: Request) -> Text {
-  claim result.size <= 80 and is_line(result) and result.starts_with("next ")
+  claim result.size <= 155 and is_line(result) and result.starts_with("next ")
   claim asks_for(result, next_check.choose(candidates, request.tried))
 
   best = next_check.choose(candidates, request.tried)
