@@ -70,8 +70,9 @@ They go in one UTF-8 CSV file like [animals.csv](animals.csv), with a row for ea
 columns `owner`, `tag`, `species`, `sex`, `color` and `markings`. Other columns are never sent. Give
 one whole tag, or `none`, and leave blank what isn't known. The file may have 10,000 animals and
 4 MiB, and the server takes up changes within a few seconds. It's safest to rename a new file over the
-old one. A file that's written in place may be loaded half-written if its writer stalls, and a change
-that keeps both its size and its time isn't noticed.
+old one. A file that's written in place may be loaded half-written if its writer stalls, and a match
+can then be wrongly certain. After a change that keeps both its size and its time, replies say `stale`
+until the file is saved again or the server gets SIGHUP.
 
 A marking may be denied, as in `no horns`. Commas and semicolons end a phrase of markings, and within
 a phrase `and`, `/`, `&` and `+` join parts. A phrase counts only if every part is understood, and no
