@@ -2,6 +2,7 @@
 """Runs the built server on real sockets, with the largest lists and requests that it allows."""
 import os
 import re
+import select
 import socket
 import subprocess
 import time
@@ -96,6 +97,19 @@ def check_flood():
     assert ask("find 1 sex=m") == ("possible", 5_000)
 
 
+def check_busy_neighbor(address, request):
+    """Another handheld doesn't have to wait until this one's whole burst has been answered."""
+    with handheld(address) as busy:
+        for _ in range(50):
+            busy.send(request.encode())
+        assert ask("find 1 right1=4 right2=3 right3=2 right4=1") == ("certain", 1)
+        went_first = 0
+        while select.select([busy], [], [], 0)[0]:
+            busy.recv(65535)
+            went_first += 1
+        assert went_first < 25, (request[:50], went_first)
+
+
 write_lists(10_001)
 refused = subprocess.run(COMMAND, capture_output=True, timeout=30)
 assert refused.returncode == 2 and b"more than 10000" in refused.stderr, refused
@@ -113,6 +127,7 @@ try:
     check_lookups()
     check_odd_datagrams()
     check_flood()
+    check_busy_neighbor("127.0.0.3", "find 1 tag=8".ljust(100, "*"))
     server.terminate()
     assert server.wait(10) == 0
 finally:
