@@ -11,6 +11,14 @@ ADDRESS = ("127.0.0.1", int(os.environ["PORT"]))
 COMMAND = [os.environ["PROGRAM"], "--listen", "%s:%d" % ADDRESS, "--animals", "animals.csv"]
 COLORS = ["black", "gray", "white", "tan", "red", "brown"]
 
+# Their time goes on choosing a check, on many clues, on gaps and on lost zeros.
+COSTLY_REQUESTS = [
+    "find 1",
+    "find 1" + " tag=8" * 15,
+    "find 1 tag=8".ljust(100, "*"),
+    "find 1 tag=".ljust(512, "9"),
+]
+
 
 def write_lists(count):
     """Gives each animal a tag of 20 digits. 10,000 of them come to nearly 4 MiB."""
@@ -127,7 +135,8 @@ try:
     check_lookups()
     check_odd_datagrams()
     check_flood()
-    check_busy_neighbor("127.0.0.3", "find 1 tag=8".ljust(100, "*"))
+    for n, request in enumerate(COSTLY_REQUESTS):
+        check_busy_neighbor(f"127.0.0.{3 + n}", request)
     server.terminate()
     assert server.wait(10) == 0
 finally:
