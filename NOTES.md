@@ -31,4 +31,5 @@
 - `omitted` includes the candidates that `skip` passed over.
 - A reply shows up to 80 bytes of each cell, and up to 100 of the ignored fields.
 - A datagram that doesn't begin with `find` gets no reply. Nor does one from an address that has sent more than 10 a second, after a burst of 50.
+- Each address has one lookup running at a time, and the server has up to 8. A request that waits over 10 seconds for either gets no reply.
 - A file that can't be read, lacks one of the six columns or has two columns of the same name stops the server from starting, with exit code 2. If it breaks later, the last good lists stay in use.

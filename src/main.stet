@@ -4,11 +4,13 @@
 // handheld that hears no reply just sends its request again.
 
 import cli
+import cores
 import error
 import net
 import serving
 import tasks
 import server/rate
+import server/slots
 import ./lists { Lists }
 import ./reply
 import ./request
@@ -17,8 +19,11 @@ import ./request
 const max_datagram_size = 65_535
 
 // A reply is larger than its request, and a sender can be forged. This limits how much any one
-// address can be sent, and how much of the server's time a stuck handheld can take.
+// address can be sent.
 const lookups = rate.Rate { name: "lookups", n: 10, per: 1s, burst: 50 }
+
+const max_running = 8  // Each lookup may hold a copy of all the animals.
+const max_wait = 10s
 
 // Whatever the server sends fits in one datagram.
 claim before Udp.reply(_, _, bytes) { bytes.size <= 1200 }
@@ -44,13 +49,23 @@ fn respond(path: Path, bytes: [u8]) -> Text? {
   parsed = request.parse(bytes) catch refusal { return reply.refuse(refusal) }
   asked = try parsed
   snapshot = Lists.get()
-  reply.answer(snapshot.animals, snapshot.is_current(path), asked)
+  is_current = snapshot.is_current(path)
+  cores.compute(() => reply.answer(snapshot.animals, is_current, asked))
+}
+
+// Some lookups take a thousand times as long as others, so each address has just one running.
+// Returns none if its turn doesn't come in time.
+fn in_turn(address: Str, work: fn() -> Text?) -> Text? {
+  try slots.run_when_free(address, () => 1, max_wait, () => {
+    try slots.run_when_free("all addresses", () => max_running, max_wait, work)
+  })
 }
 
 fn handle_datagram(socket: net.Socket, path: Path, datagram: Datagram) {
   sender = datagram.sender.endpoint() else return
-  if not rate.spend(lookups, "{sender.address}", 1) { return }
-  text = respond(path, datagram.bytes) else return
+  address = "{sender.address}"
+  if not rate.spend(lookups, address, 1) { return }
+  text = in_turn(address, () => respond(path, datagram.bytes)) else return
   _ = Udp.reply(socket, datagram.sender, text)  // If it's lost, the handheld asks again.
 }
 

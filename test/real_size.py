@@ -105,6 +105,14 @@ def check_flood():
     assert ask("find 1 sex=m") == ("possible", 5_000)
 
 
+def check_whole_burst():
+    """Requests that have to wait for their turn are all answered."""
+    with handheld("127.0.0.7") as client:
+        for n in range(50):
+            client.send(b"find %d right1=4 right2=3" % n)
+        assert sorted(int(client.recv(65535).split()[1]) for _ in range(50)) == list(range(50))
+
+
 def check_busy_neighbor(address, request):
     """Another handheld doesn't have to wait until this one's whole burst has been answered."""
     with handheld(address) as busy:
@@ -135,6 +143,7 @@ try:
     check_lookups()
     check_odd_datagrams()
     check_flood()
+    check_whole_burst()
     for n, request in enumerate(COSTLY_REQUESTS):
         check_busy_neighbor(f"127.0.0.{3 + n}", request)
     server.terminate()
