@@ -110,7 +110,7 @@ finish. Overflow and a lookup's time are checked as it runs, and a failure there
 These are only tested:
 - What the words in lists and requests are taken to mean, including which phrases of markings count.
 - Which characters and colors look alike. That's a judgment, in src/tag.stet and src/coat.stet, and the proofs take it as given. The tests have every pair and every everyday word.
-- How ties are broken, how a row's cells are worded, how many rows go in a reply, and the rest of a reply's text. The wording of most questions about markings isn't checked.
+- How ties are broken, how a row's cells are worded, how many rows go in a reply, and the rest of a reply's text.
 - That the server looks in the lists that it has loaded, and sends the reply to the handheld that asked.
 - Noticing that the file has changed, which is what keeps a match from being certain until it's loaded.
 - That no datagram stops the server, and the limits on a sender's pace and on the file's size.

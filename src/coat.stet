@@ -33,6 +33,12 @@ pub fn are_alike(listed: Coat, seen: Coat) -> Bool {
     }
   }
 
+  claim if result {
+    any color in listed {
+      any name in seen { may_be_called(color, name) }
+    }
+  }
+
   listed.any(color => seen.any(name => may_be_called(color, name)))
 }
 

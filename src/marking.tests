@@ -114,3 +114,21 @@ type Phrases = List<Phrase> where it.size <= 4
 test "a cell says just what its clear phrases do" (phrases: Phrases) {
   expect_meaning(phrases, each(", ", ";"))
 }
+
+test "each question is about its own marking, and yes means that it's there" {
+  expect Marking.all.map(marking => "{marking.field}: {marking.question}").join("\n") == """
+    horns: Does it have horns?
+    white-face: Is its face white?
+    black-face: Is its face black?
+    belt: Does it have a band of another color around its middle?
+    spots: Does it have spots or patches?
+    blaze: Does it have a white stripe down its face?
+    star: Does it have a white mark on its forehead?
+    socks: Are any of its feet white?
+    beard: Does it have a beard?
+    docked-tail: Is its tail docked?
+    brand: Does it have a brand?
+    wattles: Does it have wattles on its neck?
+    ear-notch: Is either ear notched?
+    """
+}

@@ -200,6 +200,7 @@ fn Reply.text(self) -> Text {
 
 pub fn refuse(refusal: Refusal) -> Text {
   claim result.size <= 1200
+  claim result.starts_with("error ")
 
   id: Str = refusal.id else "-"
   "error {id} {refusal.problem.message}\n"
