@@ -1,6 +1,15 @@
 # Notes
 
 ## Open questions
+All but the last can end in `certain` of the wrong animal.
+
+- Should a reading that falls wholly on lost zeros confirm an animal? Today `tag=986` fits every listed number, since 9, 8 and 6 each look like 0. So a stray goat that wears 986 is certain to be the only listed goat, 52. It could stay a candidate but be only `possible`.
+- Should an animal listed with `none` be certain after `short`? Today, with 147, 847 and `none`, `right3=short` alone is certain of the last. But either the animal has a tag, and isn't that one, or it has none, and may be any of them. It could be only `possible`.
+- What's meant by a tag cell such as `417 418` or `yellow-417`? Today each is one tag, like `840 003 123`, so `tag=[417]` rules it out. Any of its parts could be allowed to be the whole tag, and more animals would then fit.
+- May a list leave out a printed dash, or add zeros that aren't printed? Today `tag=[12?38]` rules out a listed 1238, and `tag=[47]` rules out a listed 047. Allowing for the first would let `4?7` fit 47.
+- Are `tag=mud`, `tag=yes` and `tag=n` readings? Today they're taken for letters on the tag, like `usa`, and rule animals out. Every reading without a digit could be ignored instead.
+- Is a `buck` always a goat? Today `species=buck` rules out a ram, which many sheep owners call a buck. It could name no species, like `wether`.
+- Should a file that has lost rows be trusted? Today one whose writer stalls between two rows is loaded, since it looks like animals going home. A closing row in the file would tell the two apart.
 - Should a volunteer ever be sent to read a place past every candidate's listed tag? Today they aren't. Such a place can't tell two listed tags apart, but it could help if a candidate's tag is unknown. With a `5` and a blank tag, `right1=5` gets `next none`, though `right2=3` would rule the `5` out. Asking could take 19 more questions that get nowhere.
 
 ## Rules that must always hold

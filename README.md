@@ -68,7 +68,8 @@ The server only knows the animals that are listed.
 
 They go in one UTF-8 CSV file like [animals.csv](animals.csv), with a row for each animal and the
 columns `owner`, `tag`, `species`, `sex`, `color` and `markings`. Other columns are never sent. Give
-one whole tag, or `none`, and leave blank what isn't known. The file may have 10,000 animals and
+one whole tag just as it's printed, or `none`, and leave blank what isn't known. Every row after the
+first is an animal, so don't repeat the headings. The file may have 10,000 animals and
 4 MiB, and the server takes up changes within a few seconds. It's safest to rename a new file over the
 old one. A file that's written in place may be loaded half-written if its writer stalls, and a match
 can then be wrongly certain. After a change that keeps both its size and its time, replies say `stale`
@@ -89,8 +90,9 @@ These are proved of the lists and the request as they were read.
 - Once a character of a tag has been read, a match is never certain for an animal whose tag is unknown.
 - An animal that fits would still fit if its owner had left features out, or the volunteer had made fewer observations.
 - The candidates are in order of their points, and a feature that the owner didn't list neither adds any nor takes any away. How many the other features get is only tested.
-- A reading never rules out the tag that it came from, however many characters were hidden or taken for their look-alikes. Nor does a color that the server's table calls similar rule out a coat.
-- A true `rightN` answer never rules the animal out, even where the list lost its leading zeros. Nor does seeing that it has no tag.
+- A reading never rules out the tag that it came from, however many characters were hidden or taken for their look-alikes. That includes a `?` for a dash, if the list has that dash.
+- Two coats are alike exactly when the server's table calls a color of each similar, and then neither rules the other out.
+- A true `rightN` answer about the tag that an animal wears never rules it out, even where the list lost its leading zeros. Nor does seeing that it has no tag. That `short` then rules nothing out is only tested.
 - Whatever fits an all-digit tag listed with its leading zeros also fits it listed without them.
 
 **The next check**
@@ -108,9 +110,11 @@ that reading a request never panics, whatever its bytes. The other proofs are ab
 finish. Overflow and a lookup's time are checked as it runs, and a failure there ends only that request.
 
 These are only tested:
-- What the words in lists and requests are taken to mean, including which phrases of markings count.
+- What the words in lists and requests are taken to mean, including which phrases of markings count, and which checks a request has tried.
 - Which characters and colors look alike. That's a judgment, in src/tag.stet and src/coat.stet, and the proofs take it as given. The tests have every pair and every everyday word.
 - How ties are broken, how a row's cells are worded, how many rows go in a reply, and the rest of a reply's text.
 - That the server looks in the lists that it has loaded, and sends the reply to the handheld that asked.
 - Noticing that the file has changed, which is what keeps a match from being certain until it's loaded.
-- That no datagram stops the server, and the limits on a sender's pace and on the file's size.
+- That no datagram stops the server, that one address can't hold up the others, and the limits on a sender's pace and on the file's size.
+
+test/real_size.py sends from 127.0.0.2 to 127.0.0.7, which need loopback aliases on a Mac.
