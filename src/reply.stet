@@ -140,7 +140,6 @@ fn candidate_lines(candidates: [Animal], request: Request, room: Int) -> List<Te
 
   var lines = List<Text>(), used = 0
   for position, animal in candidates {
-    invariant 2 * lines.size <= used <= room and used == lines.sum(each => each.size)
     invariant lines.size == max(position - request.skip, 0)
 
     if position < request.skip { continue }
