@@ -165,6 +165,25 @@ test "a stray whose tag was read isn't certain on a row whose tag is blank" {
   })
 }
 
+test "a stray isn't certain of a tag that shares nothing with its own" {
+  with_rows(["Dee,52,goat,,,"], () => {
+    for fields in ["tag=986", "tag=986 species=goat", "tag=[67]", "tag=[0??]", "right3=0"] {
+      expect ask("find 1 {fields}")
+        == "possible 1 fit=1 shown=1 omitted=0\nrow 2 | Dee | 52 | goat | ? | ? | ? | alike=tag\n"
+    }
+
+    for fields in ["tag=[052]", "tag=[852]", "tag=[57]", "tag=[67] right1=2", "species=goat"] {
+      expect ask("find 1 {fields}").starts_with("certain 1 fit=1 ")
+    }
+  })
+}
+
+test "a reading that fits in several ways needs to share a character in just one" {
+  with_rows(["Dee,86,goat,,,"], () => {
+    expect ask("find 1 tag=986").starts_with("certain 1 fit=1 ")
+  })
+}
+
 test "a row whose tag is blank can be certain if no character was read" {
   with_lists(sample_lists, () => {
     unread = each("", "tag=?", "tag=none", "tag=[??]", "right1=?", "right3=short", "right1=47")
