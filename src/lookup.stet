@@ -6,6 +6,16 @@ pub type Verdict = certain | possible | unlisted
 // The likeliest candidate comes first.
 pub data Finding { verdict: Verdict, candidates: List<Animal> }
 
+// Whether any character that was read is really on the animal's listed tag.
+spec fn is_really_on_tag(clue: Clue, animal: Animal) -> Bool {
+  animal.tag is some(:tagged(listed)) and match clue {
+    :tag(reading) => any character in listed.characters { reading.has(:character(character)) }
+    :tag_character(place, some(character)) =>
+      listed.characters.reversed().get(place - 1) == character
+    else => false
+  }
+}
+
 // `is_current` is false if there may be listed animals that haven't been loaded.
 pub fn find(animals: [Animal], is_current: Bool, clues: [Clue]) -> Finding {
   // The candidates are all the animals that fit, and no others.
@@ -34,6 +44,12 @@ pub fn find(animals: [Animal], is_current: Bool, clues: [Clue]) -> Finding {
         result.candidates.all(animal => animal.tag is some(:tagged(_)))
       }
     }
+  }
+
+  // Nor on the strength of look-alikes and lost zeros alone.
+  claim if result.verdict is :certain
+      and clues.any(clue => clue is :tag(_) | :tag_character(_, some(_))) {
+    any clue in clues { is_really_on_tag(clue, result.candidates[0]) }
   }
 
   // Any other animal that's been singled out is called certain.

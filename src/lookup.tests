@@ -82,4 +82,42 @@ test "once a character is read, the only candidate is certain only if its tag is
   expect look_up(rows, "tag=[25] species=cow") == (:certain, "A")
 }
 
+// Tries every way to lay a whole reading over a tag, on which _ is a zero that may have been lost.
+// With `must_share`, some character has to fall on the very same one.
+fn can_lie_on(reading: Str, worn: Str, must_share: Bool) -> Bool {
+  if worn.get(0) is some('_' | '-') and can_lie_on(reading, worn[1..], must_share) { return true }
+  seen = reading.get(0) else return worn.is_empty() and not must_share
+  may_use_nothing = seen == '*' or (seen == '?' and worn.starts_with("-"))
+  if may_use_nothing and can_lie_on(reading[1..], worn, must_share) { return true }
+
+  printed = worn.get(0) else return false
+  match (seen, printed) {
+    ('*', _) => can_lie_on(reading, worn[1..], must_share)
+    ('?', _) | ('0', '6' | '_') | ('5', '6') | ('6', '0' | '5' | '_') =>
+      can_lie_on(reading[1..], worn[1..], must_share)
+    else => seen == printed and can_lie_on(reading[1..], worn[1..], must_share: false)
+  }
+}
+
+test "a reading is certain just if some way that it fits puts a character on the very same one" {
+  listed = each("0", "52", "56", "065", "5-6", "K5", "6K0")
+  worn = if listed.has('K') { listed } else { "____{listed}" }
+  var readings: List<Text> = [""]
+  for _ in 0..4 {
+    readings = readings.flat_map(start => "0256?*".char_list().map(symbol => "{start}{symbol}"))
+    for reading in readings.filter(each => each.bytes.any(byte => byte.is_digit())) {
+      expected: Verdict = if can_lie_on(reading, worn, must_share: true) {
+        :certain
+      } else if can_lie_on(reading, worn, must_share: false) {
+        :possible
+      } else {
+        :unlisted
+      }
+
+      expect (reading, look_up(["A,{listed},goat,,,"], "tag=[{reading}] species=goat").0)
+        == (reading, expected)
+    }
+  }
+}
+
 expect look_up([], "") == (:unlisted, "")
