@@ -3,7 +3,6 @@
 ## Open questions
 All but the last can end in `certain` of the wrong animal.
 
-- Should a reading that falls wholly on lost zeros confirm an animal? Today `tag=986` fits every listed number, since 9, 8 and 6 each look like 0. So a stray goat that wears 986 is certain to be the only listed goat, 52. It could stay a candidate but be only `possible`.
 - Should an animal listed with `none` be certain after `short`? Today, with 147, 847 and `none`, `right3=short` alone is certain of the last. But either the animal has a tag, and isn't that one, or it has none, and may be any of them. It could be only `possible`.
 - What's meant by a tag cell such as `417 418` or `yellow-417`? Today each is one tag, like `840 003 123`, so `tag=[417]` rules it out. Any of its parts could be allowed to be the whole tag, and more animals would then fit.
 - May a list leave out a printed dash, or add zeros that aren't printed? Today `tag=[12?38]` rules out a listed 1238, and `tag=[47]` rules out a listed 047. Allowing for the first would let `4?7` fit 47.
@@ -20,7 +19,7 @@ All but the last can end in `certain` of the wrong animal.
 5. The check that I'm asked to make next is the one that best tells the candidates apart.
 6. No datagram stops the server, and every reply fits in one datagram.
 7. Whatever fits an all-digit tag listed with its leading zeros also fits it listed without them.
-8. Once I've read part of a tag, I'm never told `certain` of an animal whose tag the lists don't know.
+8. Once I've read part of a tag, I'm told `certain` only if a character that I read is really on the listed tag.
 9. A phrase that's only partly understood never rules my animal out.
 
 ## Other rules

@@ -58,8 +58,10 @@ A reply is one datagram of up to 1,200 bytes, with these lines in this order.
 A malformed request gets just `error ID MESSAGE`.
 
 The verdict is `certain` when just one animal fits, and something that was seen agrees with its row.
-But if that row's tag is blank or not understood, and any character was read in `tag` or `rightN`, it's
-only `possible`. `?`, `none`, `short` and ignored fields read no character.
+Once a character has been read in `tag` or `rightN`, at least one that was read also has to fall on the
+very same character of the listed tag, in some way that the reading fits. A look-alike or a lost zero
+doesn't count, and a row whose tag is blank or not understood is then only `possible`. `?`, `none`,
+`short` and ignored fields read no character.
 
 **A stray whose tag resembles a listed one can still be taken for that animal, even with `certain`.**
 The server only knows the animals that are listed.
@@ -87,7 +89,7 @@ These are proved of the lists and the request as they were read.
 
 **Matching**
 - The candidates are exactly the animals that fit, and a match is certain only when no other fits.
-- Once a character of a tag has been read, a match is never certain for an animal whose tag is unknown.
+- Once a character of a tag has been read, a match is certain only if its tag is listed and has a character that was read. For `rightN`, that's in the place that was read. That a `tag` reading fits with the character in its place is only tested.
 - An animal that fits would still fit if its owner had left features out, or the volunteer had made fewer observations.
 - The candidates are in order of their points, and a feature that the owner didn't list neither adds any nor takes any away. How many the other features get is only tested.
 - A reading never rules out the tag that it came from, however many characters were hidden or taken for their look-alikes. That includes a `?` for a dash, if the list has that dash.

@@ -118,6 +118,16 @@ pub fn Animal.fits(self, clues: [Clue]) -> Bool {
   clues.all(clue => @fit(clue) is not :differs)
 }
 
+// Whether a character that was read falls on the very same character of the listed tag.
+pub fn Animal.shares_a_character(self, clue: Clue) -> Bool {
+  some(:tagged(listed)) = @tag else return false
+  match clue {
+    :tag(reading) => tag.shares_a_character(reading, listed)
+    :tag_character(place, some(seen)) => tag.character_at(listed, place) == seen
+    else => false
+  }
+}
+
 pub fn Animal.likelihood(self, clues: [Clue]) -> Int {
   clues.sum(clue => clue.weight() * @fit(clue).points)
 }

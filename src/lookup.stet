@@ -55,7 +55,8 @@ pub fn find(animals: [Animal], is_current: Bool, clues: [Clue]) -> Finding {
   // Any other animal that's been singled out is called certain.
   claim if is_current
       and result.candidates[..] is [only]
-      and (only.tag is not none or not clues.any(clue => clue.reads_a_character()))
+      and (clues.any(clue => only.shares_a_character(clue))
+        or not clues.any(clue => clue.reads_a_character()))
       and clues.any(clue => only.fit(clue) is :same | :alike) {
     result.verdict is :certain
   }
@@ -71,9 +72,12 @@ pub fn find(animals: [Animal], is_current: Bool, clues: [Clue]) -> Finding {
   Finding { verdict, candidates }
 }
 
-// A blank row fits anything, so being the only one left isn't enough. And a row with an unknown tag
-// is what's left when a stray's tag has ruled out all the others.
+// A blank row fits anything, so being the only one left isn't enough. And a row whose tag is
+// unknown, or only looks alike, is what's left when a stray's tag has ruled out all the others.
 fn is_confirmed(animal: Animal, clues: [Clue]) -> Bool {
-  if animal.tag is none and clues.any(clue => clue.reads_a_character()) { return false }
+  if clues.any(clue => clue.reads_a_character()) {
+    return clues.any(clue => animal.shares_a_character(clue))
+  }
+
   clues.any(clue => animal.fit(clue) is :same | :alike)
 }

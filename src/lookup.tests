@@ -51,13 +51,17 @@ test "a true answer for any place keeps the animal, however many zeros the list 
     "right{i + 1}={answer}"
   })
 
-  for fields in answers + [answers.join(" ")] {
-    expect look_up(["A,{listed},,,,"], fields) == (:certain, "A")
+  for i, answer in answers {
+    is_lost_zero = listed.replace("-", "").size <= i < printed.size
+    verdict: Verdict = if is_lost_zero { :possible } else { :certain }
+    expect look_up(["A,{listed},,,,"], answer) == (verdict, "A")
   }
+
+  expect look_up(["A,{listed},,,,"], answers.join(" ")) == (:certain, "A")
 }
 
 test "only a number can have lost a zero, and an animal that's listed with no tag has none" {
-  expect look_up(["A,K7,,,,", "B,none,,,,", "C,47,,,,"], "right3=0") == (:certain, "C")
+  expect look_up(["A,K7,,,,", "B,none,,,,", "C,47,,,,"], "right3=0") == (:possible, "C")
 }
 
 test "a tag that two owners use isn't certain" {

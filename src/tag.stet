@@ -112,9 +112,11 @@ data Allowance { look_alikes: Bool = false, leading_zeros: Bool = false }
 pub fn is_exact(reading: [Symbol], tag: Tag) -> Bool { matches(reading, tag, Allowance {}) }
 
 // Owners and their spreadsheets drop a number's leading zeros, so a listed 47 may read as 0047.
-pub fn is_close(reading: [Symbol], tag: Tag) -> Bool {
-  matches(reading, tag, Allowance { look_alikes: true, leading_zeros: is_number(tag) })
+fn close_allowance(tag: Tag) -> Allowance {
+  Allowance { look_alikes: true, leading_zeros: is_number(tag) }
 }
+
+pub fn is_close(reading: [Symbol], tag: Tag) -> Bool { matches(reading, tag, close_allowance(tag)) }
 
 pub fn is_number(tag: Tag) -> Bool { tag.characters.all(character => character.is_digit()) }
 
@@ -166,11 +168,29 @@ spec fn spells(
   }
 }
 
+// For each n, whether the symbols so far can stand for the tag's first n characters.
+type Covers = [Bool; max_size + 1]
+
+// Takes in one more symbol.
+fn advance(covers: Covers, symbol: Symbol, tag: Tag, allowance: Allowance) -> Covers {
+  var next = [false; max_size + 1]
+  next[0] = covers[0] and (symbol.can_precede_tag(allowance) or symbol.can_hide_separator(tag, 0))
+  for n, character in tag.characters {
+    next[n + 1] = if symbol is :gap {
+      covers[n + 1] or next[n]
+    } else {
+      (covers[n] and symbol.can_stand_for(character, allowance))
+        or (covers[n + 1] and symbol.can_hide_separator(tag, n + 1))
+    }
+  }
+
+  next
+}
+
 // Never backtracks, so a reading that's full of gaps takes no longer than any other.
 fn matches(reading: [Symbol], tag: Tag, allowance: Allowance) -> Bool {
   claim result == spells(reading, reading.size, tag, tag.characters.size, allowance)
 
-  // covers[n] says whether the symbols so far can stand for the tag's first n characters.
   var covers = [false; max_size + 1]
   covers[0] = true
   for at, symbol in reading {
@@ -178,23 +198,37 @@ fn matches(reading: [Symbol], tag: Tag, allowance: Allowance) -> Bool {
       covers[k] == spells(reading, at, tag, k, allowance)
     }
 
-    var next = [false; max_size + 1]
-    next[0] = covers[0] and (symbol.can_precede_tag(allowance) or symbol.can_hide_separator(tag, 0))
-    for n, character in tag.characters {
-      invariant every k in 0..=n { next[k] == spells(reading, at + 1, tag, k, allowance) }
-
-      next[n + 1] = if symbol is :gap {
-        covers[n + 1] or next[n]
-      } else {
-        (covers[n] and symbol.can_stand_for(character, allowance))
-          or (covers[n + 1] and symbol.can_hide_separator(tag, n + 1))
-      }
-    }
-
-    covers = next
+    covers = advance(covers, symbol, tag, allowance)
   }
 
   covers[tag.characters.size]
+}
+
+// Whether the reading is close in some way that puts one of its characters on the very same
+// character of the tag, and not on a look-alike or a lost zero.
+pub fn shares_a_character(reading: [Symbol], tag: Tag) -> Bool {
+  claim if result {
+    any character in tag.characters { reading.has(:character(character)) }
+  }
+
+  allowance = close_allowance(tag)
+  var covers = [false; max_size + 1]
+  covers[0] = true
+  var sharing = [false; max_size + 1]  // like `covers`, but only in ways that share a character
+  for at, symbol in reading {
+    invariant if any k in 0..=tag.characters.size { sharing[k] } {
+      any character in tag.characters { reading[..at].has(:character(character)) }
+    }
+
+    sharing = advance(sharing, symbol, tag, allowance)
+    for n, character in tag.characters {
+      if covers[n] and symbol == :character(character) { sharing[n + 1] = true }
+    }
+
+    covers = advance(covers, symbol, tag, allowance)
+  }
+
+  sharing[tag.characters.size]
 }
 
 // Whether mud and misreading could have turned the tag into this reading. Each symbol stands for
