@@ -204,6 +204,24 @@ test "an animal that has lost its tag isn't ruled out for having no third charac
   })
 }
 
+test "a short tag isn't certain of an animal that's listed with none" {
+  with_rows(["Ana,147,cattle,,,", "Ben,847,cattle,,,", "Cho,none,cattle,,,"], () => {
+    expect ask("find 1 right3=short {each("", "species=cow")}")
+      == "possible 1 fit=1 shown=1 omitted=0\nrow 4 | Cho | none | cattle | ? | ? | ?\n"
+  })
+}
+
+test "short can be certain if there's no tag, or the listed one is short" {
+  (row, fields) = each(
+    ("Cho,none,cattle,,,", "tag=none right3=short"),
+    ("Cho,none,cattle,,,", "right1=short"),
+    ("Dee,52,goat,,,", "right3=short"),
+  )
+  with_rows([row], () => {
+    expect ask("find 1 {fields}").starts_with("certain 1 fit=1 ")
+  })
+}
+
 test "a volunteer who has read part of a tag isn't told to give up on the rest" {
   with_rows(["Ana,47,,,,", "Ben,41,,,,"], () => {
     expect ask("find 1 tag=4 {each("right3=none", "tag=?")}").contains("\nnext right1 ")
