@@ -16,6 +16,11 @@ spec fn is_really_on_tag(clue: Clue, animal: Animal) -> Bool {
   }
 }
 
+// Whether the volunteer has said anything of a tag, without saying that there's none.
+spec fn has_seen_a_tag(clues: [Clue]) -> Bool {
+  not clues.has(:no_tag) and any clue in clues { clue is :tag(_) | :tag_character(_, _) }
+}
+
 // `is_current` is false if there may be listed animals that haven't been loaded.
 pub fn find(animals: [Animal], is_current: Bool, clues: [Clue]) -> Finding {
   // The candidates are all the animals that fit, and no others.
@@ -50,6 +55,11 @@ pub fn find(animals: [Animal], is_current: Bool, clues: [Clue]) -> Finding {
   claim if result.verdict is :certain
       and clues.any(clue => clue is :tag(_) | :tag_character(_, some(_))) {
     any clue in clues { is_really_on_tag(clue, result.candidates[0]) }
+  }
+
+  // An animal that wears a tag is never certain to be one that's listed without.
+  claim if result.verdict is :certain and has_seen_a_tag(clues) {
+    result.candidates[0].tag != :untagged
   }
 
   // Any other animal that's been singled out is called certain.
