@@ -3,7 +3,6 @@
 ## Open questions
 All but the last can end in `certain` of the wrong animal.
 
-- Should an animal listed with `none` be certain after `short`? Today, with 147, 847 and `none`, `right3=short` alone is certain of the last. But either the animal has a tag, and isn't that one, or it has none, and may be any of them. It could be only `possible`.
 - What's meant by a tag cell such as `417 418` or `yellow-417`? Today each is one tag, like `840 003 123`, so `tag=[417]` rules it out. Any of its parts could be allowed to be the whole tag, and more animals would then fit.
 - May a list leave out a printed dash, or add zeros that aren't printed? Today `tag=[12?38]` rules out a listed 1238, and `tag=[47]` rules out a listed 047. Allowing for the first would let `4?7` fit 47.
 - Are `tag=mud`, `tag=yes` and `tag=n` readings? Today they're taken for letters on the tag, like `usa`, and rule animals out. Every reading without a digit could be ignored instead.

@@ -61,7 +61,8 @@ The verdict is `certain` when just one animal fits, and something that was seen 
 Once a character has been read in `tag` or `rightN`, at least one that was read also has to fall on the
 very same character of the listed tag, in some way that the reading fits. A look-alike or a lost zero
 doesn't count, and a row whose tag is blank or not understood is then only `possible`. `?`, `none`,
-`short` and ignored fields read no character.
+`short` and ignored fields read no character. After `short` for `right2` or beyond, a row that's listed
+with no tag is only `possible`, unless the request also says that there's no tag.
 
 **A stray whose tag resembles a listed one can still be taken for that animal, even with `certain`.**
 The server only knows the animals that are listed.
@@ -90,6 +91,7 @@ These are proved of the lists and the request as they were read.
 **Matching**
 - The candidates are exactly the animals that fit, and a match is certain only when no other fits.
 - Once a character of a tag has been read, a match is certain only if its tag is listed and has a character that was read. For `rightN`, that's in the place that was read. That a `tag` reading fits with the character in its place is only tested.
+- After `short`, a match is never certain for an animal that's listed with no tag, unless it was also seen to have none.
 - An animal that fits would still fit if its owner had left features out, or the volunteer had made fewer observations.
 - The candidates are in order of their points, and a feature that the owner didn't list neither adds any nor takes any away. How many the other features get is only tested.
 - A reading never rules out the tag that it came from, however many characters were hidden or taken for their look-alikes. That includes a `?` for a dash, if the list has that dash.

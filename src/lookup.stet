@@ -67,6 +67,7 @@ pub fn find(animals: [Animal], is_current: Bool, clues: [Clue]) -> Finding {
       and result.candidates[..] is [only]
       and (clues.any(clue => only.shares_a_character(clue))
         or not clues.any(clue => clue.reads_a_character()))
+      and not (only.tag == :untagged and has_seen_a_tag(clues))
       and clues.any(clue => only.fit(clue) is :same | :alike) {
     result.verdict is :certain
   }
@@ -88,6 +89,11 @@ fn is_confirmed(animal: Animal, clues: [Clue]) -> Bool {
   if clues.any(clue => clue.reads_a_character()) {
     return clues.any(clue => animal.shares_a_character(clue))
   }
+
+  // An animal with a short tag isn't this one, and one with no tag may be any that `short` ruled
+  // out.
+  is_tag_short = clues.any(clue => clue is :tag_character(_, none)) and not clues.has(:no_tag)
+  if animal.tag == :untagged and is_tag_short { return false }
 
   clues.any(clue => animal.fit(clue) is :same | :alike)
 }
