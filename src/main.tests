@@ -39,6 +39,8 @@ fn ask(datagram: [u8], handheld: Str = "handheld") -> Text {
   write_bytes(handheld, datagram, 1s).bytes().utf8_lossy()
 }
 
+fn was_logged(text: Str) -> Bool { scenarios.server_log(0).any(line => line.contains(text)) }
+
 test "a match is certain only once no other animal fits" {
   with_server(() => {
     expect ask("find 1 species=cattle").starts_with("possible 1 fit=2")
@@ -61,6 +63,21 @@ test "an animal is found by another name for its color" {
   with_server(() => {
     reply = ask("find 1 species=cow color={each("red", "tan", "red/white")}")
     expect reply.starts_with("certain 1 fit=1") and reply.contains("Ana")
+  })
+}
+
+test "a volunteer who says buck doesn't rule out a ram" {
+  with_rows(["Ana,52,sheep,,,", "Ben,52,goat,,,"], () => {
+    expect ask("find 1 tag=[52] species=buck")
+      .starts_with("possible 1 fit=2 shown=2 omitted=0\nignored species=buck\nnext species ")
+  })
+}
+
+test "a ram whose owner says buck isn't ruled out" {
+  with_rows(["Ana,52,buck,,,", "Ben,52,goat,,,"], () => {
+    expect ask("find 1 tag=[52] species=sheep")
+      == "certain 1 fit=1 shown=1 omitted=0\nrow 2 | Ana | 52 | buck | ? | ? | ? | unknown=species\n"
+    expect was_logged("row 2: species buck is taken as unknown")
   })
 }
 
