@@ -152,6 +152,24 @@ test "however a volunteer says that there's no tag, every animal may have lost o
   }
 }
 
+test "an animal fits, whichever of its names its owner and the volunteer use" {
+  names = each(
+    "cattle bovine calf cow heifer female",
+    "cattle bovine calf bull steer ox male",
+    "sheep ovine lamb ewe female",
+    "sheep ovine lamb ram buck tup wether male",
+    "goat caprine kid doe nanny female",
+    "goat caprine kid buck billy wether male",
+  )
+  for written in names.words() {
+    listed = roster.parse("{header}Ana,,{written},{written},,\n")
+    for said in names.words() {
+      fits = ask(listed, "find 1 species={said} sex={said}").contains(" fit=1 ")
+      expect (written, said, fits) == (written, said, true)
+    }
+  }
+}
+
 test "a row with an unknown tag is certain only until a character is read" (penned: Resident) {
   row = Resident { ..penned, is_listed: [false, true, true, true, true] }.row()
   listed = roster.parse(header + row.replace("Ana,", "Ana,{each("", "unknown", "yellow 47")}"))
