@@ -6,7 +6,6 @@ All but the last can end in `certain` of the wrong animal.
 - What's meant by a tag cell such as `417 418` or `yellow-417`? Today each is one tag, like `840 003 123`, so `tag=[417]` rules it out. Any of its parts could be allowed to be the whole tag, and more animals would then fit.
 - May a list leave out a printed dash, or add zeros that aren't printed? Today `tag=[12?38]` rules out a listed 1238, and `tag=[47]` rules out a listed 047. Allowing for the first would let `4?7` fit 47.
 - Are `tag=mud`, `tag=yes` and `tag=n` readings? Today they're taken for letters on the tag, like `usa`, and rule animals out. Every reading without a digit could be ignored instead.
-- Is a `buck` always a goat? Today `species=buck` rules out a ram, which many sheep owners call a buck. It could name no species, like `wether`.
 - Should a file that has lost rows be trusted? Today one whose writer stalls between two rows is loaded, since it looks like animals going home. A closing row in the file would tell the two apart.
 - Should a volunteer ever be sent to read a place past every candidate's listed tag? Today they aren't. Such a place can't tell two listed tags apart, but it could help if a candidate's tag is unknown. With a `5` and a blank tag, `right1=5` gets `next none`, though `right2=3` would rule the `5` out. Asking could take 19 more questions that get nowhere.
 
@@ -30,7 +29,7 @@ All but the last can end in `certain` of the wrong animal.
 - A listed number may have lost its leading zeros, and those may be misread like any others. So 47 fits `tag=[0047]`, `tag=[847]` and `right3=0`, with `alike=tag`, but not `right3=8`. A listed tag with a letter in it, other than O or I, has lost no zeros.
 - A reading with no readable character is ignored, and so is one of more than three letters and no digit, such as `muddy`.
 - Two coats fit if any color of one is, or may be called, a color of the other.
-- Steers and wethers are male.
+- Steers, wethers and bucks are male. `wether` and `buck` name no species, in a request or a list.
 - Candidates are ordered by what agrees: 2 points for a feature that's the same, 1 for one that's alike, and a tag counts once for each character read. An unknown feature neither adds nor takes away. Ties keep the file's order.
 - To score a check, each candidate in turn is taken to be the animal in the pen. The check gets 2 points for each candidate that this one's listed answer would rule out. If its answer isn't listed, the check gets 1 for each candidate whose answer is. Ties go to the easier check: species, color, sex, markings, and then the tag from its right.
 - A check is never asked for once it's been answered, or for a place beyond the longest of the candidates' tags. `right1` may be asked for even if none has a listed tag, since it shows whether there's a tag at all.

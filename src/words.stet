@@ -4,11 +4,12 @@
 pub type Species = cattle | sheep | goat
 pub type Sex = female | male
 
+// A buck or a wether may be a sheep or a goat, so those words name no species.
 pub fn parse_species(word: Str) -> Species? {
   match word {
     "cattle" | "bovine" | "cow" | "heifer" | "bull" | "steer" | "ox" | "calf" => :cattle
     "sheep" | "ovine" | "ewe" | "ram" | "lamb" => :sheep
-    "goat" | "caprine" | "doe" | "nanny" | "buck" | "billy" | "kid" => :goat
+    "goat" | "caprine" | "doe" | "nanny" | "billy" | "kid" => :goat
     else => none
   }
 }

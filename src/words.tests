@@ -2,10 +2,12 @@ test "each everyday word names its species" {
   expect parse_species(each("cattle", "bovine", "cow", "heifer", "bull", "steer", "ox", "calf"))
     == :cattle
   expect parse_species(each("sheep", "ovine", "ewe", "ram", "lamb")) == :sheep
-  expect parse_species(each("goat", "caprine", "doe", "nanny", "buck", "billy", "kid")) == :goat
+  expect parse_species(each("goat", "caprine", "doe", "nanny", "billy", "kid")) == :goat
 }
 
-test "a wether may be a sheep or a goat" { expect parse_species("wether") is none }
+test "a buck or a wether may be a sheep or a goat" {
+  expect parse_species(each("buck", "wether")) is none
+}
 
 test "each everyday word names its sex" {
   expect parse_sex(each("female", "f", "cow", "heifer", "ewe", "doe", "nanny")) == :female
