@@ -167,6 +167,25 @@ test "a volunteer who has to count past a dash is told to leave it out" {
   })
 }
 
+test "a tag's color isn't taken for what's printed on it" {
+  cell = each("yellow-417", "417-Red", "green#417")
+  with_rows(["Ana,{cell},cattle,,,", "Ben,411,cattle,,,"], () => {
+    reply = ask("find 1 tag=[417]")
+    expect reply.starts_with("possible 1 fit=2 ")
+    expect reply.lines().last_items(2) == [
+      "row 3 | Ben | 411 | cattle | ? | ? | ? | alike=tag",
+      "row 2 | Ana | {cell} | cattle | ? | ? | ? | unknown=tag",
+    ]
+    expect was_logged("row 2: tag ") and was_logged(cell)
+  })
+}
+
+test "a few letters before a dash are printed on the tag" {
+  with_rows(["Cho,USA-CA12-0038,sheep,,,"], () => {
+    expect ask("find 1 tag=[USACA120038]").starts_with("certain 1 fit=1 ")
+  })
+}
+
 test "a listed tag with a letter in it has lost no zeros" {
   with_rows(["Ana,K7,goat,f,tan,"], () => {
     expect ask("find 1 tag=[8K7]") == "unlisted 1 fit=0 shown=0 omitted=0\n"
