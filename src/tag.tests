@@ -74,6 +74,23 @@ test "an owner's doubts and remarks aren't a tag" {
     is none
 }
 
+test "a word or a color isn't part of a tag, wherever it is and however it's set off" {
+  separator = each("-", " ", "#", "--", " - ", " #")
+  for word in "red tan blk bay dun blue green left torn oooo scrapie".words() {
+    for pattern in ["_ 417", "417 _", "ca12 _ 0038"] {
+      cell = pattern.replace(" ", separator).replace("_", word)
+      expect (cell, parse_listing(cell)) == (cell, none)
+    }
+  }
+}
+
+test "up to three letters that name no color are part of a tag, as are more with a digit" {
+  code = each("k", "ca", "or", "usa", "and", "off", "red4", "usaca12")
+  separator = each("-", "#")
+  expect compare("[{code}417]", "{code}{separator}417") == :exact
+  expect compare("[417{code}]", "417{separator}{code}") == :exact
+}
+
 test "a space or a # isn't one of a tag's characters" {
   expect parse_listing(each("840 003 123", "#840003123")) is some(:tagged(tag))
     and tag.characters[..] == "840003123".bytes
