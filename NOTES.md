@@ -3,7 +3,6 @@
 ## Open questions
 All but the last can end in `certain` of the wrong animal.
 
-- What's meant by a tag cell such as `417 418` or `yellow-417`? Today each is one tag, like `840 003 123`, so `tag=[417]` rules it out. Any of its parts could be allowed to be the whole tag, and more animals would then fit.
 - May a list leave out a printed dash, or add zeros that aren't printed? Today `tag=[12?38]` rules out a listed 1238, and `tag=[47]` rules out a listed 047. Allowing for the first would let `4?7` fit 47.
 - Are `tag=mud`, `tag=yes` and `tag=n` readings? Today they're taken for letters on the tag, like `usa`, and rule animals out. Every reading without a digit could be ignored instead.
 - Should a file that has lost rows be trusted? Today one whose writer stalls between two rows is loaded, since it looks like animals going home. A closing row in the file would tell the two apart.
@@ -22,6 +21,7 @@ All but the last can end in `certain` of the wrong animal.
 
 ## Other rules
 - A tag, species, sex or color cell that isn't wholly understood is logged and taken as unknown, and its animal stays listed. So is a tag of over 20 characters, or with a doubt or a remark, such as `47?` or `yellow 47`.
+- A tag cell has a remark if a word between its spaces has no digit. It also has one if a part between its dashes, spaces and `#` is four or more letters with no digit, or is a name for a color. So `yellow-417` and `417-Red` are unknown, and `USA-CA12-0038` is a tag.
 - A marking is unknown if the phrases that count don't mention it, or give it both ways.
 - A part of a phrase isn't understood if it's empty, or names a marking that has no field. So nothing in `black, brown, and white face` is matched. Only the word `no` begins a denial, so `polled and brand` and `notch and brand` both count.
 - An animal that's seen with no tag may have lost it, so that rules nothing out, and nor does `short` then, unless a character has been read. One on which a character has been read isn't one that was listed with `none`.

@@ -84,6 +84,10 @@ part that begins with `no` is followed by one that doesn't. Otherwise the whole 
 not matched, and the cell's other phrases still count. So `white face and polled` and
 `no horns and no brand` count, while `black and white face` and `no horns and brand` don't.
 
+## Limits
+
+- `417 418` in a list is one tag, 417418.
+
 ## What's proved, and what's tested
 
 These are proved of the lists and the request as they were read.

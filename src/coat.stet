@@ -59,6 +59,10 @@ fn colors_named(word: Str) -> List<Color>? {
   }
 }
 
+pub fn is_color_name(word: Str) -> Bool {
+  colors_named(word) is some(colors) and not colors.is_empty()
+}
+
 // Reads lower-case text such as "dark red and white". Returns none if any word is unfamiliar, since
 // that may be the color that the other person named.
 pub fn parse(text: Str) -> Coat? {

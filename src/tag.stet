@@ -1,6 +1,12 @@
 // Ear tags, and what can be read of one through mud.
+import ./coat
 
 pub const max_size = 20  // An official tag has up to 15 digits.
+
+// With no digit, this many letters may be a state's code, but more are a word, such as "muddy".
+const max_code_size = 3
+
+const separators = ascii_set(" -#")
 
 // Digits and capital letters, as `canonical` gives them.
 pub type Characters = List<u8> where 1 <= it.size <= max_size
@@ -41,15 +47,23 @@ pub fn canonical(byte: u8) -> u8? {
   }
 }
 
+fn has_digit(text: Str) -> Bool { text.bytes.any(byte => byte.is_digit()) }
+
+// Whether this part of an owner's text describes the tag, as in "yellow-417" or "417-torn".
+fn is_remark(part: Str) -> Bool {
+  (part.size > max_code_size and not has_digit(part)) or coat.is_color_name(part)
+}
+
 // Reads an owner's lower-case text. Each word of a tag has a digit, so that "not sure" and
 // "yellow 47" aren't taken for what's printed on it.
 pub fn parse_listing(text: Str) -> Listing? {
   if text is "none" | "no tag" | "untagged" { return :untagged }
-  if not text.words().all(word => word.bytes.any(byte => byte.is_digit())) { return none }
+  if not text.words().all(word => has_digit(word)) { return none }
+  if text.split_in(separators).any(part => is_remark(part)) { return none }
   var characters = List<u8>(), has_separator = [false; max_size + 1]
   for byte in text.bytes {
     if characters.size > max_size { return none }
-    if byte is ' ' | '-' | '#' {
+    if separators.has(byte) {
       has_separator[characters.size] = true
     } else {
       characters.push(try canonical(byte))
@@ -75,8 +89,7 @@ pub fn parse_reading(text: Str) -> Reading? {
 
   if not text.ends_with("]") { reading.push(:gap) }
 
-  // A few letters may be a state's code, but more are a word, such as "muddy".
-  is_word = characters_read(reading) > 3 and not text.bytes.any(byte => byte.is_digit())
+  is_word = characters_read(reading) > max_code_size and not has_digit(text)
   if is_word or characters_read(reading) == 0 { none } else { reading }
 }
 
