@@ -408,6 +408,41 @@ test "the server doesn't start without lists that it can read" {
   })
 }
 
+// Has the marks in the last column, and then in the first.
+fn lists_with_ditto_marks() -> Text {
+  rows = each(
+    "Ana,418,cattle,cow,red,\"\nAna,419,cattle,cow,red,\"\n",
+    "\",418,cattle,cow,red,horns\n\",419,cattle,cow,red,horns\n",
+  )
+  "owner,tag,species,sex,color,markings\nAna,417,cattle,cow,red,horns\n{rows}"
+}
+
+test "the server doesn't start on lists with ditto marks" {
+  scenarios.run(main, autostart: false, files: [("animals.csv", lists_with_ditto_marks())], () => {
+    ended = run_command("--listen 127.0.0.1:8090 --animals animals.csv")
+    expect ended.exit_code == 2
+    expect ended.stderr.contains("line 3") and ended.stderr.contains("ditto marks")
+  })
+}
+
+test "lists that are saved with ditto marks don't replace the last good ones" {
+  with_server(() => {
+    wait(3s)
+    write_file("animals.csv", lists_with_ditto_marks())
+    wait(10s)
+    reply = ask("find 1 species=goat")
+    expect reply.starts_with("possible 1 fit=1 shown=1 omitted=0\nstale ") and reply.contains("Cho")
+    expect was_logged("line 3") and was_logged("ditto marks")
+  })
+}
+
+test "a cell that just runs over two lines isn't a ditto mark" {
+  with_rows(["Ana,417,cattle,cow,red,\"horns,\nwhite face\""], () => {
+    expect ask("find 1 horns=yes white-face=yes")
+      == "certain 1 fit=1 shown=1 omitted=0\nrow 2 | Ana | 417 | cattle | cow | red | horns, white face\n"
+  })
+}
+
 test "SIGTERM stops the server at once" {
   with_server(() => {
     since = checkpoint()
