@@ -57,3 +57,67 @@ test "a file is read only if it has every column, whether or not it has a row" {
     expect parse(text) fails csv.RecordError { .. }
   }
 }
+
+// Returns why the file is refused, or "" if it loads.
+fn refusal(text: Str) -> Text {
+  _ = parse(text) catch e { return "{e}" }
+  ""
+}
+
+// Headings and three rows, with a column that isn't read. Its 28 cells are numbered from 0, and
+// `typed` may replace any of them.
+fn sheet(ending: Str, typed: fn(Int) -> Text?) -> Text {
+  rows = [
+    "owner,phone,tag,species,sex,color,markings", "Ana,555,417,cow,f,red,horns", ",,,,,,", ",,,,,,",
+  ]
+  var text = ""
+  for at, cell in rows.join(",").split(',').list() {
+    text.add("{typed(at) else cell}{if at % 7 == 6 { ending } else { "," }}")
+  }
+
+  text
+}
+
+test "ditto marks in any cells of two rows are refused, with the line of the first" {
+  ending = each("\n", "\r\n")
+  spaces = each("", "  ", "\t", "\u{a0}")
+  for first in 0..21 {
+    line = first / 7 + 1
+    for second in 7 * line..28 {
+      message = refusal(sheet(ending, at => if at == first {
+        "\"{spaces}"
+      } else if at == second {
+        "\""
+      } else {
+        none
+      }))
+
+      is_explained = message.ends_with("on line {line}") and message.contains("ditto marks")
+      expect (first, second, is_explained) == (first, second, true)
+    }
+  }
+}
+
+test "no file loads with ditto marks in it, in however many rows and columns" {
+  for rows in 0..1 << 4 {
+    for columns in 0..1 << 7 {
+      text = sheet("\n", at => if ((rows >> (at / 7)) & (columns >> (at % 7)) & 1) == 1 {
+        "\""
+      } else {
+        none
+      })
+
+      expect (text, refusal(text).is_empty()) == (text, not text.has('"'))
+    }
+  }
+}
+
+test "a ditto mark's line counts the line breaks in earlier cells" {
+  expect refusal("{header}\"Ana\nRuiz\",1,,,,\n\n\"Ana\nRuiz\",2,,,,\"\nAna,3,,,,\"\n")
+    .ends_with("on line 6")
+}
+
+test "a cell needs both a line break and that beginning to be taken for ditto marks" {
+  cell = each(", horns", " ", "horns\n", " horns,\r\n, belt")
+  expect parse("{header}Ana,417,,,,\"{cell}\"\n").animals.size == 1
+}
