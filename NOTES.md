@@ -18,6 +18,7 @@ All but the last can end in `certain` of the wrong animal.
 7. Whatever fits an all-digit tag listed with its leading zeros also fits it listed without them.
 8. Once I've read part of a tag, I'm told `certain` only if a character that I read is really on the listed tag.
 9. A phrase that's only partly understood never rules my animal out.
+10. Ditto marks never make a listed animal vanish without a word.
 
 ## Other rules
 - A tag, species, sex or color cell that isn't wholly understood is logged and taken as unknown, and its animal stays listed. So is a tag of over 20 characters, or with a doubt or a remark, such as `47?` or `yellow 47`.
@@ -38,4 +39,4 @@ All but the last can end in `certain` of the wrong animal.
 - A reply shows up to 80 bytes of each cell, and up to 100 of the ignored fields.
 - A datagram that doesn't begin with `find` gets no reply. Nor does one from an address that has sent more than 10 a second, after a burst of 50.
 - Each address has one lookup running at a time, and the server has up to 8. A request that waits over 10 seconds for either gets no reply.
-- A file that can't be read, lacks one of the six columns or has two columns of the same name stops the server from starting, with exit code 2. If it breaks later, the last good lists stay in use.
+- A file that can't be read, lacks one of the six columns, has two columns of the same name or has ditto marks stops the server from starting, with exit code 2. If it breaks later, the last good lists stay in use.

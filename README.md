@@ -78,6 +78,10 @@ old one. A file that's written in place may be loaded half-written if its writer
 can then be wrongly certain. After a change that keeps both its size and its time, replies say `stale`
 until the file is saved again or the server gets SIGHUP.
 
+Don't type `"` as a ditto mark, since in CSV two of them join their rows. A file is refused if any cell,
+in any column, holds a line break and begins, spaces aside, with a comma or a line break. The message
+gives the line. Other cells may have line breaks.
+
 A marking may be denied, as in `no horns`. Commas and semicolons end a phrase of markings, and within
 a phrase `and`, `/`, `&` and `+` join parts. A phrase counts only if every part is understood, and no
 part that begins with `no` is followed by one that doesn't. Otherwise the whole phrase is shown but

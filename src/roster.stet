@@ -13,6 +13,8 @@ import ./words
 // A reply shows this much of each cell, so that it always has room for a candidate.
 const max_displayed_size = 80
 
+const line_breaks = ascii_set("\r\n")
+
 // The cells that are read. The file may have other columns, such as phone numbers.
 data Cells is csv.Csv {
   owner: Text,
@@ -27,7 +29,16 @@ pub data Warning { row: Size, column: Text, words: Text }
 
 pub data Roster { animals: List<Animal> = [], warnings: List<Warning> = [] }
 
+pub data DittoMarks { line: Int }
+
+pub DittoMarks is Shown {
+  fn text(self) -> Text {
+    "ditto marks would join rows, so write out the cell, on line {@line}"
+  }
+}
+
 pub fn parse(text: Str) -> Roster {
+  refuse_ditto_marks(text)
   var reader = csv.named_reader(text, ',')
   reader.rename_columns(name => name.trim().lower_ascii())
 
@@ -45,6 +56,24 @@ pub fn parse(text: Str) -> Roster {
   }
 
   roster
+}
+
+// This has a reader of its own, to see the headings too, and rows that the marks left with the
+// wrong number of cells.
+fn refuse_ditto_marks(text: Str) {
+  var reader = csv.reader(text, ',')
+  while reader.next() {
+    column = reader.row.find_where(cell => is_between_ditto_marks(cell)) else continue
+    fail DittoMarks { line: reader.line + reader.row[..column].sum(cell => cell.count("\n")) }
+  }
+}
+
+// CSV takes a lone " to open a cell, which then holds the rest of that row and all up to the next
+// ".
+fn is_between_ditto_marks(cell: Str) -> Bool {
+  end = cell.bytes.find_in(line_breaks) else return false
+  first_line = unicode.trim(cell[..end])
+  first_line.is_empty() or first_line.starts_with(",")
 }
 
 fn Roster.add(edit self, row: Size, cells: Cells) {

@@ -185,7 +185,14 @@ test "a row with an unknown tag is certain only until a character is read" (penn
 
 test "whatever is typed, the reply fits in a datagram" (cell: Text, typed: List<u8>) {
   quoted = "\"{cell.replace("\"", "\"\"")}\""
-  listed = roster.parse("{header}{List.filled(6, quoted).join(",")}\nAna,47,goat,f,red,horns")
+  text = "{header}{List.filled(6, quoted).join(",")}\nAna,47,goat,f,red,horns"
+  first = cell.char_list().filter(c => c is '\r' | '\n' or not c.is_space()).first()
+  if first is some(',' | '\r' | '\n') and (cell.has('\r') or cell.has('\n')) {
+    expect roster.parse(text) fails roster.DittoMarks { line: 2 }
+    return
+  }
+
+  listed = roster.parse(text)
   for start in [
     "", "find ", "find 1 ", "find 1 tag=4", "find 1 color=", "find 1 right", "find 1 skip=",
   ] {
