@@ -186,6 +186,22 @@ test "a few letters before a dash are printed on the tag" {
   })
 }
 
+test "a short word isn't taken for letters on the tag" {
+  with_rows(["Ana,417,cattle,,,", "Cho,CA12-0038,sheep,,,"], () => {
+    certain = "certain 1 fit=1 shown=1 omitted=0"
+    expect ask("find 1 tag=red species=cattle")
+      .starts_with("{certain}\nignored tag=red\nrow 2 | Ana")
+    for field in ["tag=mud", "tag=yes", "tag=n", "tag=ca"] {
+      expect ask("find 1 {field}")
+        .starts_with("possible 1 fit=2 shown=2 omitted=0\nignored {field}\n")
+    }
+
+    for field in ["tag=[ca", "tag=ca*"] {
+      expect ask("find 1 {field} species=sheep").starts_with("{certain}\nrow 3 | Cho")
+    }
+  })
+}
+
 test "a listed tag with a letter in it has lost no zeros" {
   with_rows(["Ana,K7,goat,f,tan,"], () => {
     expect ask("find 1 tag=[8K7]") == "unlisted 1 fit=0 shown=0 omitted=0\n"
