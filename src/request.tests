@@ -65,6 +65,23 @@ test "an answer that isn't understood is no clue, and its check can still be ask
   }
 }
 
+test "a tag of letters alone is ignored, whichever they are" {
+  letters = "abcdefghijklmnopqrstuvwxyzOI-#".char_list()
+  var values: List<Text> = [""]
+  for _ in 0..3 {
+    values = values.flat_map(start => letters.map(letter => "{start}{letter}"))
+    for value in values.filter(each => each.lower_ascii() != "no") {
+      expect request("tag={value}") == Request { id: "1", ignored: ["tag={value}"] }
+    }
+  }
+}
+
+test "a few letters are a reading if they come with a digit, mud or an edge" {
+  value = each("_0", "7_", "_?", "?_", "_*", "*_", "[_", "_]").replace("_", each("o", "no", "red"))
+  parsed = request("tag={value}")
+  expect parsed.clues[..] is [:tag(_)] and parsed.ignored.is_empty()
+}
+
 expect request("tag=no") == request("tag=none")
 
 expect parse("find") fails Refusal { id: none, problem: :bad_id }
