@@ -4,7 +4,6 @@
 All but the last can end in `certain` of the wrong animal.
 
 - May a list leave out a printed dash, or add zeros that aren't printed? Today `tag=[12?38]` rules out a listed 1238, and `tag=[47]` rules out a listed 047. Allowing for the first would let `4?7` fit 47.
-- Are `tag=mud`, `tag=yes` and `tag=n` readings? Today they're taken for letters on the tag, like `usa`, and rule animals out. Every reading without a digit could be ignored instead.
 - Should a file that has lost rows be trusted? Today one whose writer stalls between two rows is loaded, since it looks like animals going home. A closing row in the file would tell the two apart.
 - Should a volunteer ever be sent to read a place past every candidate's listed tag? Today they aren't. Such a place can't tell two listed tags apart, but it could help if a candidate's tag is unknown. With a `5` and a blank tag, `right1=5` gets `next none`, though `right2=3` would rule the `5` out. Asking could take 19 more questions that get nowhere.
 
@@ -28,7 +27,7 @@ All but the last can end in `certain` of the wrong animal.
 - An animal that's seen with no tag may have lost it, so that rules nothing out, and nor does `short` then, unless a character has been read. One on which a character has been read isn't one that was listed with `none`.
 - Case, `-` and `#` make no difference in a tag, O is 0, and I is 1. But where the listed tag has a dash, a space or a `#`, one or more `?` may stand for it.
 - A listed number may have lost its leading zeros, and those may be misread like any others. So 47 fits `tag=[0047]`, `tag=[847]` and `right3=0`, with `alike=tag`, but not `right3=8`. A listed tag with a letter in it, other than O or I, has lost no zeros.
-- A reading with no readable character is ignored, and so is one of more than three letters and no digit, such as `muddy`.
+- A reading with no readable character is ignored, and so is one of more than three letters and no digit, such as `[muddy]`.
 - Two coats fit if any color of one is, or may be called, a color of the other.
 - Steers, wethers and bucks are male. `wether` and `buck` name no species, in a request or a list.
 - Candidates are ordered by what agrees: 2 points for a feature that's the same, 1 for one that's alike, and a tag counts once for each character read. An unknown feature neither adds nor takes away. Ties keep the file's order.

@@ -33,7 +33,7 @@ that's been seen each time, and send it again if no reply comes. Every field is 
 
 | Field | Value |
 |-|-|
-| `tag` | What can be read, anywhere on the tag. `?` is one unreadable character, `*` is any number, and `[` and `]` are the tag's edges: `47`, `4?7`, `[4*7`, `[417]`. It may be given several times. `none` means that the animal has no tag. |
+| `tag` | What can be read, anywhere on the tag. `?` is one unreadable character, `*` is any number, and `[` and `]` are the tag's edges: `47`, `4?7`, `[4*7`, `[417]`. It may be given several times. `none` means that the animal has no tag. Other letters with no digit, `?`, `*` or bracket are ignored, as `red` is, so send a state's code as `ca*` or `[ca`. |
 | `right1` to `right20` | One character that was read for sure, counting only letters and digits from the right. `short` means that the tag doesn't have that many, and `none` that there's no tag. |
 | `species` | `cattle`, `sheep`, `goat`, or a word such as `calf` or `ewe` |
 | `sex` | `female`, `male`, `f`, `m`, or a word such as `heifer` or `wether` |

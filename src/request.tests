@@ -9,8 +9,8 @@ expect request("species=llama mane=yes").ignored == ["species=llama", "mane=yes"
 expect request("ear-notch=yes horns=N").clues
   == [:marking(:ear_notch, true), :marking(:horns, false)]
 
-expect request("tag=[4? tag=b tag=none").clues
-  == [:tag([:character('4'), :hidden, :gap]), :tag([:gap, :character('B'), :gap]), :no_tag]
+expect request("tag=[4? tag=b] tag=none").clues
+  == [:tag([:character('4'), :hidden, :gap]), :tag([:gap, :character('B')]), :no_tag]
 
 expect request("right1=o right3=short").clues == [:tag_character(1, '0'), :tag_character(3, none)]
 expect request("right1=short right2=none").clues == [:no_tag, :no_tag]

@@ -89,7 +89,10 @@ pub fn parse_reading(text: Str) -> Reading? {
 
   if not text.ends_with("]") { reading.push(:gap) }
 
-  is_word = characters_read(reading) > max_code_size and not has_digit(text)
+  // Only mud or an edge tells a code from a short word, such as "red".
+  is_code = characters_read(reading) <= max_code_size
+    and text.bytes.any(byte => byte is '?' | '*' | '[' | ']')
+  is_word = not is_code and not has_digit(text)
   if is_word or characters_read(reading) == 0 { none } else { reading }
 }
 

@@ -106,8 +106,8 @@ test "a tag of 20 characters is the longest" {
 }
 
 test "three letters may be on a tag, but four need a digit" {
-  expect compare(each("usa", "usab1", "#12"), "usab12") == :exact
-  expect parse_reading("usab") is none
+  expect compare(each("usa*", "usab1", "#12"), "usab12") == :exact
+  expect parse_reading(each("usab", "usab*", "usab?", "[usab]")) is none
 }
 
 test "a volunteer's remarks, or mud alone, aren't a reading" {
