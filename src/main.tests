@@ -290,6 +290,15 @@ test "answering each next check leads to a certain match" {
   })
 }
 
+test "the headings of a second owner's file aren't an animal" {
+  with_rows(["Ana,417,cattle,,,", "Owner,Tag,Species,Sex,Color,Markings", "Ben,52,goat,,,"], () => {
+    certain = "certain 1 fit=1 shown=1 omitted=0"
+    expect ask("find 1 tag=[417]").starts_with("{certain}\nrow 2 | Ana")
+    expect ask("find 1 tag=[52]").starts_with("{certain}\nrow 4 | Ben")
+    expect ask("find 1").starts_with("possible 1 fit=2 ")
+  })
+}
+
 test "a cell with line breaks can't add a row to a reply" {
   with_rows(["\"Ana\r\nrow 9 | Eve\",417,goat,f,red,"], () => {
     expect ask("find 1 tag=417")
