@@ -28,6 +28,26 @@ test "identical rows are different animals, and blank rows aren't animals" {
   expect roster.animals.map(animal => animal.row) == [2, 5]
 }
 
+test "joining files gives just their animals, however their headings are written" {
+  names = each(
+    "owner,tag,species,sex,color,markings,phone",
+    "tag,markings,phone,color,sex,species,owner",
+    "phone,owner,tag,species,sex,color,markings",
+  )
+  spelled = each(names, names.upper_ascii(), names.replace("phone", "mobile"))
+  space = each("", " ", "\u{a0}")
+  again = "{each("", "\u{feff}")}{space}{spelled.replace(",", "{space},{space}")}{space}"
+  roster = parse("{names}\n?,?,?,?,?,?,?\n{again}\r\n{again}\r\n?,?,?,?,?,?,?\r\n{again}")
+  expect roster.animals.map(animal => animal.row) == [2, 5]
+  expect roster.warnings.is_empty()
+}
+
+test "a row is an animal unless all six cells name their own columns" {
+  name = each("owner", "tag", "species", "sex", "color", "markings")
+  row = header.replace(name, each("", "{name}s", if name == "sex" { "tag" } else { "sex" }))
+  expect parse(header + row).animals.size == 1
+}
+
 expect display("Ana\ncertain 1 | \u{1b}[2J") == "Ana certain 1 [2J"
 
 test "a cell shows nothing that could break up a reply" (cell: Text) {
