@@ -51,11 +51,18 @@ pub fn parse(text: Str) -> Roster {
 
   var roster = Roster {}
   while reader.next() {
-    if reader.row.all(cell => cell.is_blank()) { continue }
+    if reader.row.all(cell => cell.is_blank()) or repeats_headings(reader) { continue }
     roster.add(reader.row_number, reader.decode<Cells>())
   }
 
   roster
+}
+
+// Joining two files leaves the second one's headings, and any byte-order mark, in a row.
+fn repeats_headings(reader: csv.Reader) -> Bool {
+  csv.column_names<Cells>().all(name => {
+    reader.get(name) is some(cell) and normalize(cell.replace("\u{feff}", "")) == name
+  })
 }
 
 // This has a reader of its own, to see the headings too, and rows that the marks left with the
