@@ -344,6 +344,61 @@ test "after its burst, an address gets 10 replies a second" {
   })
 }
 
+// Work takes no time in a test, so this lookup sleeps. Returns how long it waited for its turn, or
+// none if it was dropped.
+fn slow_lookup(address: Str, takes: Duration) -> Text? {
+  asked_at = Clock.monotonic()
+  in_turn(address, () => {
+    waited = Clock.monotonic() - asked_at
+    _ = tasks.sleep(takes)
+    "{waited}"
+  })
+}
+
+test "eight addresses' lookups run at once, and another starts only when one of them ends" {
+  waits = tasks.map_index(10, i => slow_lookup("address {i}", 3s + 1s * i) else "dropped")
+  expect waits.join(" ") == "0s 0s 0s 0s 0s 0s 0s 0s 3s 4s"
+}
+
+test "a request waits up to 10 seconds behind its own address's lookup" {
+  (takes, expected) = each((9.9s, "9.9s"), (10.1s, "dropped"))
+  waits = tasks.map_index(2, _ => slow_lookup("address", takes) else "dropped")
+  expect waits == ["0s", expected]
+}
+
+// This server takes turns with the test's slow lookups, whereas `main` gets slots of its own.
+fn serve_with_shared_slots() -> u8 {
+  {
+    socket = net.listen_udp("127.0.0.1", 8090)
+    with Lists = lists.Latest.new("animals.csv") {
+      tasks.cancel_when(() => serve(socket, "animals.csv"), () => { _ = Signal.wait_for_term() })
+    }
+  } catch _ {
+    return 1
+  }
+
+  0
+}
+
+test "a ninth address gets a reply only if one of eight lookups ends within 10 seconds" {
+  takes = each(9.9s, 10.1s)
+  scenarios.run(serve_with_shared_slots, files: [("animals.csv", three_animals)], () => {
+    udp_connect_to("ninth", 8090)
+    tasks.all(
+      () => {
+        _ = tasks.map_index(8, i => slow_lookup("address {i}", takes))
+      },
+      () => {
+        wait(10ms)  // Lets the eight begin.
+        expect write_bytes("ninth", "find 9 tag=[417]", 9.5s).bytes().is_empty()
+        reply = write_bytes("ninth", "", 1m).bytes()
+        expect if takes < 10s { reply.starts_with("certain 9 ") } else { reply.is_empty() }
+      },
+    )
+    expect ask("find 10 tag=[417]", "ninth").starts_with("certain 10 ")
+  })
+}
+
 test "a newly listed twin ends a certain match at once, and is soon a candidate" {
   with_server(() => {
     expect ask("find 1 tag=[417]").starts_with("certain 1 fit=1")
