@@ -516,6 +516,13 @@ test "lists that are saved with ditto marks don't replace the last good ones" {
   })
 }
 
+test "rows that are joined by a ditto mark with words after it still load, but are logged" {
+  with_rows(["Ana,418,cattle,cow,red,\" and brand", "Ana,419,cattle,cow,red,\""], () => {
+    expect ask("find 1").starts_with("possible 1 fit=1 ")
+    expect was_logged("row 2: this may be several rows, joined by ditto marks")
+  })
+}
+
 test "a cell that just runs over two lines isn't a ditto mark" {
   with_rows(["Ana,417,cattle,cow,red,\"horns,\nwhite face\""], () => {
     expect ask("find 1 horns=yes white-face=yes")
