@@ -27,7 +27,11 @@ data Cells is csv.Csv {
 
 pub data Warning { row: Size, column: Text, words: Text }
 
-pub data Roster { animals: List<Animal> = [], warnings: List<Warning> = [] }
+pub data Roster {
+  animals: List<Animal> = [],
+  warnings: List<Warning> = [],
+  doubtful_rows: List<Size> = [],  // those that may really be several rows
+}
 
 pub data DittoMarks { line: Int }
 

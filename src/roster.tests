@@ -132,6 +132,27 @@ test "no file loads with ditto marks in it, in however many rows and columns" {
   }
 }
 
+test "whatever follows the first ditto mark, no animal vanishes without a word" {
+  words_after = each("x", " and brand", " horns, belt", "\"\"")
+  (first_row, second_row) = each((1, 2), (1, 3), (2, 3))
+  for columns in 1..1 << 7 {
+    text = sheet("\n", at => {
+      marks_left = columns >> (at % 7)
+      if (marks_left & 1) == 0 or (at / 7 != first_row and at / 7 != second_row) { return none }
+      if at / 7 == first_row and marks_left == 1 { "\"{words_after}" } else { "\"" }
+    })
+
+    if refusal(text).is_empty() {
+      expect (text, parse(text).doubtful_rows) == (text, [first_row + 1])
+    }
+  }
+}
+
+test "a row isn't doubted for its commas alone, or for a line break and too few of them" {
+  cell = each("a, b, c, d, e, f, g", "a, b,\nc, d, e")
+  expect parse("{header}Ana,417,,,,\"{cell}\"\n").doubtful_rows.is_empty()
+}
+
 test "a ditto mark's line counts the line breaks in earlier cells" {
   expect refusal("{header}\"Ana\nRuiz\",1,,,,\n\n\"Ana\nRuiz\",2,,,,\"\nAna,3,,,,\"\n")
     .ends_with("on line 6")
