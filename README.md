@@ -81,7 +81,8 @@ until the file is saved again or the server gets SIGHUP.
 
 Don't type `"` as a ditto mark, since in CSV two of them join their rows. A file is refused if any cell,
 in any column, holds a line break and begins, spaces aside, with a comma or a line break. The message
-gives the line. Other cells may have line breaks.
+gives the line. Other cells may have line breaks, so a mark with words after it, as in `" and brand`, can
+still join rows. A row is logged as a warning of that if its cells hold a line break and a whole row's commas.
 
 A marking may be denied, as in `no horns`. Commas and semicolons end a phrase of markings, and within
 a phrase `and`, `/`, `&` and `+` join parts. A phrase counts only if every part is understood, and no

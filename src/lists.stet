@@ -32,6 +32,10 @@ fn load(path: Path) -> Frozen<Snapshot> {
     Log.line("row {warning.row}: {warning.column} {warning.words} is taken as unknown")
   }
 
+  for row in loaded.doubtful_rows {
+    Log.line("row {row}: this may be several rows, joined by ditto marks")
+  }
+
   Log.line("{loaded.animals.size} animals are listed")
   Frozen.of(Snapshot { animals: loaded.animals, text, stat })
 }

@@ -56,6 +56,7 @@ pub fn parse(text: Str) -> Roster {
   var roster = Roster {}
   while reader.next() {
     if reader.row.all(cell => cell.is_blank()) or repeats_headings(reader) { continue }
+    if may_be_several_rows(reader.row) { roster.doubtful_rows.push(reader.row_number) }
     roster.add(reader.row_number, reader.decode<Cells>())
   }
 
@@ -85,6 +86,12 @@ fn is_between_ditto_marks(cell: Str) -> Bool {
   end = cell.bytes.find_in(line_breaks) else return false
   first_line = unicode.trim(cell[..end])
   first_line.is_empty() or first_line.starts_with(",")
+}
+
+// A ditto mark with words after it looks like the start of any other quoted cell. But if it has
+// joined rows, the cells hold a line break and a whole row's commas.
+fn may_be_several_rows(row: [Text]) -> Bool {
+  row.any(cell => cell.has('\n')) and row.sum(cell => cell.count(",")) >= row.size - 1
 }
 
 fn Roster.add(edit self, row: Size, cells: Cells) {
