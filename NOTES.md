@@ -1,11 +1,10 @@
 # Notes
 
 ## Open questions
-All but the last can end in `certain` of the wrong animal.
+Both can end in `certain` of the wrong animal.
 
-- May a list leave out a printed dash, or add zeros that aren't printed? Today `tag=[12?38]` rules out a listed 1238, and `tag=[47]` rules out a listed 047. Allowing for the first would let `4?7` fit 47.
-- Should a file that has lost rows be trusted? Today one whose writer stalls between two rows is loaded, since it looks like animals going home. A closing row in the file would tell the two apart.
-- Should a volunteer ever be sent to read a place past every candidate's listed tag? Today they aren't. Such a place can't tell two listed tags apart, but it could help if a candidate's tag is unknown. With a `5` and a blank tag, `right1=5` gets `next none`, though `right2=3` would rule the `5` out. Asking could take 19 more questions that get nowhere.
+- Should a file be refused for a ditto mark with words after it? Today `" and brand` in one row and a lone `"` in the next join them, and that's only logged. The file could be refused, but so would a real cell with a line break and a whole row's commas.
+- Is a color a remark in other places too? Today `yellow417` and `yel-417` in a list, and `tag=yellow-417` in a request, are taken as what's printed, and rule out the animal that wears 417. They could be unknown in a list, and ignored in a request.
 
 ## Rules that must always hold
 1. An animal is called a certain match only when no other listed animal fits.
@@ -35,6 +34,7 @@ All but the last can end in `certain` of the wrong animal.
 - A check is never asked for once it's been answered, or for a place beyond the longest of the candidates' tags. `right1` may be asked for even if none has a listed tag, since it shows whether there's a tag at all.
 - `rightN=none` and `right1=short` say that there's no tag, as `tag=none` does. Those and `tag=?` count as answering every `rightN`, unless a character has been read.
 - `omitted` includes the candidates that `skip` passed over.
+- Any white space counts as a space before the comma or line break of a ditto mark, and around a repeated heading.
 - A reply shows up to 80 bytes of each cell, and up to 100 of the ignored fields.
 - A datagram that doesn't begin with `find` gets no reply. Nor does one from an address that has sent more than 10 a second, after a burst of 50.
 - Each address has one lookup running at a time, and the server has up to 8. A request that waits over 10 seconds for either gets no reply.

@@ -92,7 +92,12 @@ not matched, and the cell's other phrases still count. So `white face and polled
 
 ## Limits
 
+The first three can end in `certain` of the wrong animal.
+
 - `417 418` in a list is one tag, 417418.
+- A list that leaves out a printed dash, or adds zeros that aren't printed, can rule its animal out. `tag=[12?38]` rules out a listed 1238, and `tag=[47]` a listed 047.
+- A file that has lost whole rows is trusted, since it looks like animals going home.
+- A place past every candidate's listed tag is never asked for, though it could help if a candidate's tag is unknown.
 
 ## What's proved, and what's tested
 
@@ -125,10 +130,11 @@ finish. Overflow and a lookup's time are checked as it runs, and a failure there
 
 These are only tested:
 - What the words in lists and requests are taken to mean, including which phrases of markings count, and which checks a request has tried.
+- Finding ditto marks and repeated headings in the file.
 - Which characters and colors look alike. That's a judgment, in src/tag.stet and src/coat.stet, and the proofs take it as given. The tests have every pair and every everyday word.
 - How ties are broken, how a row's cells are worded, how many rows go in a reply, and the rest of a reply's text.
 - That the server looks in the lists that it has loaded, and sends the reply to the handheld that asked.
 - Noticing that the file has changed, which is what keeps a match from being certain until it's loaded.
-- That no datagram stops the server, that one address can't hold up the others, and the limits on a sender's pace and on the file's size.
+- That no datagram stops the server, that one address can't hold up the others, and the limits on a sender's pace, on how many lookups run at once, on a request's wait and on the file's size.
 
 test/real_size.py sends from 127.0.0.2 to 127.0.0.7, which need loopback aliases on a Mac.
