@@ -90,8 +90,7 @@ fn is_confirmed(animal: Animal, clues: [Clue]) -> Bool {
     return clues.any(clue => animal.shares_a_character(clue))
   }
 
-  // An animal with a short tag isn't this one, and one with no tag may be any that `short` ruled
-  // out.
+  // If it has a short tag it isn't this animal, and if it has none it may be any that lost one.
   is_tag_short = clues.any(clue => clue is :tag_character(_, none)) and not clues.has(:no_tag)
   if animal.tag == :untagged and is_tag_short { return false }
 

@@ -80,8 +80,7 @@ fn refuse_ditto_marks(text: Str) {
   }
 }
 
-// CSV takes a lone " to open a cell, which then holds the rest of that row and all up to the next
-// ".
+// CSV takes one mark to open a cell and the next to close it, so it begins with the rest of a row.
 fn is_between_ditto_marks(cell: Str) -> Bool {
   end = cell.bytes.find_in(line_breaks) else return false
   first_line = unicode.trim(cell[..end])
