@@ -1,38 +1,48 @@
 # Notes
 
 ## Open questions
-Both can end in `certain` of the wrong animal.
+Both can rule the true animal out, and so end in `certain` of another.
 
-- Should a file be refused for a ditto mark with words after it? Today `" and brand` in one row and a lone `"` in the next join them, and that's only logged. The file could be refused, but so would a real cell with a line break and a whole row's commas.
-- Is a color a remark in other places too? Today `yellow417` and `yel-417` in a list, and `tag=yellow-417` in a request, are taken as what's printed, and rule out the animal that wears 417. They could be unknown in a list, and ignored in a request.
+- Can a color's name be printed on a tag? A listed `RED417` is a red tag that reads 417. If the letters are really printed, `tag=red417` is ignored, but `tag=d417]` or `right4=d` rules the animal out. The letters could be allowed for, as lost zeros are.
+- Should a row with two tags allow for a third? If the animal wears one, and it's read as `other-tag`, the row is ruled out.
 
 ## Rules that must always hold
 1. An animal is called a certain match only when no other listed animal fits.
-2. What the owner didn't list, or the volunteer couldn't see, never counts against an animal.
+2. What the owner didn't list, or the volunteer couldn't see, never counts against an animal. The exception is a tag that the owner left out, if it's read in place of a listed one.
 3. A shortened reply says exactly how many candidates were left out, and paging with `skip` reaches each one once.
 4. My animal isn't ruled out by mud on its tag, a digit that looks like another, a true `rightN` answer, or another name for its color.
-5. The check that I'm asked to make next is the one that best tells the candidates apart.
+5. The check that I'm asked to make next is the one that best tells the candidates apart, though a second tag is the last resort.
 6. No datagram stops the server, and every reply fits in one datagram.
 7. Whatever fits an all-digit tag listed with its leading zeros also fits it listed without them.
-8. Once I've read part of a tag, I'm told `certain` only if a character that I read is really on the listed tag.
+8. Once I've read part of either tag, I'm told `certain` only if a character that I read is really on the listed tag that it's paired with.
 9. A phrase that's only partly understood never rules my animal out.
 10. Ditto marks never make a listed animal vanish without a word.
+11. Whichever of my animal's listed tags is in hand, true observations of its tags never rule it out.
+12. What's seen on one tag is never matched partly with one listed tag and partly with the other.
 
 ## Other rules
-- A tag, species, sex or color cell that isn't wholly understood is logged and taken as unknown, and its animal stays listed. So is a tag of over 20 characters, or with a doubt or a remark, such as `47?` or `yellow 47`.
-- A tag cell has a remark if a word between its spaces has no digit. It also has one if a part between its dashes, spaces and `#` is four or more letters with no digit, or is a name for a color. So `yellow-417` and `417-Red` are unknown, and `USA-CA12-0038` is a tag.
+- A tag, species, sex or color cell that isn't wholly understood is logged and taken as unknown, and its animal stays listed. So is a tag of over 20 characters, or with a doubt or a remark, such as `47?` or `torn 47`.
+- A tag cell may give two tags, separated by a semicolon, or by a comma or slash with a space after it. It's logged and wholly unknown if it has three or more, `none` beside anything else, or a part that's empty or not understood.
+- A tag's color is a whole run of letters at its start or end. The spaces, dashes and `#` between it and the rest aren't printed on the tag. A color alone is a tag whose characters are unknown. A tag with two colors, such as `yellow417red`, isn't understood.
+- The tag colors are white, yellow, orange, red, pink, purple, blue, green, black and metal. Neighbors among the first eight are alike.
+- Apart from its color, a tag has a remark if a word between its spaces has no digit. It also has one if a part between its dashes, spaces and `#` is four or more letters with no digit, or is a name for a coat's color. So `tan-417` and `417-torn` are unknown, and `USA-CA12-0038` is a tag.
 - A marking is unknown if the phrases that count don't mention it, or give it both ways.
 - A part of a phrase isn't understood if it's empty, or names a marking that has no field. So nothing in `black, brown, and white face` is matched. Only the word `no` begins a denial, so `polled and brand` and `notch and brand` both count.
-- An animal that's seen with no tag may have lost it, so that rules nothing out, and nor does `short` then, unless a character has been read. One on which a character has been read isn't one that was listed with `none`.
+- An animal that's seen with no tag may have lost it, so that rules nothing out, and nor does `short` then, unless `tag` or `rightN` has read a character. One on which a tag's color or a character of either tag has been seen isn't one that was listed with `none`.
 - Case, `-` and `#` make no difference in a tag, O is 0, and I is 1. But where the listed tag has a dash, a space or a `#`, one or more `?` may stand for it.
 - A listed number may have lost its leading zeros, and those may be misread like any others. So 47 fits `tag=[0047]`, `tag=[847]` and `right3=0`, with `alike=tag`, but not `right3=8`. A listed tag with a letter in it, other than O or I, has lost no zeros.
-- A reading with no readable character is ignored, and so is one of more than three letters and no digit, such as `[muddy]`.
+- A reading with no readable character is ignored, and so is one of more than three letters and no digit, such as `[muddy]`, or one in which a whole run of letters is a tag color.
+- `tag`, `rightN` and `tag-color` describe the tag in hand, and `other-tag` a second one. `other-tag=none` and `other-tag=?` only answer that check. `unknown` means `?` in every observation.
+- A pairing takes one listed tag as the one in hand, and the other, if any, as the second. A row fits if nothing differs in some pairing. `tag-color` is unknown for a tag that's listed without a color, and `other-tag` for a row with one tag.
+- A row's points, `alike=` and `unknown=` come from its best pairing: the one that fits with most points, or on a tie the one with the first listed tag in hand. The character that `certain` needs may come from any pairing that fits.
 - Two coats fit if any color of one is, or may be called, a color of the other.
 - Steers, wethers and bucks are male. `wether` and `buck` name no species, in a request or a list.
-- Candidates are ordered by what agrees: 2 points for a feature that's the same, 1 for one that's alike, and a tag counts once for each character read. An unknown feature neither adds nor takes away. Ties keep the file's order.
-- To score a check, each candidate in turn is taken to be the animal in the pen. The check gets 2 points for each candidate that this one's listed answer would rule out. If its answer isn't listed, the check gets 1 for each candidate whose answer is. Ties go to the easier check: species, color, sex, markings, and then the tag from its right.
+- Candidates are ordered by what agrees: 2 points for a feature that's the same, 1 for one that's alike, and a reading of either tag counts once for each character read. An unknown feature neither adds nor takes away. Ties keep the file's order.
+- To score a check, each candidate in turn is taken to be the animal in the pen. The check gets 2 points for each candidate that this one's listed answer would rule out. If its answer isn't listed, the check gets 1 for each candidate whose answer is. Ties go to the easier check: species, color, sex, the tag's color, markings, and then the tag from its right.
+- In scoring, a candidate's answer and its tag's length come from the tag in hand in its best pairing. An answer rules another out only if none of that one's pairings would still fit. A row that's listed with `none` has no listed answer for `tag-color`.
+- `other-tag` isn't scored. It's asked for in place of `next none`, if it's unanswered and some candidate lists two tags.
 - A check is never asked for once it's been answered, or for a place beyond the longest of the candidates' tags. `right1` may be asked for even if none has a listed tag, since it shows whether there's a tag at all.
-- `rightN=none` and `right1=short` say that there's no tag, as `tag=none` does. Those and `tag=?` count as answering every `rightN`, unless a character has been read.
+- `rightN=none`, `right1=short` and `tag-color=none` say that there's no tag, as `tag=none` does, and always answer their own check. Unless `tag` or `rightN` has read a character, seeing no tag answers every `rightN`, `tag-color` and `other-tag`, and `tag=?` answers just every `rightN`.
 - `omitted` includes the candidates that `skip` passed over.
 - Any white space counts as a space before the comma or line break of a ditto mark, and around a repeated heading.
 - A reply shows up to 80 bytes of each cell, and up to 100 of the ignored fields.
