@@ -77,7 +77,7 @@ test "a tag of letters alone is ignored, whichever they are" {
 }
 
 test "a few letters are a reading if they come with a digit, mud or an edge" {
-  value = each("_0", "7_", "_?", "?_", "_*", "*_", "[_", "_]").replace("_", each("o", "no", "red"))
+  value = each("_0", "7_", "_?", "?_", "_*", "*_", "[_", "_]").replace("_", each("o", "no", "tan"))
   parsed = request("tag={value}")
   expect parsed.clues[..] is [:tag(_)] and parsed.ignored.is_empty()
 }

@@ -1,5 +1,6 @@
 // Ear tags, and what can be read of one through mud.
 import ./coat
+import ./tag_color
 
 pub const max_size = 20  // An official tag has up to 15 digits.
 
@@ -74,8 +75,10 @@ pub fn parse_listing(text: Str) -> Listing? {
 }
 
 // Reads a volunteer's text, such as "4?7*2". It may lie anywhere on the tag, unless a bracket says
-// that the tag's edge was seen there. Returns none if it says nothing that's on a tag.
+// that the tag's edge was seen there. Returns none if it says nothing that's on a tag, or names a
+// tag's color.
 pub fn parse_reading(text: Str) -> Reading? {
+  if tag_color.is_named_in(text) { return none }
   var reading = Reading()
   if not text.starts_with("[") { reading.push(:gap) }
   for byte in text.trim_prefix("[").trim_suffix("]").bytes {

@@ -85,7 +85,7 @@ test "a word or a color isn't part of a tag, wherever it is and however it's set
 }
 
 test "up to three letters that name no color are part of a tag, as are more with a digit" {
-  code = each("k", "ca", "or", "usa", "and", "off", "red4", "usaca12")
+  code = each("k", "ca", "or", "usa", "and", "off", "tan4", "usaca12")
   separator = each("-", "#")
   expect compare("[{code}417]", "{code}{separator}417") == :exact
   expect compare("[417{code}]", "417{separator}{code}") == :exact
@@ -112,4 +112,17 @@ test "three letters may be on a tag, but four need a digit" {
 
 test "a volunteer's remarks, or mud alone, aren't a reading" {
   expect parse_reading(each("muddy", "n/a", "???", "*", "[]", "[", "4[7")) is none
+}
+
+const tag_colors = "white yellow orange red pink purple blue green black metal"
+
+test "a reading can't name a tag's color, unless that's only part of a run of letters" {
+  name = each(tag_colors.words().list())
+  for pattern in ["_-417", "_417", "417_", "[417#_]", "4_7", "_*", "4?_?"] {
+    expect (pattern, parse_reading(pattern.replace("_", name))) == (pattern, none)
+  }
+
+  for text in ["k{name}-417", "417{name}s", "yel-417", "tan-417"] {
+    expect parse_reading(text) is not none
+  }
 }
