@@ -1,7 +1,7 @@
 // A listed animal, and how it compares with one thing that a volunteer has seen.
 import ./coat { Coat }
 import ./marking { Marking }
-import ./tag { Listing, Place, Reading, Tag }
+import ./tag { ListedTag, Listing, Place, Reading, Tag }
 import ./words { OneLine, Sex, Species }
 
 // A reply always has room for this much.
@@ -17,6 +17,12 @@ pub data Animal {
   sex: Sex? = none,
   coat: Coat? = none,
   markings: Map<Marking, Bool> = Map(),
+}
+
+// What the row says is printed on its tag.
+pub fn Animal.printed(self) -> read Tag? {
+  some(:tagged(listed)) = @tag else return none
+  try listed.printed
 }
 
 pub type Clue =
@@ -61,13 +67,15 @@ fn compare<T: Equal>(listed: T?, seen: T) -> Fit {
 }
 
 fn compare_tags(listing: Listing, reading: Reading) -> Fit {
-  :tagged(listed) = listing else return :differs
+  :tagged(in_hand) = listing else return :differs
+  listed = in_hand.printed else return :unknown
   if not tag.is_close(reading, listed) { return :differs }
   if tag.is_exact(reading, listed) { :same } else { :alike }
 }
 
 fn compare_characters(listing: Listing, place: Place, seen: u8?) -> Fit {
-  :tagged(listed) = listing else return if seen is none { :same } else { :differs }
+  :tagged(in_hand) = listing else return if seen is none { :same } else { :differs }
+  listed = in_hand.printed else return :unknown
   character = tag.character_at(listed, place)
   is_lost_zero = character is none and seen == '0' and tag.is_number(listed)
   if character == seen { :same } else if is_lost_zero { :alike } else { :differs }
@@ -79,7 +87,7 @@ fn compare_coats(listed: Coat, seen: Coat) -> Fit {
 
 pub fn Animal.fit(self, clue: Clue) -> Fit {
   // A tag or a color that's only similar doesn't rule the animal out.
-  claim if clue is :tag(reading) and @tag is some(:tagged(listed)) {
+  claim if clue is :tag(reading) and @printed() is some(listed) {
     (result is :same | :alike) == tag.is_close(reading, listed)
   }
 
@@ -92,7 +100,7 @@ pub fn Animal.fit(self, clue: Clue) -> Fit {
 
   // But a character that was read clean rules out a tag that has another in that place. Unless it's
   // a zero, it also rules out one that's too short.
-  claim if clue is :tag_character(place, seen) and @tag is some(:tagged(listed)) {
+  claim if clue is :tag_character(place, seen) and @printed() is some(listed) {
     match listed.characters.reversed().get(place - 1) {
       some(character) => result == if seen == character { :same } else { :differs }
       none => seen is none or seen == '0' or result is :differs
@@ -120,7 +128,7 @@ pub fn Animal.fits(self, clues: [Clue]) -> Bool {
 
 // Whether a character that was read falls on the very same character of the listed tag.
 pub fn Animal.shares_a_character(self, clue: Clue) -> Bool {
-  some(:tagged(listed)) = @tag else return false
+  listed = @printed() else return false
   match clue {
     :tag(reading) => tag.shares_a_character(reading, listed)
     :tag_character(place, some(seen)) => tag.character_at(listed, place) == seen
@@ -167,12 +175,13 @@ pub proof fn seeing_less_rules_nothing_out(animal: Animal, more: List<Clue>, few
 
 // And it would still fit if its tag were listed without its leading zeros.
 pub proof fn losing_zeros_rules_nothing_out(animal: Animal, short: Tag, clue: Clue) {
-  require animal.tag is some(:tagged(full)) and tag.has_lost_zeros(short, full)
-  claim if animal.fit(clue) is not :differs {
-    Animal { ..animal, tag: :tagged(short) }.fit(clue) is not :differs
+  require animal.printed() is some(full) and tag.has_lost_zeros(short, full)
+  claim if animal.tag is some(:tagged(listed)) and animal.fit(clue) is not :differs {
+    Animal { ..animal, tag: :tagged(ListedTag { ..listed, printed: short }) }.fit(clue)
+      is not :differs
   }
 
-  if animal.tag is some(:tagged(full)) and clue is :tag(reading) {
+  if animal.printed() is some(full) and clue is :tag(reading) {
     tag.lost_zeros_never_hide_a_tag(short, full, reading)
   }
 }
@@ -182,7 +191,9 @@ spec fn Animal.may_wear(self, printed: Tag) -> Bool {
   match @tag {
     none => true
     some(:untagged) => false
-    some(:tagged(listed)) => listed == printed or tag.has_lost_zeros(listed, printed)
+    some(:tagged(_)) => if @printed() is some(listed) {
+      listed == printed or tag.has_lost_zeros(listed, printed)
+    }
   }
 }
 
@@ -205,7 +216,7 @@ pub proof fn a_muddy_reading_rules_nothing_out(
   claim animal.fit(:tag(reading)) is not :differs
 
   tag.mud_never_hides_a_tag(printed, reading, edges)
-  if animal.tag is some(:tagged(listed)) and listed != printed {
+  if animal.printed() is some(listed) and listed != printed {
     tag.lost_zeros_never_hide_a_tag(listed, printed, reading)
   }
 }

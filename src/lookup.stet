@@ -8,7 +8,7 @@ pub data Finding { verdict: Verdict, candidates: List<Animal> }
 
 // Whether any character that was read is really on the animal's listed tag.
 spec fn is_really_on_tag(clue: Clue, animal: Animal) -> Bool {
-  animal.tag is some(:tagged(listed)) and match clue {
+  animal.printed() is some(listed) and match clue {
     :tag(reading) => any character in listed.characters { reading.has(:character(character)) }
     :tag_character(place, some(character)) =>
       listed.characters.reversed().get(place - 1) == character

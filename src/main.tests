@@ -168,15 +168,15 @@ test "a volunteer who has to count past a dash is told to leave it out" {
 }
 
 test "a tag's color isn't taken for what's printed on it" {
-  cell = each("yellow-417", "417-Red", "green#417")
+  cell = each("yellow-417", "417-Red", "green#417", "green417")
   with_rows(["Ana,{cell},cattle,,,", "Ben,411,cattle,,,"], () => {
     reply = ask("find 1 tag=[417]")
     expect reply.starts_with("possible 1 fit=2 ")
     expect reply.lines().last_items(2) == [
+      "row 2 | Ana | {cell} | cattle | ? | ? | ?",
       "row 3 | Ben | 411 | cattle | ? | ? | ? | alike=tag",
-      "row 2 | Ana | {cell} | cattle | ? | ? | ? | unknown=tag",
     ]
-    expect was_logged("row 2: tag ") and was_logged(cell)
+    expect not was_logged("unknown")
   })
 }
 

@@ -2,7 +2,7 @@
 import ./animal { Animal, Clue }
 import ./coat
 import ./marking { Marking }
-import ./tag { Listing, Place }
+import ./tag { Place }
 
 pub type Check = species | color | sex | marking(Marking) | tag_character(Place)
 
@@ -42,7 +42,7 @@ pub fn tag_checks(last: Place) -> List<Check> {
 // The first place never is, since it also shows whether there's a tag at all.
 spec fn is_past_every_tag(option: Check, candidates: [Animal]) -> Bool {
   option is :tag_character(place) and place > 1 and every animal in candidates {
-    if animal.tag is some(:tagged(listed)) { place > listed.characters.size }
+    if animal.printed() is some(listed) { place > listed.characters.size }
   }
 }
 
@@ -58,9 +58,7 @@ fn possible_checks(candidates: [Animal]) -> List<Check> {
       is_past_every_tag(:tag_character(place), candidates[..at]) == (place > longest_tag)
     }
 
-    if animal.tag is some(:tagged(listed)) {
-      longest_tag = max(longest_tag, listed.characters.size)
-    }
+    if animal.printed() is some(listed) { longest_tag = max(longest_tag, listed.characters.size) }
   }
 
   at_a_glance: List<Check> = [:species, :color, :sex]
@@ -83,10 +81,8 @@ fn Check.answer_for(self, animal: Animal) -> Clue? {
     :color => :coat(try animal.coat)
     :sex => :sex(try animal.sex)
     :marking(which) => :marking(which, try animal.markings.get(which))
-    :tag_character(place) => {
-      :tagged(listed) = try animal.tag else return :no_tag
-      :tag_character(place, tag.character_at(listed, place))
-    }
+    :tag_character(_) if animal.tag == :untagged => :no_tag
+    :tag_character(place) => :tag_character(place, tag.character_at(try animal.printed(), place))
   }
 }
 
@@ -113,7 +109,7 @@ spec fn is_listed(option: Check, animal: Animal) -> Bool {
     :color => animal.coat is not none
     :sex => animal.sex is not none
     :marking(which) => animal.markings.has(which)
-    :tag_character(_) => animal.tag is not none
+    :tag_character(_) => animal.tag == :untagged or animal.printed() is not none
   }
 }
 
@@ -125,14 +121,14 @@ spec fn rules_out(option: Check, penned: Animal, other: Animal) -> Bool {
       penned.coat is some(seen) and other.coat is some(listed) and not coat.are_alike(listed, seen)
     :sex => penned.sex != other.sex
     :marking(which) => penned.markings.get(which) != other.markings.get(which)
-    :tag_character(place) => penned.tag is some(:tagged(worn))
-      and not could_show(other.tag, place, worn.characters.reversed().get(place - 1))
+    :tag_character(place) => penned.printed() is some(worn)
+      and not could_show(other, place, worn.characters.reversed().get(place - 1))
   }
 }
 
 // Past its start, a tag shows nothing, or a zero if it's a number.
-spec fn could_show(listing: Listing?, place: Place, seen: u8?) -> Bool {
-  some(:tagged(listed)) = listing else return seen is none
+spec fn could_show(animal: Animal, place: Place, seen: u8?) -> Bool {
+  listed = animal.printed() else return seen is none
   if place <= listed.characters.size { return seen == listed.characters.reversed()[place - 1] }
   seen is none or (seen == '0' and listed.characters.all(character => character is '0'..='9'))
 }
@@ -177,7 +173,8 @@ pub fn choose(candidates: [Animal], tried: [Check]) -> Check? {
   // which only gets points from an unknown tag, and is never asked for.
   claim every other: Check {
     tried.has(other)
-      or (is_past_every_tag(other, candidates) and candidates.any(animal => animal.tag is none))
+      or (is_past_every_tag(other, candidates)
+        and candidates.any(animal => not is_listed(other, animal)))
       or usefulness(other, candidates)
         <= if result is some(chosen) { usefulness(chosen, candidates) } else { 0 }
   }

@@ -1,6 +1,6 @@
 // Ear tags, and what can be read of one through mud.
 import ./coat
-import ./tag_color
+import ./tag_color { TagColor }
 
 pub const max_size = 20  // An official tag has up to 15 digits.
 
@@ -12,14 +12,18 @@ const separators = ascii_set(" -#")
 // Digits and capital letters, as `canonical` gives them.
 pub type Characters = List<u8> where 1 <= it.size <= max_size
 
+// What's printed on a tag.
 pub data Tag {
   characters: Characters,
   // Whether a dash, a space or a # comes after its first n characters.
   has_separator: [Bool; max_size + 1],
 }
 
+// An owner may give what's printed on a tag, its color, or both.
+pub data ListedTag { printed: Tag?, color: TagColor? }
+
 // What an owner says about an animal's tag.
-pub type Listing = untagged | tagged(Tag)
+pub type Listing = untagged | tagged(ListedTag)
 
 // A character's place on a tag. It's counted from the right, where lost leading zeros can't move
 // it.
@@ -50,15 +54,37 @@ pub fn canonical(byte: u8) -> u8? {
 
 fn has_digit(text: Str) -> Bool { text.bytes.any(byte => byte.is_digit()) }
 
-// Whether this part of an owner's text describes the tag, as in "yellow-417" or "417-torn".
+// Whether this part of an owner's text describes the tag, as in "tan-417" or "417-torn".
 fn is_remark(part: Str) -> Bool {
   (part.size > max_code_size and not has_digit(part)) or coat.is_color_name(part)
 }
 
-// Reads an owner's lower-case text. Each word of a tag has a digit, so that "not sure" and
-// "yellow 47" aren't taken for what's printed on it.
+// Reads an owner's lower-case text.
 pub fn parse_listing(text: Str) -> Listing? {
   if text is "none" | "no tag" | "untagged" { return :untagged }
+  :tagged(try parse_listed_tag(text))
+}
+
+fn parse_listed_tag(text: Str) -> ListedTag? {
+  (color, rest) = cut_color(text)
+    else return ListedTag { printed: try parse_printed(text), color: none }
+  if rest.is_empty() { return ListedTag { printed: none, color } }
+  if cut_color(rest) is not none { return none }  // Either color could be the tag's.
+  ListedTag { printed: try parse_printed(rest), color }
+}
+
+// Returns the color at the text's start or end, and the rest without the separators between them.
+fn cut_color(text: Str) -> (TagColor, Str)? {
+  if tag_color.at_start(text) is some(color) {
+    return (color, text.trim_prefix(color.name).trim_start_chars(separators))
+  }
+
+  color = try tag_color.at_end(text)
+  (color, text.trim_suffix(color.name).trim_end_chars(separators))
+}
+
+// Each word has a digit, so that "not sure" and "old 47" aren't taken for what's printed on a tag.
+fn parse_printed(text: Str) -> Tag? {
   if not text.words().all(word => has_digit(word)) { return none }
   if text.split_in(separators).any(part => is_remark(part)) { return none }
   var characters = List<u8>(), has_separator = [false; max_size + 1]
@@ -71,7 +97,7 @@ pub fn parse_listing(text: Str) -> Listing? {
     }
   }
 
-  :tagged(Tag { characters: try Characters.of(characters), has_separator })
+  Tag { characters: try Characters.of(characters), has_separator }
 }
 
 // Reads a volunteer's text, such as "4?7*2". It may lie anywhere on the tag, unless a bracket says

@@ -2,7 +2,8 @@ type Match = exact | close | different
 
 fn compare(seen: Str, listed: Str) -> Match {
   reading = parse_reading(seen) else panic("that isn't a reading")
-  some(:tagged(tag)) = parse_listing(listed) else panic("that isn't a tag")
+  some(:tagged(ListedTag { printed: some(tag), .. })) =
+    parse_listing(listed) else panic("that isn't a tag")
   if is_exact(reading, tag) { :exact } else if is_close(reading, tag) { :close } else { :different }
 }
 
@@ -70,16 +71,52 @@ test "many gaps don't slow a match down" {
 }
 
 test "an owner's doubts and remarks aren't a tag" {
-  expect parse_listing(each("not sure", "yellow 47", "47?", "47 or 48", "47/48", "8.4e+14", "-"))
+  expect parse_listing(each("not sure", "old 47", "47?", "47 or 48", "47/48", "8.4e+14", "-"))
     is none
 }
 
-test "a word or a color isn't part of a tag, wherever it is and however it's set off" {
+const tag_colors = "white yellow orange red pink purple blue green black metal"
+
+fn listing(printed: Str, color: Str) -> Listing {
+  :tagged(ListedTag { printed: parse_printed(printed), color: TagColor.from_name(color) })
+}
+
+test "a tag's color may come before or after the rest, or alone" {
+  name = each(tag_colors.words().list())
+  expect parse_listing(name) == listing("", name)
+  for separator in ["", "-", " ", "#", " - ", " #"] {
+    for printed in ["417", "12-38", "93vab2260", "77777777777777777777"] {
+      expect parse_listing("{name}{separator}{printed}") == listing(printed, name)
+      expect parse_listing("{printed}{separator}{name}") == listing(printed, name)
+    }
+  }
+}
+
+expect parse_listing("#k7 red") == listing("#k7", "red")
+expect parse_listing("redd4 red") == listing("redd4", "red")
+
+test "letters that aren't just a color, or aren't at an end, are printed on the tag" {
+  cell = each("yel-417", "yellowk7", "417fred", "4red7")
+  expect parse_listing(cell) == listing(cell, "")
+}
+
+test "a color doesn't make the rest of a cell understood" {
+  for cell in [
+    "yellow red 417", "yellow 417 red", "yellow417red", "yellow red", "yellow none", "none-red",
+    "yellow 47?", "yellow/417", "dark blue 417", "blue tag",
+  ] {
+    expect (cell, parse_listing(cell)) == (cell, none)
+  }
+}
+
+test "a word or a color isn't printed on a tag, wherever it is and however it's set off" {
   separator = each("-", " ", "#", "--", " - ", " #")
   for word in "red tan blk bay dun blue green left torn oooo scrapie".words() {
     for pattern in ["_ 417", "417 _", "ca12 _ 0038"] {
       cell = pattern.replace(" ", separator).replace("_", word)
-      expect (cell, parse_listing(cell)) == (cell, none)
+      is_its_color = word is "red" | "blue" | "green" and pattern != "ca12 _ 0038"
+      expected: Listing? = if is_its_color { listing("417", word) } else { none }
+      expect (cell, parse_listing(cell)) == (cell, expected)
     }
   }
 }
@@ -92,7 +129,8 @@ test "up to three letters that name no color are part of a tag, as are more with
 }
 
 test "a space or a # isn't one of a tag's characters" {
-  expect parse_listing(each("840 003 123", "#840003123")) is some(:tagged(tag))
+  expect parse_listing(each("840 003 123", "#840003123")) is some(:tagged(listed))
+    and listed.printed is some(tag)
     and tag.characters[..] == "840003123".bytes
 }
 
@@ -113,8 +151,6 @@ test "three letters may be on a tag, but four need a digit" {
 test "a volunteer's remarks, or mud alone, aren't a reading" {
   expect parse_reading(each("muddy", "n/a", "???", "*", "[]", "[", "4[7")) is none
 }
-
-const tag_colors = "white yellow orange red pink purple blue green black metal"
 
 test "a reading can't name a tag's color, unless that's only part of a run of letters" {
   name = each(tag_colors.words().list())

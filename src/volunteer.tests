@@ -172,7 +172,8 @@ test "an animal fits, whichever of its names its owner and the volunteer use" {
 
 test "a row with an unknown tag is certain only until a character is read" (penned: Resident) {
   row = Resident { ..penned, is_listed: [false, true, true, true, true] }.row()
-  listed = roster.parse(header + row.replace("Ana,", "Ana,{each("", "unknown", "yellow 47")}"))
+  listed =
+    roster.parse(header + row.replace("Ana,", "Ana,{each("", "unknown", "torn 47", "yellow")}"))
   var observations: List<(Text, Text)> = [("tag", penned.muddy_tag())]
   for field in ["right1", "right3", "right5"] { observations.push((field, penned.observe(field))) }
 
