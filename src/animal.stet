@@ -2,6 +2,7 @@
 import ./coat { Coat }
 import ./marking { Marking }
 import ./tag { ListedTag, Listing, Place, Reading, Tag }
+import ./tag_color { TagColor }
 import ./words { OneLine, Sex, Species }
 
 // A reply always has room for this much.
@@ -25,11 +26,17 @@ pub fn Animal.printed(self) -> read Tag? {
   try listed.printed
 }
 
+pub fn Animal.tag_color(self) -> TagColor? {
+  some(:tagged(listed)) = @tag else return none
+  listed.color
+}
+
 pub type Clue =
   | tag(Reading)
   // This was read where the tag is clean, so it has no look-alikes. It's none past the tag's start.
   | tag_character(place: Place, character: u8?)
   | no_tag
+  | tag_color(TagColor)
   | species(Species)
   | sex(Sex)
   | coat(Coat)
@@ -38,6 +45,7 @@ pub type Clue =
 pub fn Clue.field(self) -> Str {
   match self {
     :tag(_) | :tag_character(_, _) | :no_tag => "tag"
+    :tag_color(_) => "tag-color"
     :species(_) => "species"
     :sex(_) => "sex"
     :coat(_) => "color"
@@ -81,6 +89,12 @@ fn compare_characters(listing: Listing, place: Place, seen: u8?) -> Fit {
   if character == seen { :same } else if is_lost_zero { :alike } else { :differs }
 }
 
+fn compare_tag_colors(listing: Listing, seen: TagColor) -> Fit {
+  :tagged(in_hand) = listing else return :differs
+  listed = in_hand.color else return :unknown
+  if listed == seen { :same } else if tag_color.are_alike(listed, seen) { :alike } else { :differs }
+}
+
 fn compare_coats(listed: Coat, seen: Coat) -> Fit {
   if listed == seen { :same } else if coat.are_alike(listed, seen) { :alike } else { :differs }
 }
@@ -112,6 +126,7 @@ pub fn Animal.fit(self, clue: Clue) -> Fit {
     :tag_character(place, seen) => compare_characters(@tag else return :unknown, place, seen)
     // Tags get torn off, so the lack of one says nothing against an animal that had one.
     :no_tag => if @tag == :untagged { :same } else { :unknown }
+    :tag_color(seen) => compare_tag_colors(@tag else return :unknown, seen)
     :species(seen) => compare(@species, seen)
     :sex(seen) => compare(@sex, seen)
     :coat(seen) => compare_coats(@coat else return :unknown, seen)
@@ -142,7 +157,7 @@ pub fn Animal.likelihood(self, clues: [Clue]) -> Int {
 
 spec fn Animal.says_nothing_of(self, clue: Clue) -> Bool {
   match clue {
-    :tag(_) | :tag_character(_, _) | :no_tag => @tag is none
+    :tag(_) | :tag_character(_, _) | :no_tag | :tag_color(_) => @tag is none
     :species(_) => @species is none
     :sex(_) => @sex is none
     :coat(_) => @coat is none

@@ -180,6 +180,62 @@ test "a tag's color isn't taken for what's printed on it" {
   })
 }
 
+// Each row is just an owner and a tag cell.
+fn with_cattle(rows: [(Str, Str)], scenario: fn()) {
+  with_rows(rows.map(((owner, cell)) => "{owner},\"{cell}\",cattle,,,"), scenario)
+}
+
+// Returns the reply on one line, without its id, its paging, its question or the animals' cells.
+fn gist(fields: Str) -> Text {
+  lines = ask("find 1 {fields}").lines().map(line => match line.words().list()[..] {
+    ["row", ..] => {
+      cells = line.split_text(" | ")
+      (copy cells[1..2] + cells[7..]).join(" ")
+    }
+    ["next", field, ..] => "next {field}"
+    [verdict, "1", fit, _, _] => "{verdict} {fit}"
+    else => "{line}"
+  })
+
+  lines.join("; ")
+}
+
+test "a tag's color tells apart animals that have the same number" {
+  rows = [
+    ("Ana", "orange 417"),
+    ("Ben", "417-Yellow"),
+    ("Cho", "green417"),
+    ("Dee", "417"),
+    ("Eli", "none"),
+  ]
+  with_cattle(rows, () => {
+    expect gist("tag=[417]") == "possible fit=4; next tag-color; Ana; Ben; Cho; Dee"
+    for fields in ["tag=[417] tag-color=yellow", "tag-color=yellow"] {
+      expect gist(fields)
+        == "possible fit=3; next none; Ben; Ana alike=tag-color; Dee unknown=tag-color"
+    }
+
+    everyone = "next tag-color; Ana; Ben; Cho; Dee; Eli"
+    for field in ["tag=yellow-417", "tag-color=teal"] {
+      expect gist(field) == "possible fit=5; ignored {field}; {everyone}"
+    }
+
+    expect gist("tag=?") == "possible fit=5; {everyone}"
+    others = "Ana unknown=tag; Ben unknown=tag; Cho unknown=tag; Dee unknown=tag"
+    expect gist("tag-color=none") == "possible fit=5; next none; Eli; {others}"
+    expect ask("find 1")
+      .contains("white, yellow, orange, red, pink, purple, blue, green, black or metal?\n")
+  })
+}
+
+test "a color alone is a tag whose characters are unknown" {
+  with_cattle([("Ana", "yellow 417"), ("Ben", "green")], () => {
+    expect gist("tag=[417]") == "possible fit=2; next tag-color; Ana; Ben unknown=tag"
+    expect gist("tag=[417] tag-color=yellow") == "certain fit=1; Ana"
+    expect gist("tag=[417] tag-color=green") == "possible fit=1; Ben unknown=tag"
+  })
+}
+
 test "a few letters before a dash are printed on the tag" {
   with_rows(["Cho,USA-CA12-0038,sheep,,,"], () => {
     expect ask("find 1 tag=[USACA120038]").starts_with("certain 1 fit=1 ")

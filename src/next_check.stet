@@ -3,8 +3,9 @@ import ./animal { Animal, Clue }
 import ./coat
 import ./marking { Marking }
 import ./tag { Place }
+import ./tag_color
 
-pub type Check = species | color | sex | marking(Marking) | tag_character(Place)
+pub type Check = species | color | sex | tag_color | marking(Marking) | tag_character(Place)
 
 // The field of a request that reports what was seen.
 pub fn Check.field(self) -> Text {
@@ -12,6 +13,7 @@ pub fn Check.field(self) -> Text {
     :species => "species"
     :color => "color"
     :sex => "sex"
+    :tag_color => "tag-color"
     :marking(which) => which.field
     :tag_character(place) => "right{place}"
   }
@@ -25,6 +27,8 @@ pub fn Check.question(self) -> Text {
     :species => "Is it cattle, sheep or goat?"
     :color => "Is its coat black, gray, white, tan, red or brown?"
     :sex => "Is it female or male?"
+    :tag_color =>
+      "Is the tag in hand white, yellow, orange, red, pink, purple, blue, green, black or metal?"
     :marking(which) => which.question
     :tag_character(place) =>
       "Wipe the tag clean. What is character {place} from the right? {how_to_count}"
@@ -61,7 +65,7 @@ fn possible_checks(candidates: [Animal]) -> List<Check> {
     if animal.printed() is some(listed) { longest_tag = max(longest_tag, listed.characters.size) }
   }
 
-  at_a_glance: List<Check> = [:species, :color, :sex]
+  at_a_glance: List<Check> = [:species, :color, :sex, :tag_color]
   at_a_glance + Marking.all.map(which => Check.marking(which)) + tag_checks(longest_tag)
 }
 
@@ -80,6 +84,7 @@ fn Check.answer_for(self, animal: Animal) -> Clue? {
     :species => :species(try animal.species)
     :color => :coat(try animal.coat)
     :sex => :sex(try animal.sex)
+    :tag_color => :tag_color(try animal.tag_color())
     :marking(which) => :marking(which, try animal.markings.get(which))
     :tag_character(_) if animal.tag == :untagged => :no_tag
     :tag_character(place) => :tag_character(place, tag.character_at(try animal.printed(), place))
@@ -108,6 +113,7 @@ spec fn is_listed(option: Check, animal: Animal) -> Bool {
     :species => animal.species is not none
     :color => animal.coat is not none
     :sex => animal.sex is not none
+    :tag_color => animal.tag_color() is not none
     :marking(which) => animal.markings.has(which)
     :tag_character(_) => animal.tag == :untagged or animal.printed() is not none
   }
@@ -115,11 +121,16 @@ spec fn is_listed(option: Check, animal: Animal) -> Bool {
 
 // Whether making the check on `penned` would rule `other` out, if it's just as its owner listed it.
 spec fn rules_out(option: Check, penned: Animal, other: Animal) -> Bool {
+  // A row with no tag has no answer of its own, but any color rules it out.
+  if option is :tag_color and other.tag == :untagged { return is_listed(option, penned) }
   is_listed(option, penned) and is_listed(option, other) and match option {
     :species => penned.species != other.species
     :color =>
       penned.coat is some(seen) and other.coat is some(listed) and not coat.are_alike(listed, seen)
     :sex => penned.sex != other.sex
+    :tag_color => penned.tag_color() is some(seen)
+      and other.tag_color() is some(listed)
+      and not tag_color.are_alike(listed, seen)
     :marking(which) => penned.markings.get(which) != other.markings.get(which)
     :tag_character(place) => penned.printed() is some(worn)
       and not could_show(other, place, worn.characters.reversed().get(place - 1))

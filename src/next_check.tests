@@ -19,14 +19,15 @@ test "if two animals differ in everything, each check is asked for in order of e
   markings = "horns white-face black-face belt spots blaze star socks beard docked-tail brand wattles ear-notch"
   listed = roster.parse("""
     owner,tag,species,sex,color,markings
-    Ana,{"1".repeat(20)},goat,f,black,{markings.replace(" ", ";")}
-    Ben,{"2".repeat(20)},sheep,m,white,no {markings.replace(" ", ";no ")}
+    Ana,red {"1".repeat(20)},goat,f,black,{markings.replace(" ", ";")}
+    Ben,blue {"2".repeat(20)},sheep,m,white,no {markings.replace(" ", ";no ")}
     """)
   var tried = List<Check>()
   while choose(listed.animals, tried) is some(next) { tried.push(next) }
 
   places = List.filled_by(20, i => "right{i + 1}").join(" ")
-  expect tried.map(each => each.field()).join(" ") == "species color sex {markings} {places}"
+  expect tried.map(each => each.field()).join(" ")
+    == "species color sex tag-color {markings} {places}"
 }
 
 test "colors that people confuse don't tell animals apart" {
@@ -50,6 +51,12 @@ test "nobody is sent to read a place that no candidate's tag has" {
 
 test "the first place is still asked for, to see whether there's a tag at all" {
   expect next_field([",none,,,,", ",,,,,"]) == "right1"
+}
+
+test "a row with no tag has no answer for a tag's color, but any color rules it out" {
+  listed = roster.parse("owner,tag,species,sex,color,markings\nAna,red,,,,\nBen,none,,,,")
+  expect Check.tag_color.score(listed.animals) == 2 + 1
+  expect next_field([",none,,,,", ",5,,,,"], [:tag_character(1)]) is none
 }
 
 expect choose([], []) is none

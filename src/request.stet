@@ -4,6 +4,7 @@ import ./coat
 import ./marking
 import ./next_check { Check }
 import ./tag
+import ./tag_color { TagColor }
 import ./words { OneLine }
 
 const max_request_size = 512
@@ -78,6 +79,9 @@ fn Request.add_fields(edit self, fields: [Str]) fails Problem {
     @tried =
       @tried.filter(each => each is not :tag_character(_)) + next_check.tag_checks(tag.max_size)
   }
+
+  // A tag that can't be read still has a color.
+  if is_tag_missing { @tried.push_unique(:tag_color) }
 }
 
 fn cannot_tell(value: Str) -> Bool { value is "?" | "unknown" }
@@ -108,6 +112,7 @@ fn parse_check(name: Str) -> Check? {
     "species" => :species
     "color" => :color
     "sex" => :sex
+    "tag-color" => :tag_color
     else => :marking(try marking.for_field(name))
   }
 }
@@ -123,6 +128,8 @@ fn parse_answer(asked: Check, value: Str) -> Clue? {
     :species => :species(try words.parse_species(value))
     :color => :coat(try coat.parse(value))
     :sex => :sex(try words.parse_sex(value))
+    :tag_color if value == "none" => :no_tag
+    :tag_color => :tag_color(try TagColor.from_name(value))
     :marking(which) => :marking(which, try words.parse_yes_or_no(value))
     :tag_character(place) if value == "none" or (place == 1 and value == "short") => :no_tag
     :tag_character(place) if value == "short" => :tag_character(place, none)

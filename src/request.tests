@@ -20,7 +20,23 @@ expect request("skip=12").skip == 12
 test "a check has been tried once it's answered, even with a question mark" {
   expect request("sex=f horns=? right2=7 color=mauve species= tag=4").tried
     == [:sex, :marking(:horns), :tag_character(2)]
-  expect request(each("tag=none", "tag=?", "right2=none")).tried == next_check.tag_checks(20)
+  expect request("tag=?").tried == next_check.tag_checks(20)
+}
+
+test "seeing no tag answers every check of one, unless a character of it has been read" {
+  no_tag = each("tag=none", "right2=none", "right1=short", "tag-color=none")
+  expect request(no_tag).clues == [:no_tag]
+  expect Set.of(request(no_tag).tried) == Set.of(next_check.tag_checks(20) + [:tag_color])
+
+  tried = request("{no_tag} {each("tag=4", "right3=4")}").tried
+  expect tried.has(:tag_color) == (no_tag == "tag-color=none")
+}
+
+expect request("Tag-Color=Metal").clues == [:tag_color(:metal)]
+
+test "a tag's color is just one of the ten" {
+  field = "tag-color={each("teal", "tan", "red/white", "dark-red", "yel", "red417", "no")}"
+  expect request(field) == Request { id: "1", ignored: [field] }
 }
 
 test "once a character is read, no place counts as tried unless it was answered" {
