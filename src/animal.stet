@@ -20,16 +20,24 @@ pub data Animal {
   markings: Map<Marking, Bool> = Map(),
 }
 
-// What the row says is printed on its tag.
-pub fn Animal.printed(self) -> read Tag? {
-  some(:tagged(listed)) = @tag else return none
-  try listed.printed
+// Nobody knows which of a row's tags the volunteer is holding, so each is tried in turn.
+pub type Pairing = first_in_hand | second_in_hand
+
+pub fn Pairing.swapped(self) -> Pairing {
+  if self is :first_in_hand { :second_in_hand } else { :first_in_hand }
 }
 
-pub fn Animal.tag_color(self) -> TagColor? {
-  some(:tagged(listed)) = @tag else return none
-  listed.color
+pub fn Animal.has_two_tags(self) -> Bool { @tag is some(:tagged(_, some(_))) }
+
+fn Animal.in_hand(self, pairing: Pairing) -> read ListedTag? {
+  some(:tagged(first, second)) = @tag else return none
+  if pairing is :first_in_hand { first } else { try second }
 }
+
+// What the row says is printed on the tag in hand.
+pub fn Animal.printed(self, pairing: Pairing) -> read Tag? { try (try @in_hand(pairing)).printed }
+
+pub fn Animal.tag_color(self, pairing: Pairing) -> TagColor? { (try @in_hand(pairing)).color }
 
 pub type Clue =
   | tag(Reading)
@@ -74,24 +82,18 @@ fn compare<T: Equal>(listed: T?, seen: T) -> Fit {
   if value == seen { :same } else { :differs }
 }
 
-fn compare_tags(listing: Listing, reading: Reading) -> Fit {
-  :tagged(in_hand) = listing else return :differs
-  listed = in_hand.printed else return :unknown
+fn compare_tags(listed: Tag, reading: Reading) -> Fit {
   if not tag.is_close(reading, listed) { return :differs }
   if tag.is_exact(reading, listed) { :same } else { :alike }
 }
 
-fn compare_characters(listing: Listing, place: Place, seen: u8?) -> Fit {
-  :tagged(in_hand) = listing else return if seen is none { :same } else { :differs }
-  listed = in_hand.printed else return :unknown
+fn compare_characters(listed: Tag, place: Place, seen: u8?) -> Fit {
   character = tag.character_at(listed, place)
   is_lost_zero = character is none and seen == '0' and tag.is_number(listed)
   if character == seen { :same } else if is_lost_zero { :alike } else { :differs }
 }
 
-fn compare_tag_colors(listing: Listing, seen: TagColor) -> Fit {
-  :tagged(in_hand) = listing else return :differs
-  listed = in_hand.color else return :unknown
+fn compare_tag_colors(listed: TagColor, seen: TagColor) -> Fit {
   if listed == seen { :same } else if tag_color.are_alike(listed, seen) { :alike } else { :differs }
 }
 
@@ -99,9 +101,9 @@ fn compare_coats(listed: Coat, seen: Coat) -> Fit {
   if listed == seen { :same } else if coat.are_alike(listed, seen) { :alike } else { :differs }
 }
 
-pub fn Animal.fit(self, clue: Clue) -> Fit {
+pub fn Animal.fit(self, pairing: Pairing, clue: Clue) -> Fit {
   // A tag or a color that's only similar doesn't rule the animal out.
-  claim if clue is :tag(reading) and @printed() is some(listed) {
+  claim if clue is :tag(reading) and @printed(pairing) is some(listed) {
     (result is :same | :alike) == tag.is_close(reading, listed)
   }
 
@@ -114,19 +116,23 @@ pub fn Animal.fit(self, clue: Clue) -> Fit {
 
   // But a character that was read clean rules out a tag that has another in that place. Unless it's
   // a zero, it also rules out one that's too short.
-  claim if clue is :tag_character(place, seen) and @printed() is some(listed) {
+  claim if clue is :tag_character(place, seen) and @printed(pairing) is some(listed) {
     match listed.characters.reversed().get(place - 1) {
       some(character) => result == if seen == character { :same } else { :differs }
       none => seen is none or seen == '0' or result is :differs
     }
   }
 
+  is_untagged = @tag is some(:untagged)
   match clue {
-    :tag(reading) => compare_tags(@tag else return :unknown, reading)
-    :tag_character(place, seen) => compare_characters(@tag else return :unknown, place, seen)
+    :no_tag | :tag_character(_, none) if is_untagged => :same
+    :tag(_) | :tag_character(_, _) | :tag_color(_) if is_untagged => :differs
+    :tag(reading) => compare_tags(@printed(pairing) else return :unknown, reading)
+    :tag_character(place, seen) =>
+      compare_characters(@printed(pairing) else return :unknown, place, seen)
     // Tags get torn off, so the lack of one says nothing against an animal that had one.
-    :no_tag => if @tag == :untagged { :same } else { :unknown }
-    :tag_color(seen) => compare_tag_colors(@tag else return :unknown, seen)
+    :no_tag => :unknown
+    :tag_color(seen) => compare_tag_colors(@tag_color(pairing) else return :unknown, seen)
     :species(seen) => compare(@species, seen)
     :sex(seen) => compare(@sex, seen)
     :coat(seen) => compare_coats(@coat else return :unknown, seen)
@@ -134,16 +140,24 @@ pub fn Animal.fit(self, clue: Clue) -> Fit {
   }
 }
 
+pub fn Animal.fits_in(self, pairing: Pairing, clues: [Clue]) -> Bool {
+  (pairing is :first_in_hand or @has_two_tags())
+    and clues.all(clue => @fit(pairing, clue) is not :differs)
+}
+
 pub fn Animal.fits(self, clues: [Clue]) -> Bool {
   // Other claims are about one clue at a time, so nothing else may rule the animal out.
-  claim result == not any clue in clues { @fit(clue) is :differs }
+  claim result == any pairing in Pairing.all {
+    (pairing is :first_in_hand or @tag is some(:tagged(_, some(_))))
+      and not any clue in clues { @fit(pairing, clue) is :differs }
+  }
 
-  clues.all(clue => @fit(clue) is not :differs)
+  @fits_in(:first_in_hand, clues) or @fits_in(:second_in_hand, clues)
 }
 
 // Whether a character that was read falls on the very same character of the listed tag.
-pub fn Animal.shares_a_character(self, clue: Clue) -> Bool {
-  listed = @printed() else return false
+pub fn Animal.shares_a_character(self, pairing: Pairing, clue: Clue) -> Bool {
+  listed = @printed(pairing) else return false
   match clue {
     :tag(reading) => tag.shares_a_character(reading, listed)
     :tag_character(place, some(seen)) => tag.character_at(listed, place) == seen
@@ -151,13 +165,24 @@ pub fn Animal.shares_a_character(self, clue: Clue) -> Bool {
   }
 }
 
-pub fn Animal.likelihood(self, clues: [Clue]) -> Int {
-  clues.sum(clue => clue.weight() * @fit(clue).points)
+fn Animal.points(self, pairing: Pairing, clues: [Clue]) -> Int {
+  clues.sum(clue => clue.weight() * @fit(pairing, clue).points)
 }
 
-spec fn Animal.says_nothing_of(self, clue: Clue) -> Bool {
+// The pairing that fits with most points. A tie goes to the first.
+pub fn Animal.best_pairing(self, clues: [Clue]) -> Pairing {
+  if not @fits_in(:second_in_hand, clues) { return :first_in_hand }
+  if not @fits_in(:first_in_hand, clues) { return :second_in_hand }
+  is_second_better = @points(:second_in_hand, clues) > @points(:first_in_hand, clues)
+  if is_second_better { :second_in_hand } else { :first_in_hand }
+}
+
+pub fn Animal.likelihood(self, clues: [Clue]) -> Int { @points(@best_pairing(clues), clues) }
+
+spec fn Animal.says_nothing_of(self, pairing: Pairing, clue: Clue) -> Bool {
   match clue {
-    :tag(_) | :tag_character(_, _) | :no_tag | :tag_color(_) => @tag is none
+    :tag(_) | :tag_character(_, _) | :no_tag => @tag != :untagged and @printed(pairing) is none
+    :tag_color(_) => @tag != :untagged and @tag_color(pairing) is none
     :species(_) => @species is none
     :sex(_) => @sex is none
     :coat(_) => @coat is none
@@ -167,8 +192,8 @@ spec fn Animal.says_nothing_of(self, clue: Clue) -> Bool {
 
 // Seeing a feature that the owner didn't list neither confirms the animal nor costs it any points.
 pub proof fn an_unlisted_feature_counts_for_nothing(animal: Animal, clues: List<Clue>, at: Size) {
-  require at < clues.size and animal.says_nothing_of(clues[at])
-  claim animal.fit(clues[at]) is :unknown
+  require at < clues.size and every pairing: Pairing { animal.says_nothing_of(pairing, clues[at]) }
+  claim every pairing: Pairing { animal.fit(pairing, clues[at]) is :unknown }
   claim animal.likelihood(clues) == animal.likelihood(clues.without(at))
 }
 
@@ -188,50 +213,73 @@ pub proof fn seeing_less_rules_nothing_out(animal: Animal, more: List<Clue>, few
   claim if animal.fits(more) { animal.fits(fewer) }
 }
 
-// And it would still fit if its tag were listed without its leading zeros.
-pub proof fn losing_zeros_rules_nothing_out(animal: Animal, short: Tag, clue: Clue) {
-  require animal.printed() is some(full) and tag.has_lost_zeros(short, full)
-  claim if animal.tag is some(:tagged(listed)) and animal.fit(clue) is not :differs {
-    Animal { ..animal, tag: :tagged(ListedTag { ..listed, printed: short }) }.fit(clue)
-      is not :differs
+// Whether it's the same tag, apart from any leading zeros that `short` has lost.
+spec fn differs_only_in_zeros(short: ListedTag?, full: ListedTag?) -> Bool {
+  short == full
+    or (short is some(ListedTag { printed: some(kept), color })
+      and full is some(ListedTag { printed: some(whole), color: full_color })
+      and color == full_color
+      and tag.has_lost_zeros(kept, whole))
+}
+
+// And it would still fit if either tag were listed without its leading zeros.
+pub proof fn losing_zeros_rules_nothing_out(
+  animal: Animal,
+  listing: Listing,
+  pairing: Pairing,
+  clue: Clue,
+) {
+  spec shortened = Animal { ..animal, tag: listing }
+
+  require listing is :tagged(_, _)
+  require every each: Pairing {
+    differs_only_in_zeros(shortened.in_hand(each), animal.in_hand(each))
   }
 
-  if animal.printed() is some(full) and clue is :tag(reading) {
+  claim if animal.fit(pairing, clue) is not :differs {
+    shortened.fit(pairing, clue) is not :differs
+  }
+
+  if clue is :tag(reading)
+      and shortened.printed(pairing) is some(short)
+      and animal.printed(pairing) is some(full)
+      and short != full {
     tag.lost_zeros_never_hide_a_tag(short, full, reading)
   }
 }
 
-// Whether the row could be that of an animal whose tag has this printed on it.
-spec fn Animal.may_wear(self, printed: Tag) -> Bool {
-  match @tag {
-    none => true
-    some(:untagged) => false
-    some(:tagged(_)) => if @printed() is some(listed) {
-      listed == printed or tag.has_lost_zeros(listed, printed)
-    }
-  }
+// Whether the row could be that of an animal whose tag in hand has this printed on it.
+spec fn Animal.may_wear(self, pairing: Pairing, printed: Tag) -> Bool {
+  listed = @printed(pairing) else return @tag != :untagged
+  listed == printed or tag.has_lost_zeros(listed, printed)
 }
 
 // A true `rightN` answer never rules the animal out, even if it's a zero that the list lost. The
 // answer is `short`, or none here, past the start of the printed tag.
-pub proof fn a_true_character_rules_nothing_out(animal: Animal, printed: Tag, place: Place) {
-  require animal.may_wear(printed)
-  claim animal.fit(:tag_character(place, printed.characters.reversed().get(place - 1)))
+pub proof fn a_true_character_rules_nothing_out(
+  animal: Animal,
+  pairing: Pairing,
+  printed: Tag,
+  place: Place,
+) {
+  require animal.may_wear(pairing, printed)
+  claim animal.fit(pairing, :tag_character(place, printed.characters.reversed().get(place - 1)))
     is not :differs
 }
 
 // Nor does a muddy reading, even if the list has lost zeros as well.
 pub proof fn a_muddy_reading_rules_nothing_out(
   animal: Animal,
+  pairing: Pairing,
   printed: Tag,
   reading: Reading,
   edges: [Int],
 ) {
-  require animal.may_wear(printed), tag.is_smudged(printed, reading, edges)
-  claim animal.fit(:tag(reading)) is not :differs
+  require animal.may_wear(pairing, printed), tag.is_smudged(printed, reading, edges)
+  claim animal.fit(pairing, :tag(reading)) is not :differs
 
   tag.mud_never_hides_a_tag(printed, reading, edges)
-  if animal.printed() is some(listed) and listed != printed {
+  if animal.printed(pairing) is some(listed) and listed != printed {
     tag.lost_zeros_never_hide_a_tag(listed, printed, reading)
   }
 }

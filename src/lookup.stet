@@ -1,14 +1,14 @@
 // Finds the listed animals that fit what a volunteer has seen.
-import ./animal { Animal, Clue }
+import ./animal { Animal, Clue, Pairing }
 
 pub type Verdict = certain | possible | unlisted
 
 // The likeliest candidate comes first.
 pub data Finding { verdict: Verdict, candidates: List<Animal> }
 
-// Whether any character that was read is really on the animal's listed tag.
-spec fn is_really_on_tag(clue: Clue, animal: Animal) -> Bool {
-  animal.printed() is some(listed) and match clue {
+// Whether any character that was read is really on the listed tag that it's paired with.
+spec fn is_really_on_tag(clue: Clue, animal: Animal, pairing: Pairing) -> Bool {
+  animal.printed(pairing) is some(listed) and match clue {
     :tag(reading) => any character in listed.characters { reading.has(:character(character)) }
     :tag_character(place, some(character)) =>
       listed.characters.reversed().get(place - 1) == character
@@ -46,7 +46,7 @@ pub fn find(animals: [Animal], is_current: Bool, clues: [Clue]) -> Finding {
   claim if result.verdict is :certain {
     every clue in clues {
       if clue is :tag(_) | :tag_character(_, some(_)) {
-        result.candidates.all(animal => animal.tag is some(:tagged(_)))
+        result.candidates.all(animal => animal.tag is some(:tagged(_, _)))
       }
     }
   }
@@ -54,7 +54,10 @@ pub fn find(animals: [Animal], is_current: Bool, clues: [Clue]) -> Finding {
   // Nor on the strength of look-alikes and lost zeros alone.
   claim if result.verdict is :certain
       and clues.any(clue => clue is :tag(_) | :tag_character(_, some(_))) {
-    any clue in clues { is_really_on_tag(clue, result.candidates[0]) }
+    any pairing in Pairing.all {
+      result.candidates[0].fits_in(pairing, clues)
+        and any clue in clues { is_really_on_tag(clue, result.candidates[0], pairing) }
+    }
   }
 
   // An animal that wears a tag is never certain to be one that's listed without.
@@ -65,10 +68,12 @@ pub fn find(animals: [Animal], is_current: Bool, clues: [Clue]) -> Finding {
   // Any other animal that's been singled out is called certain.
   claim if is_current
       and result.candidates[..] is [only]
-      and (clues.any(clue => only.shares_a_character(clue))
-        or not clues.any(clue => clue.reads_a_character()))
+      and (Pairing.all.any(
+        pairing => only.fits_in(pairing, clues)
+          and clues.any(clue => only.shares_a_character(pairing, clue))
+      ) or not clues.any(clue => clue.reads_a_character()))
       and not (only.tag == :untagged and has_seen_a_tag(clues))
-      and clues.any(clue => only.fit(clue) is :same | :alike) {
+      and clues.any(clue => only.fit(only.best_pairing(clues), clue) is :same | :alike) {
     result.verdict is :certain
   }
 
@@ -87,12 +92,15 @@ pub fn find(animals: [Animal], is_current: Bool, clues: [Clue]) -> Finding {
 // unknown, or only looks alike, is what's left when a stray's tag has ruled out all the others.
 fn is_confirmed(animal: Animal, clues: [Clue]) -> Bool {
   if clues.any(clue => clue.reads_a_character()) {
-    return clues.any(clue => animal.shares_a_character(clue))
+    return Pairing.all.any(pairing => {
+      animal.fits_in(pairing, clues) and clues.any(clue => animal.shares_a_character(pairing, clue))
+    })
   }
 
   // If it has a short tag it isn't this animal, and if it has none it may be any that lost one.
   is_tag_short = clues.any(clue => clue is :tag_character(_, none)) and not clues.has(:no_tag)
   if animal.tag == :untagged and is_tag_short { return false }
 
-  clues.any(clue => animal.fit(clue) is :same | :alike)
+  best = animal.best_pairing(clues)
+  clues.any(clue => animal.fit(best, clue) is :same | :alike)
 }

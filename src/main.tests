@@ -236,6 +236,60 @@ test "a color alone is a tag whose characters are unknown" {
   })
 }
 
+test "either of two tags may be in hand, but not half of each" {
+  with_cattle([("Ana", "yellow 417; metal 93VAB2260"), ("Ben", "52")], () => {
+    expect not was_logged("unknown")
+    expect gist("").starts_with("possible fit=2;")
+    for fields in ["tag=[417]", "tag=2260]"] { expect gist(fields) == "certain fit=1; Ana" }
+
+    for fields in ["tag=417 tag=2260", "tag=[417] right1=0", "tag=[417] tag-color=metal"] {
+      expect gist(fields) == "unlisted fit=0"
+    }
+  })
+}
+
+test "the next check goes by the tags that may be in hand" {
+  with_cattle([("Ana", "417; 52"), ("Ben", "411 / 57")], () => {
+    expect gist("tag=[41?]") == "possible fit=2; next right1; Ana; Ben"
+    expect gist("tag=[41?] right1=7") == "certain fit=1; Ana"
+    expect gist("right1=7") == "possible fit=2; next right2; Ana; Ben"
+  })
+}
+
+test "a row is shown in its best pairing, and confirmed only by one that fits" {
+  with_cattle([("Ana", "yellow 52; green 986")], () => {
+    expect gist("tag=986") == "certain fit=1; Ana"
+    expect gist("tag=986 tag-color=yellow") == "possible fit=1; Ana alike=tag"
+  })
+}
+
+test "a pairing that fits can confirm a row without being its best" {
+  with_cattle([("Ana", "yellow 52; 989")], () => {
+    expect gist("tag=986 tag-color=yellow") == "certain fit=1; Ana alike=tag"
+  })
+}
+
+test "of two pairings with the same points, a row is shown with its first tag in hand" {
+  with_cattle([("Ana", "yellow; 417"), ("Ben", "417; yellow")], () => {
+    expect gist("right1=7 tag-color=yellow").ends_with("; Ana unknown=tag; Ben unknown=tag-color")
+  })
+}
+
+test "a tag cell that's only partly understood is logged, and wholly unknown" {
+  cell = each("417; 52; 63", "417; none", "417; 52?", "1,234", "yellow red 417")
+  with_cattle([("Ana", cell)], () => {
+    expect was_logged("row 2: tag ") and was_logged(cell)
+    expect gist("tag=[417]") == "possible fit=1; Ana unknown=tag"
+  })
+}
+
+test "an abbreviated color, or a second number after just a space, is taken as printed" {
+  with_cattle([("Ana", each("yel-417", "417 418"))], () => {
+    expect not was_logged("unknown")
+    expect gist("tag=[417]") == "unlisted fit=0"
+  })
+}
+
 test "a few letters before a dash are printed on the tag" {
   with_rows(["Cho,USA-CA12-0038,sheep,,,"], () => {
     expect ask("find 1 tag=[USACA120038]").starts_with("certain 1 fit=1 ")

@@ -1,9 +1,9 @@
 // Chooses the one observation that would best tell the candidates apart.
-import ./animal { Animal, Clue }
+import ./animal { Animal, Clue, Pairing }
 import ./coat
 import ./marking { Marking }
-import ./tag { Place }
-import ./tag_color
+import ./tag { Place, Tag }
+import ./tag_color { TagColor }
 
 pub type Check = species | color | sex | tag_color | marking(Marking) | tag_character(Place)
 
@@ -43,26 +43,45 @@ pub fn tag_checks(last: Place) -> List<Check> {
   List.filled_by(last, i => Check.tag_character(i + 1))
 }
 
+// An animal that fits. Its own answers come from its best pairing, but it stays a candidate for as
+// long as either pairing fits.
+data Candidate { animal: read Animal, best: Pairing, fits_swapped: Bool }
+
+fn Candidate.new(animal: Animal, clues: [Clue]) -> Candidate {
+  best = animal.best_pairing(clues)
+  Candidate { animal, best, fits_swapped: animal.fits_in(best.swapped(), clues) }
+}
+
+fn Candidate.printed(self) -> read Tag? { @animal.printed(@best) }
+fn Candidate.tag_color(self) -> TagColor? { @animal.tag_color(@best) }
+
+fn Candidate.is_ruled_out_by(self, answer: Clue) -> Bool {
+  @animal.fit(@best, answer) is :differs
+    and (not @fits_swapped or @animal.fit(@best.swapped(), answer) is :differs)
+}
+
 // The first place never is, since it also shows whether there's a tag at all.
-spec fn is_past_every_tag(option: Check, candidates: [Animal]) -> Bool {
-  option is :tag_character(place) and place > 1 and every animal in candidates {
-    if animal.printed() is some(listed) { place > listed.characters.size }
+spec fn is_past_every_tag(option: Check, candidates: [Candidate]) -> Bool {
+  option is :tag_character(place) and place > 1 and every candidate in candidates {
+    if candidate.printed() is some(listed) { place > listed.characters.size }
   }
 }
 
 // The easiest come first: those that can be made from the fence, and then those that take handling.
-fn possible_checks(candidates: [Animal]) -> List<Check> {
+fn possible_checks(candidates: [Candidate]) -> List<Check> {
   claim every option: Check {
     result.has(option) == not is_past_every_tag(option, candidates)
   }
 
   var longest_tag: Place = 1
-  for at, animal in candidates {
+  for at, candidate in candidates {
     invariant every place: Place {
       is_past_every_tag(:tag_character(place), candidates[..at]) == (place > longest_tag)
     }
 
-    if animal.printed() is some(listed) { longest_tag = max(longest_tag, listed.characters.size) }
+    if candidate.printed() is some(listed) {
+      longest_tag = max(longest_tag, listed.characters.size)
+    }
   }
 
   at_a_glance: List<Check> = [:species, :color, :sex, :tag_color]
@@ -70,37 +89,37 @@ fn possible_checks(candidates: [Animal]) -> List<Check> {
 }
 
 // What a volunteer would report of this animal, or none if its owner didn't say.
-fn Check.answer_for(self, animal: Animal) -> Clue? {
+fn Check.answer_for(self, candidate: Candidate) -> Clue? {
   // Reporting it can't rule the animal out.
-  claim if result is some(clue) { animal.fit(clue) is :same }
-  claim (result is not none) == is_listed(self, animal)
+  claim if result is some(clue) { candidate.animal.fit(candidate.best, clue) is :same }
+  claim (result is not none) == is_listed(self, candidate)
   claim if result is some(clue) {
-    every other: Animal {
-      (other.fit(clue) is :differs) == rules_out(self, animal, other)
+    every other: Candidate {
+      other.is_ruled_out_by(clue) == rules_out(self, candidate, other)
     }
   }
 
   match self {
-    :species => :species(try animal.species)
-    :color => :coat(try animal.coat)
-    :sex => :sex(try animal.sex)
-    :tag_color => :tag_color(try animal.tag_color())
-    :marking(which) => :marking(which, try animal.markings.get(which))
-    :tag_character(_) if animal.tag == :untagged => :no_tag
-    :tag_character(place) => :tag_character(place, tag.character_at(try animal.printed(), place))
+    :species => :species(try candidate.animal.species)
+    :color => :coat(try candidate.animal.coat)
+    :sex => :sex(try candidate.animal.sex)
+    :tag_color => :tag_color(try candidate.tag_color())
+    :marking(which) => :marking(which, try candidate.animal.markings.get(which))
+    :tag_character(_) if candidate.animal.tag == :untagged => :no_tag
+    :tag_character(place) => :tag_character(place, tag.character_at(try candidate.printed(), place))
   }
 }
 
 // Takes each candidate in turn to be the animal in the pen, and gives two points for each one that
 // its answer would rule out. An answer that isn't listed could go either way, so it gets one point
 // for each candidate whose answer is.
-spec fn usefulness(option: Check, candidates: [Animal]) -> Int {
-  candidates.sum(animal => points_if_it_is(animal, option, candidates))
+spec fn usefulness(option: Check, candidates: [Candidate]) -> Int {
+  candidates.sum(candidate => points_if_it_is(candidate, option, candidates))
 }
 
-spec fn points_if_it_is(animal: Animal, option: Check, candidates: [Animal]) -> Int {
-  if is_listed(option, animal) {
-    2 * candidates.count(other => rules_out(option, animal, other))
+spec fn points_if_it_is(candidate: Candidate, option: Check, candidates: [Candidate]) -> Int {
+  if is_listed(option, candidate) {
+    2 * candidates.count(other => rules_out(option, candidate, other))
   } else {
     candidates.count(other => is_listed(option, other))
   }
@@ -108,62 +127,76 @@ spec fn points_if_it_is(animal: Animal, option: Check, candidates: [Animal]) -> 
 
 // This and `rules_out` go by the rows alone. They check `answer_for` and `fit`, so they call
 // neither.
-spec fn is_listed(option: Check, animal: Animal) -> Bool {
+spec fn is_listed(option: Check, candidate: Candidate) -> Bool {
   match option {
-    :species => animal.species is not none
-    :color => animal.coat is not none
-    :sex => animal.sex is not none
-    :tag_color => animal.tag_color() is not none
-    :marking(which) => animal.markings.has(which)
-    :tag_character(_) => animal.tag == :untagged or animal.printed() is not none
+    :species => candidate.animal.species is not none
+    :color => candidate.animal.coat is not none
+    :sex => candidate.animal.sex is not none
+    :tag_color => candidate.tag_color() is not none
+    :marking(which) => candidate.animal.markings.has(which)
+    :tag_character(_) => candidate.animal.tag == :untagged or candidate.printed() is not none
   }
 }
 
 // Whether making the check on `penned` would rule `other` out, if it's just as its owner listed it.
-spec fn rules_out(option: Check, penned: Animal, other: Animal) -> Bool {
-  // A row with no tag has no answer of its own, but any color rules it out.
-  if option is :tag_color and other.tag == :untagged { return is_listed(option, penned) }
-  is_listed(option, penned) and is_listed(option, other) and match option {
-    :species => penned.species != other.species
-    :color =>
-      penned.coat is some(seen) and other.coat is some(listed) and not coat.are_alike(listed, seen)
-    :sex => penned.sex != other.sex
-    :tag_color => penned.tag_color() is some(seen)
-      and other.tag_color() is some(listed)
-      and not tag_color.are_alike(listed, seen)
-    :marking(which) => penned.markings.get(which) != other.markings.get(which)
+spec fn rules_out(option: Check, penned: Candidate, other: Candidate) -> Bool {
+  rules_out_pairing(option, penned, other.animal, other.best)
+    and if other.fits_swapped {
+      rules_out_pairing(option, penned, other.animal, other.best.swapped())
+    }
+}
+
+spec fn rules_out_pairing(
+  option: Check,
+  penned: Candidate,
+  other: Animal,
+  pairing: Pairing,
+) -> Bool {
+  is_listed(option, penned) and match option {
+    :species => other.species is not none and penned.animal.species != other.species
+    :color => penned.animal.coat is some(seen)
+      and other.coat is some(listed)
+      and not coat.are_alike(listed, seen)
+    :sex => other.sex is not none and penned.animal.sex != other.sex
+    :tag_color => other.tag == :untagged
+      or (penned.tag_color() is some(seen)
+        and other.tag_color(pairing) is some(listed)
+        and not tag_color.are_alike(listed, seen))
+    :marking(which) =>
+      other.markings.has(which) and penned.animal.markings.get(which) != other.markings.get(which)
     :tag_character(place) => penned.printed() is some(worn)
-      and not could_show(other, place, worn.characters.reversed().get(place - 1))
+      and not could_show(other, pairing, place, worn.characters.reversed().get(place - 1))
   }
 }
 
 // Past its start, a tag shows nothing, or a zero if it's a number.
-spec fn could_show(animal: Animal, place: Place, seen: u8?) -> Bool {
-  listed = animal.printed() else return seen is none
+spec fn could_show(animal: Animal, pairing: Pairing, place: Place, seen: u8?) -> Bool {
+  if animal.tag == :untagged { return seen is none }
+  listed = animal.printed(pairing) else return true
   if place <= listed.characters.size { return seen == listed.characters.reversed()[place - 1] }
   seen is none or (seen == '0' and listed.characters.all(character => character is '0'..='9'))
 }
 
-spec fn tells_none_apart(option: Check, candidates: [Animal]) -> Bool {
+spec fn tells_none_apart(option: Check, candidates: [Candidate]) -> Bool {
   every penned in candidates {
     every other in candidates { not rules_out(option, penned, other) }
   }
 }
 
-fn Check.score(self, candidates: [Animal]) -> Int {
+fn Check.score(self, candidates: [Candidate]) -> Int {
   claim result == usefulness(self, candidates)
 
-  listed = candidates.count(animal => @answer_for(animal) is not none)
+  listed = candidates.count(candidate => @answer_for(candidate) is not none)
   var ruled_out = Map<Clue, Int>(), total = 0  // Few answers differ, so each is tried just once.
-  for at, animal in candidates {
+  for at, candidate in candidates {
     invariant total == candidates[..at].sum(each => points_if_it_is(each, self, candidates))
     invariant every answer, count in ruled_out {
-      count == candidates.count(other => other.fit(answer) is :differs)
+      count == candidates.count(other => other.is_ruled_out_by(answer))
     }
 
-    if @answer_for(animal) is some(answer) {
+    if @answer_for(candidate) is some(answer) {
       if not ruled_out.has(answer) {
-        ruled_out[answer] = candidates.count(other => other.fit(answer) is :differs)
+        ruled_out[answer] = candidates.count(other => other.is_ruled_out_by(answer))
       }
 
       total += 2 * ruled_out[answer]
@@ -175,9 +208,14 @@ fn Check.score(self, candidates: [Animal]) -> Int {
   total
 }
 
-// Returns none if no check would help, other than those that were `tried` already. Of checks that
-// help equally, it returns the easiest.
-pub fn choose(candidates: [Animal], tried: [Check]) -> Check? {
+// Takes the animals that fit the clues. Returns none if no check would help, other than those that
+// were `tried` already.
+pub fn choose(animals: [Animal], clues: [Clue], tried: [Check]) -> Check? {
+  most_useful(animals.map(animal => Candidate(animal, clues)), tried)
+}
+
+// Of checks that help equally, it returns the easiest.
+fn most_useful(candidates: [Candidate], tried: [Check]) -> Check? {
   claim if result is some(chosen) { not tried.has(chosen) and usefulness(chosen, candidates) > 0 }
 
   // No untried check of any kind is more useful. The exception is a place past every listed tag,
@@ -185,7 +223,7 @@ pub fn choose(candidates: [Animal], tried: [Check]) -> Check? {
   claim every other: Check {
     tried.has(other)
       or (is_past_every_tag(other, candidates)
-        and candidates.any(animal => not is_listed(other, animal)))
+        and candidates.any(candidate => not is_listed(other, candidate)))
       or usefulness(other, candidates)
         <= if result is some(chosen) { usefulness(chosen, candidates) } else { 0 }
   }

@@ -1,5 +1,5 @@
 // Writes the datagram that answers a request.
-import ./animal { Animal, Clue, Fit }
+import ./animal { Animal, Clue, Fit, Pairing }
 import ./lookup { Verdict }
 import ./marking { Marking }
 import ./next_check { Check }
@@ -73,7 +73,7 @@ pub fn answer(animals: [Animal], is_current: Bool, request: Request) -> Text {
   // The check that's asked for is the one chosen for all the candidates, shown or not.
   claim if fit > 1 {
     any line in lines_in(result) {
-      asks_for(line, next_check.choose(finding.candidates, request.tried))
+      asks_for(line, next_check.choose(finding.candidates, request.clues, request.tried))
     }
   }
 
@@ -97,7 +97,7 @@ fn compose(animals: [Animal], is_current: Bool, request: Request) -> Reply {
   claim is_page(result.shown.map(line => line.bytes), found.candidates, request.skip)
   claim if found.candidates.size > 1 {
     result.notes.last() is some(note)
-      and asks_for(note, next_check.choose(found.candidates, request.tried))
+      and asks_for(note, next_check.choose(found.candidates, request.clues, request.tried))
   }
 
   finding = lookup.find(animals, is_current, request.clues)
@@ -123,9 +123,9 @@ fn compose(animals: [Animal], is_current: Bool, request: Request) -> Reply {
 
 fn next_line(candidates: [Animal], request: Request) -> Text {
   claim result.size <= 155 and is_line(result) and result.starts_with("next ")
-  claim asks_for(result, next_check.choose(candidates, request.tried))
+  claim asks_for(result, next_check.choose(candidates, request.clues, request.tried))
 
-  best = next_check.choose(candidates, request.tried)
+  best = next_check.choose(candidates, request.clues, request.tried)
     else return "next none Nothing else in the lists tells them apart.\n"
   "next {best.field()} {best.question()}\n"
 }
@@ -157,12 +157,13 @@ fn candidate_line(animal: Animal, clues: [Clue]) -> Text {
   claim is_line(result) and result.starts_with("row ")
   claim shows(result, animal) and result.size <= max_row_size
 
-  remarks = remark(:alike, animal, clues) + remark(:unknown, animal, clues)
+  best = animal.best_pairing(clues)
+  remarks = remark(:alike, animal, best, clues) + remark(:unknown, animal, best, clues)
   "row {animal.row} | {animal.description}{remarks}\n"
 }
 
 // Names the fields that have this fit, if there are any.
-fn remark(fit: Fit, animal: Animal, clues: [Clue]) -> Text {
+fn remark(fit: Fit, animal: Animal, pairing: Pairing, clues: [Clue]) -> Text {
   claim not result.has('\n')
   claim result.size <= 11 + 12 * fields_that_may_be(fit).size
 
@@ -172,7 +173,7 @@ fn remark(fit: Fit, animal: Animal, clues: [Clue]) -> Text {
       not field.has('\n') and field.size <= 11 and fields_that_may_be(fit).has(field)
     }
 
-    if animal.fit(clue) == fit { fields.push_unique(clue.field()) }
+    if animal.fit(pairing, clue) == fit { fields.push_unique(clue.field()) }
   }
 
   proof pigeonhole(fields, field => field.bytes, fields_that_may_be(fit))

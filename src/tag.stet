@@ -22,8 +22,8 @@ pub data Tag {
 // An owner may give what's printed on a tag, its color, or both.
 pub data ListedTag { printed: Tag?, color: TagColor? }
 
-// What an owner says about an animal's tag.
-pub type Listing = untagged | tagged(ListedTag)
+// What an owner says about an animal's tags.
+pub type Listing = untagged | tagged(first: ListedTag, second: ListedTag?)
 
 // A character's place on a tag. It's counted from the right, where lost leading zeros can't move
 // it.
@@ -62,7 +62,14 @@ fn is_remark(part: Str) -> Bool {
 // Reads an owner's lower-case text.
 pub fn parse_listing(text: Str) -> Listing? {
   if text is "none" | "no tag" | "untagged" { return :untagged }
-  :tagged(try parse_listed_tag(text))
+
+  // Without its space, a comma or a slash may be part of one number, as in "1,234".
+  separated = text.replace(", ", ";").replace("/ ", ";")
+  match separated.split(';').map(part => part.trim())[..] {
+    [only] => :tagged(try parse_listed_tag(only), none)
+    [first, second] => :tagged(try parse_listed_tag(first), try parse_listed_tag(second))
+    else => none
+  }
 }
 
 fn parse_listed_tag(text: Str) -> ListedTag? {

@@ -2,7 +2,7 @@ type Match = exact | close | different
 
 fn compare(seen: Str, listed: Str) -> Match {
   reading = parse_reading(seen) else panic("that isn't a reading")
-  some(:tagged(ListedTag { printed: some(tag), .. })) =
+  some(:tagged(ListedTag { printed: some(tag), .. }, none)) =
     parse_listing(listed) else panic("that isn't a tag")
   if is_exact(reading, tag) { :exact } else if is_close(reading, tag) { :close } else { :different }
 }
@@ -78,7 +78,7 @@ test "an owner's doubts and remarks aren't a tag" {
 const tag_colors = "white yellow orange red pink purple blue green black metal"
 
 fn listing(printed: Str, color: Str) -> Listing {
-  :tagged(ListedTag { printed: parse_printed(printed), color: TagColor.from_name(color) })
+  :tagged(ListedTag { printed: parse_printed(printed), color: TagColor.from_name(color) }, none)
 }
 
 test "a tag's color may come before or after the rest, or alone" {
@@ -129,9 +129,26 @@ test "up to three letters that name no color are part of a tag, as are more with
 }
 
 test "a space or a # isn't one of a tag's characters" {
-  expect parse_listing(each("840 003 123", "#840003123")) is some(:tagged(listed))
+  expect parse_listing(each("840 003 123", "#840003123")) is some(:tagged(listed, none))
     and listed.printed is some(tag)
     and tag.characters[..] == "840003123".bytes
+}
+
+test "a cell may give two tags, each read as it would be alone" {
+  first = each("417", "yellow 417", "12-38 red", "green", "7".repeat(20))
+  second = each("52", "metal 93vab2260", "blue", "8".repeat(20))
+  for separator in [";", "; ", " ; ", ", ", " , ", "/ ", " / "] {
+    expect parse_listing("{first}{separator}{second}")
+      == :tagged(try parse_listed_tag(first), try parse_listed_tag(second))
+  }
+}
+
+test "half of a cell isn't taken for the whole" {
+  for cell in [
+    "417;", "; 417", "417;; 52", "417,52", "417 /52", "417; ?", "none, red", "1, 2 / 3",
+  ] {
+    expect (cell, parse_listing(cell)) == (cell, none)
+  }
 }
 
 test "an owner can say that there's no tag" {
@@ -139,7 +156,7 @@ test "an owner can say that there's no tag" {
 }
 
 test "a tag of 20 characters is the longest" {
-  expect parse_listing("7".repeat(20)) is some(:tagged(_))
+  expect parse_listing("7".repeat(20)) is some(:tagged(_, _))
   expect parse_listing("7".repeat(21)) is none
 }
 
