@@ -39,12 +39,14 @@ pub fn Animal.printed(self, pairing: Pairing) -> read Tag? { try (try @in_hand(p
 
 pub fn Animal.tag_color(self, pairing: Pairing) -> TagColor? { (try @in_hand(pairing)).color }
 
+// What's seen of a tag is about the one in hand, except for `other_tag`.
 pub type Clue =
   | tag(Reading)
   // This was read where the tag is clean, so it has no look-alikes. It's none past the tag's start.
   | tag_character(place: Place, character: u8?)
   | no_tag
   | tag_color(TagColor)
+  | other_tag(Reading)
   | species(Species)
   | sex(Sex)
   | coat(Coat)
@@ -54,6 +56,7 @@ pub fn Clue.field(self) -> Str {
   match self {
     :tag(_) | :tag_character(_, _) | :no_tag => "tag"
     :tag_color(_) => "tag-color"
+    :other_tag(_) => "other-tag"
     :species(_) => "species"
     :sex(_) => "sex"
     :coat(_) => "color"
@@ -62,11 +65,12 @@ pub fn Clue.field(self) -> Str {
 }
 
 // `tag.parse_reading` gives no reading without a character in it.
-pub fn Clue.reads_a_character(self) -> Bool { self is :tag(_) | :tag_character(_, some(_)) }
+pub fn Clue.reads_tag_in_hand(self) -> Bool { self is :tag(_) | :tag_character(_, some(_)) }
+pub fn Clue.reads_a_character(self) -> Bool { @reads_tag_in_hand() or self is :other_tag(_) }
 
 // Each character that was read counts for as much as any other feature.
 fn Clue.weight(self) -> Size {
-  if self is :tag(reading) { tag.characters_read(reading) } else { 1 }
+  if self is :tag(reading) | :other_tag(reading) { tag.characters_read(reading) } else { 1 }
 }
 
 // Only `differs` rules an animal out. The points just put the candidates in order.
@@ -107,6 +111,10 @@ pub fn Animal.fit(self, pairing: Pairing, clue: Clue) -> Fit {
     (result is :same | :alike) == tag.is_close(reading, listed)
   }
 
+  claim if clue is :other_tag(reading) and @printed(pairing.swapped()) is some(listed) {
+    (result is :same | :alike) == tag.is_close(reading, listed)
+  }
+
   claim if clue is :coat(seen) and @coat is some(listed) and coat.are_alike(listed, seen) {
     result is :same | :alike
   }
@@ -126,13 +134,14 @@ pub fn Animal.fit(self, pairing: Pairing, clue: Clue) -> Fit {
   is_untagged = @tag is some(:untagged)
   match clue {
     :no_tag | :tag_character(_, none) if is_untagged => :same
-    :tag(_) | :tag_character(_, _) | :tag_color(_) if is_untagged => :differs
+    :tag(_) | :tag_character(_, _) | :tag_color(_) | :other_tag(_) if is_untagged => :differs
     :tag(reading) => compare_tags(@printed(pairing) else return :unknown, reading)
     :tag_character(place, seen) =>
       compare_characters(@printed(pairing) else return :unknown, place, seen)
     // Tags get torn off, so the lack of one says nothing against an animal that had one.
     :no_tag => :unknown
     :tag_color(seen) => compare_tag_colors(@tag_color(pairing) else return :unknown, seen)
+    :other_tag(reading) => compare_tags(@printed(pairing.swapped()) else return :unknown, reading)
     :species(seen) => compare(@species, seen)
     :sex(seen) => compare(@sex, seen)
     :coat(seen) => compare_coats(@coat else return :unknown, seen)
@@ -155,11 +164,12 @@ pub fn Animal.fits(self, clues: [Clue]) -> Bool {
   @fits_in(:first_in_hand, clues) or @fits_in(:second_in_hand, clues)
 }
 
-// Whether a character that was read falls on the very same character of the listed tag.
+// Whether a character that was read falls on the very same character of its listed tag.
 pub fn Animal.shares_a_character(self, pairing: Pairing, clue: Clue) -> Bool {
-  listed = @printed(pairing) else return false
+  listed =
+    @printed(if clue is :other_tag(_) { pairing.swapped() } else { pairing }) else return false
   match clue {
-    :tag(reading) => tag.shares_a_character(reading, listed)
+    :tag(reading) | :other_tag(reading) => tag.shares_a_character(reading, listed)
     :tag_character(place, some(seen)) => tag.character_at(listed, place) == seen
     else => false
   }
@@ -183,6 +193,7 @@ spec fn Animal.says_nothing_of(self, pairing: Pairing, clue: Clue) -> Bool {
   match clue {
     :tag(_) | :tag_character(_, _) | :no_tag => @tag != :untagged and @printed(pairing) is none
     :tag_color(_) => @tag != :untagged and @tag_color(pairing) is none
+    :other_tag(_) => @tag != :untagged and @printed(pairing.swapped()) is none
     :species(_) => @species is none
     :sex(_) => @sex is none
     :coat(_) => @coat is none

@@ -2,7 +2,7 @@ import ./request
 import ./roster
 
 fn points_for(fields: Str) -> Int {
-  listed = roster.parse("owner,tag,species,sex,color,markings\nAna,blue 417,goat,,red,horns")
+  listed = roster.parse("owner,tag,species,sex,color,markings\nAna,blue 417; K52,goat,,red,horns")
   asked = request.parse("find 1 {fields}") else panic("it begins with find")
   listed.animals[0].likelihood(asked.clues)
 }
@@ -18,6 +18,8 @@ test points_for {
   "tag=411"             => 3
   "right1=7"            => 2
   "right4=0"            => 1
+  "other-tag=k52"       => 6
+  "other-tag=x5"        => 2
   "tag-color=blue"      => 2
   "tag-color=green"     => 1
 }

@@ -8,8 +8,11 @@ pub data Finding { verdict: Verdict, candidates: List<Animal> }
 
 // Whether any character that was read is really on the listed tag that it's paired with.
 spec fn is_really_on_tag(clue: Clue, animal: Animal, pairing: Pairing) -> Bool {
-  animal.printed(pairing) is some(listed) and match clue {
-    :tag(reading) => any character in listed.characters { reading.has(:character(character)) }
+  paired = if clue is :other_tag(_) { pairing.swapped() } else { pairing }
+  animal.printed(paired) is some(listed) and match clue {
+    :tag(reading) | :other_tag(reading) => any character in listed.characters {
+      reading.has(:character(character))
+    }
     :tag_character(place, some(character)) =>
       listed.characters.reversed().get(place - 1) == character
     else => false
@@ -18,7 +21,9 @@ spec fn is_really_on_tag(clue: Clue, animal: Animal, pairing: Pairing) -> Bool {
 
 // Whether the volunteer has said anything of a tag, without saying that there's none.
 spec fn has_seen_a_tag(clues: [Clue]) -> Bool {
-  not clues.has(:no_tag) and any clue in clues { clue is :tag(_) | :tag_character(_, _) }
+  not clues.has(:no_tag) and any clue in clues {
+    clue is :tag(_) | :tag_character(_, _) | :tag_color(_) | :other_tag(_)
+  }
 }
 
 // `is_current` is false if there may be listed animals that haven't been loaded.
@@ -45,7 +50,7 @@ pub fn find(animals: [Animal], is_current: Bool, clues: [Clue]) -> Finding {
   // Nor with a stray whose tag was read, on the strength of a row that doesn't give one.
   claim if result.verdict is :certain {
     every clue in clues {
-      if clue is :tag(_) | :tag_character(_, some(_)) {
+      if clue is :tag(_) | :tag_character(_, some(_)) | :other_tag(_) {
         result.candidates.all(animal => animal.tag is some(:tagged(_, _)))
       }
     }
@@ -53,7 +58,7 @@ pub fn find(animals: [Animal], is_current: Bool, clues: [Clue]) -> Finding {
 
   // Nor on the strength of look-alikes and lost zeros alone.
   claim if result.verdict is :certain
-      and clues.any(clue => clue is :tag(_) | :tag_character(_, some(_))) {
+      and clues.any(clue => clue is :tag(_) | :tag_character(_, some(_)) | :other_tag(_)) {
     any pairing in Pairing.all {
       result.candidates[0].fits_in(pairing, clues)
         and any clue in clues { is_really_on_tag(clue, result.candidates[0], pairing) }

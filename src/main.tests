@@ -240,11 +240,37 @@ test "either of two tags may be in hand, but not half of each" {
   with_cattle([("Ana", "yellow 417; metal 93VAB2260"), ("Ben", "52")], () => {
     expect not was_logged("unknown")
     expect gist("").starts_with("possible fit=2;")
-    for fields in ["tag=[417]", "tag=2260]"] { expect gist(fields) == "certain fit=1; Ana" }
+    for fields in [
+      "tag=[417]",
+      "tag=2260]",
+      "tag=[417] other-tag=2260]",
+      "tag=2260] other-tag=[417]",
+    ] {
+      expect gist(fields) == "certain fit=1; Ana"
+    }
 
-    for fields in ["tag=417 tag=2260", "tag=[417] right1=0", "tag=[417] tag-color=metal"] {
+    expect gist("tag=[52] other-tag=2260]") == "certain fit=1; Ben unknown=other-tag"
+
+    for fields in [
+      "tag=417 tag=2260",
+      "tag=[417] right1=0",
+      "tag=[417] tag-color=metal",
+      "tag=[417] other-tag=[417]",
+    ] {
       expect gist(fields) == "unlisted fit=0"
     }
+  })
+}
+
+test "the other tag is asked for when nothing else would help" {
+  with_cattle([("Ana", "417; 93VAB2260"), ("Ben", "417, 93VAB5531")], () => {
+    expect gist("tag=[417]") == "possible fit=2; next other-tag; Ana; Ben"
+    expect gist("tag=[417] other-tag=2268]") == "certain fit=1; Ana alike=other-tag"
+    for answer in ["none", "?"] {
+      expect gist("tag=[417] other-tag={answer}") == "possible fit=2; next none; Ana; Ben"
+    }
+
+    expect gist("tag=none") == "possible fit=2; next none; Ana unknown=tag; Ben unknown=tag"
   })
 }
 
@@ -260,6 +286,7 @@ test "a row is shown in its best pairing, and confirmed only by one that fits" {
   with_cattle([("Ana", "yellow 52; green 986")], () => {
     expect gist("tag=986") == "certain fit=1; Ana"
     expect gist("tag=986 tag-color=yellow") == "possible fit=1; Ana alike=tag"
+    expect gist("tag=986 tag-color=yellow other-tag=986") == "certain fit=1; Ana alike=tag"
   })
 }
 

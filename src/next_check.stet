@@ -5,7 +5,14 @@ import ./marking { Marking }
 import ./tag { Place, Tag }
 import ./tag_color { TagColor }
 
-pub type Check = species | color | sex | tag_color | marking(Marking) | tag_character(Place)
+pub type Check =
+  | species
+  | color
+  | sex
+  | tag_color
+  | marking(Marking)
+  | tag_character(Place)
+  | other_tag
 
 // The field of a request that reports what was seen.
 pub fn Check.field(self) -> Text {
@@ -16,6 +23,7 @@ pub fn Check.field(self) -> Text {
     :tag_color => "tag-color"
     :marking(which) => which.field
     :tag_character(place) => "right{place}"
+    :other_tag => "other-tag"
   }
 }
 
@@ -32,6 +40,7 @@ pub fn Check.question(self) -> Text {
     :marking(which) => which.question
     :tag_character(place) =>
       "Wipe the tag clean. What is character {place} from the right? {how_to_count}"
+    :other_tag => "What can you read on its other tag? Say none if it has no other."
   }
 }
 
@@ -70,7 +79,7 @@ spec fn is_past_every_tag(option: Check, candidates: [Candidate]) -> Bool {
 // The easiest come first: those that can be made from the fence, and then those that take handling.
 fn possible_checks(candidates: [Candidate]) -> List<Check> {
   claim every option: Check {
-    result.has(option) == not is_past_every_tag(option, candidates)
+    result.has(option) == (option is not :other_tag and not is_past_every_tag(option, candidates))
   }
 
   var longest_tag: Place = 1
@@ -107,6 +116,7 @@ fn Check.answer_for(self, candidate: Candidate) -> Clue? {
     :marking(which) => :marking(which, try candidate.animal.markings.get(which))
     :tag_character(_) if candidate.animal.tag == :untagged => :no_tag
     :tag_character(place) => :tag_character(place, tag.character_at(try candidate.printed(), place))
+    :other_tag => none  // It's never scored.
   }
 }
 
@@ -135,6 +145,7 @@ spec fn is_listed(option: Check, candidate: Candidate) -> Bool {
     :tag_color => candidate.tag_color() is not none
     :marking(which) => candidate.animal.markings.has(which)
     :tag_character(_) => candidate.animal.tag == :untagged or candidate.printed() is not none
+    :other_tag => false
   }
 }
 
@@ -166,6 +177,7 @@ spec fn rules_out_pairing(
       other.markings.has(which) and penned.animal.markings.get(which) != other.markings.get(which)
     :tag_character(place) => penned.printed() is some(worn)
       and not could_show(other, pairing, place, worn.characters.reversed().get(place - 1))
+    :other_tag => false
   }
 }
 
@@ -211,7 +223,15 @@ fn Check.score(self, candidates: [Candidate]) -> Int {
 // Takes the animals that fit the clues. Returns none if no check would help, other than those that
 // were `tried` already.
 pub fn choose(animals: [Animal], clues: [Clue], tried: [Check]) -> Check? {
-  most_useful(animals.map(animal => Candidate(animal, clues)), tried)
+  candidates = animals.map(animal => Candidate(animal, clues))
+  if most_useful(candidates, tried) is some(best) { return best }
+
+  // A second tag often takes a chute to read, so it's the last resort.
+  if not tried.has(:other_tag) and animals.any(animal => animal.has_two_tags()) {
+    :other_tag
+  } else {
+    none
+  }
 }
 
 // Of checks that help equally, it returns the easiest.

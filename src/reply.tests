@@ -74,7 +74,7 @@ test "there's room for the longest candidate after the longest notes" {
   listed = roster.parse("owner,tag,species,sex,color,markings\n{row}\n{row}\n")
   markings = Marking.all.map(which => "{which.field}=no").join(" ")
   asked = request.parse(
-    "find {"1".repeat(16)} tag=1 species=goat sex=f color=red {markings} x={"y".repeat(200)}"
+    "find {"1".repeat(16)} tag=1 tag-color=red other-tag=1 species=goat sex=f color=red {markings} x={"y".repeat(200)}"
   ) else panic("it begins with find")
   reply = answer(listed.animals, is_current: false, asked)
   expect reply.size <= 1200 and rows_in(reply) == [2]

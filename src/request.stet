@@ -68,7 +68,7 @@ fn Request.add_fields(edit self, fields: [Str]) fails Problem {
     }
   }
 
-  if @clues.any(clue => clue.reads_a_character()) { return }
+  if @clues.any(clue => clue.reads_tag_in_hand()) { return }
 
   // With no tag in the ear, `short` says nothing about the one that the animal may have lost.
   is_tag_missing = @clues.has(:no_tag)
@@ -80,15 +80,19 @@ fn Request.add_fields(edit self, fields: [Str]) fails Problem {
       @tried.filter(each => each is not :tag_character(_)) + next_check.tag_checks(tag.max_size)
   }
 
-  // A tag that can't be read still has a color.
-  if is_tag_missing { @tried.push_unique(:tag_color) }
+  // A tag that can't be read still has a color, and there may be another.
+  if is_tag_missing {
+    @tried.push_unique(:tag_color)
+    @tried.push_unique(:other_tag)
+  }
 }
 
 fn cannot_tell(value: Str) -> Bool { value is "?" | "unknown" }
+fn says_no_tag(value: Str) -> Bool { value is "none" | "no" }
 
 // Returns false if the value isn't understood.
 fn Request.add_tag(edit self, value: Str) -> Bool {
-  if value is "none" | "no" {
+  if says_no_tag(value) {
     @clues.push(:no_tag)
   } else {
     @clues.push(:tag(tag.parse_reading(value) else return false))
@@ -101,7 +105,10 @@ fn Request.add_tag(edit self, value: Str) -> Bool {
 fn Request.add_observation(edit self, name: Str, value: Str) -> Bool {
   if name == "tag" { return @add_tag(value) }
   asked = parse_check(name) else return false
-  if not cannot_tell(value) { @clues.push(parse_answer(asked, value) else return false) }
+
+  // A second tag may have been lost, so the lack of one is no clue.
+  is_clue = not cannot_tell(value) and not (asked is :other_tag and says_no_tag(value))
+  if is_clue { @clues.push(parse_answer(asked, value) else return false) }
   @tried.push(asked)
   true
 }
@@ -113,6 +120,7 @@ fn parse_check(name: Str) -> Check? {
     "color" => :color
     "sex" => :sex
     "tag-color" => :tag_color
+    "other-tag" => :other_tag
     else => :marking(try marking.for_field(name))
   }
 }
@@ -135,5 +143,6 @@ fn parse_answer(asked: Check, value: Str) -> Clue? {
     :tag_character(place) if value == "short" => :tag_character(place, none)
     :tag_character(place) if value.size == 1 => :tag_character(place, try tag.canonical(value[0]))
     :tag_character(_) => none
+    :other_tag => :other_tag(try tag.parse_reading(value))
   }
 }

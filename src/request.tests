@@ -26,10 +26,29 @@ test "a check has been tried once it's answered, even with a question mark" {
 test "seeing no tag answers every check of one, unless a character of it has been read" {
   no_tag = each("tag=none", "right2=none", "right1=short", "tag-color=none")
   expect request(no_tag).clues == [:no_tag]
-  expect Set.of(request(no_tag).tried) == Set.of(next_check.tag_checks(20) + [:tag_color])
+  every_check = Set.of(next_check.tag_checks(20) + [:tag_color, :other_tag])
+  expect Set.of(request("{no_tag} {each("", "other-tag=4")}").tried) == every_check
 
   tried = request("{no_tag} {each("tag=4", "right3=4")}").tried
   expect tried.has(:tag_color) == (no_tag == "tag-color=none")
+  expect not tried.has(:other_tag)
+}
+
+test "reading the other tag says nothing of the one in hand" {
+  expect request("tag=? other-tag=4").tried == [Check.other_tag] + next_check.tag_checks(20)
+  expect request("tag=none right3=short other-tag=4").clues[..] is [:no_tag, :other_tag(_)]
+}
+
+expect request("other-tag=[4?").clues == [:other_tag([:character('4'), :hidden, :gap])]
+expect request("other-tag=4 other-tag=7") fails Refusal { problem: :repeated_field, .. }
+
+test "having no other tag only answers that check" {
+  expect request("other-tag={each("none", "no", "?")}") == Request { id: "1", tried: [:other_tag] }
+}
+
+test "what isn't a reading of one tag isn't a reading of the other" {
+  field = "other-tag={each("Metal-2260", "ca", "[??]", "[muddy]")}"
+  expect request(field) == Request { id: "1", ignored: [field] }
 }
 
 expect request("Tag-Color=Metal").clues == [:tag_color(:metal)]
