@@ -20,30 +20,73 @@ table Shade | owner_says: Str | volunteer_says: Str {
   sooty     | "cream"         | "grey"
 }
 
+table Plastic | owner_says: Str | volunteer_says: Str {
+  bright      | "Yellow"        | "yellow"
+  faded       | "orange"        | "yellow"
+  bleached    | "red"           | "pink"
+}
+
 type Mud = clear | misleading | covering | smeared
 
-data Resident {
+// What an owner writes of one tag.
+type Wording = number | color | color_first | color_last
+
+type Mention = listed_second | listed_first | left_out
+
+data WornTag {
   last_digit: (Digit, Mud),
   other_digits: [(Digit, Mud)?; 3],
+  plastic: Plastic,
+  wording: Wording,
+  loses_zeros: Bool,
+}
+
+data Resident {
+  in_hand: WornTag,
+  other_tag: WornTag?,
+  other_tag_is: Mention,
   is_goat: Bool,
   is_female: Bool,
   shade: Shade,
   has_horns: Bool,
   is_listed: [Bool; 5],  // whether the owner filled in each cell
-  loses_zeros: Bool,
 }
 
 type Herd = List<Resident> where it.size <= 100
 
-fn Resident.digits(self) -> List<(Digit, Mud)> {
+fn WornTag.digits(self) -> List<(Digit, Mud)> {
   @other_digits.filter_map(digit => digit) + [@last_digit]
 }
 
-fn Resident.tag(self) -> Text { @digits().map(((digit, _)) => digit.printed).join("") }
+fn WornTag.printed(self) -> Text { @digits().map(((digit, _)) => digit.printed).join("") }
+
+fn WornTag.written(self) -> Text {
+  number = if @loses_zeros {
+    "{@printed().to_int() else panic("it's all digits")}"
+  } else {
+    @printed()
+  }
+
+  match @wording {
+    :number => number
+    :color => @plastic.owner_says
+    :color_first => "{@plastic.owner_says} {number}"
+    :color_last => "{number}-{@plastic.owner_says}"
+  }
+}
+
+fn Resident.tag_cell(self) -> Text {
+  other = @other_tag else return @in_hand.written()
+  match @other_tag_is {
+    :listed_second => "{@in_hand.written()}; {other.written()}"
+    :listed_first => "{other.written()} / {@in_hand.written()}"
+    :left_out => @in_hand.written()
+  }
+}
 
 fn Resident.row(self) -> Text {
   cells: List<Text> = [
-    if @loses_zeros { "{@tag().to_int() else panic("it's all digits")}" } else { @tag() },
+    @tag_cell(),
     if @is_goat { "Goat" } else { "lamb" },
     if @is_female { "F" } else { "wether" },
     @shade.owner_says,
@@ -52,7 +95,7 @@ fn Resident.row(self) -> Text {
   "Ana,{List.filled_by(5, i => if @is_listed[i] { cells[i] } else { "" }).join(",")}\n"
 }
 
-fn Resident.muddy_tag(self) -> Text {
+fn WornTag.reading(self) -> Text {
   symbols = @digits().map(((digit, mud)) => match mud {
     :clear => digit.printed
     :misleading => digit.misread
@@ -63,9 +106,14 @@ fn Resident.muddy_tag(self) -> Text {
   "[{symbols.join("")}]"
 }
 
+fn Resident.read_other_tag(self) -> Text {
+  reading = @other_tag?.reading() else return "none"
+  if reading.bytes.any(byte => byte.is_digit()) { reading } else { "?" }
+}
+
 fn Resident.observe(self, field: Str) -> Text {
   if field.strip_prefix("right")?.to_int() is some(place) {
-    tag = @tag()
+    tag = @in_hand.printed()
     return if place > tag.size { "short" } else { "{Char(tag[tag.size - place])}" }
   }
 
@@ -73,6 +121,8 @@ fn Resident.observe(self, field: Str) -> Text {
     "species" => if @is_goat { "goat" } else { "sheep" }
     "sex" => if @is_female { "female" } else { "male" }
     "color" => @shade.volunteer_says
+    "tag-color" => @in_hand.plastic.volunteer_says
+    "other-tag" => @read_other_tag()
     "horns" => if @has_horns { "yes" } else { "no" }
     else => panic("no owner listed that")
   }
@@ -103,7 +153,7 @@ test "a volunteer who makes each check never loses the animal, or is made certai
 ) {
   herd = before + [penned] + after
   listed = roster.parse(header + herd.map(resident => resident.row()).join(""))
-  var fields = "tag={penned.muddy_tag()}"
+  var fields = "tag={penned.in_hand.reading()}"
   loop {
     rows = all_rows(listed, fields)
     expect rows.has(before.size + 2)
@@ -119,6 +169,15 @@ test "a volunteer who makes each check never loses the animal, or is made certai
     expect not fields.contains(" {field}=")
     fields.add(" {field}={penned.observe(field)}")
   }
+}
+
+test "whichever tag is in hand, all that can be seen of both keeps the animal" (penned: Resident) {
+  seen = ["tag-color", "other-tag", "right1", "right2", "right3", "right4", "right5"].map(
+    field => "{field}={penned.observe(field)}"
+  )
+  listed = roster.parse(header + penned.row())
+  expect listed.warnings.is_empty()
+  expect ask(listed, "find 1 tag={penned.in_hand.reading()} {seen.join(" ")}").contains(" fit=1 ")
 }
 
 test "a volunteer who counts just as the question says is made certain of the right tag" {
@@ -174,7 +233,7 @@ test "a row with an unknown tag is certain only until a character is read" (penn
   row = Resident { ..penned, is_listed: [false, true, true, true, true] }.row()
   listed =
     roster.parse(header + row.replace("Ana,", "Ana,{each("", "unknown", "torn 47", "yellow")}"))
-  var observations: List<(Text, Text)> = [("tag", penned.muddy_tag())]
+  var observations: List<(Text, Text)> = [("tag", penned.in_hand.reading())]
   for field in ["right1", "right3", "right5"] { observations.push((field, penned.observe(field))) }
 
   for (field, value) in observations {
