@@ -302,6 +302,15 @@ test "of two pairings with the same points, a row is shown with its first tag in
   })
 }
 
+test "the sample lists have two steers that only their tags tell apart" {
+  with_lists(sample_lists, () => {
+    steer = "tag=[426] species=steer"
+    expect gist(steer) == "possible fit=2; next tag-color; Ana Ruiz; Flo Tran"
+    expect gist("{steer} tag-color=yellow other-tag=2260]") == "certain fit=1; Ana Ruiz"
+    expect not was_logged("unknown")
+  })
+}
+
 test "a tag cell that's only partly understood is logged, and wholly unknown" {
   cell = each("417; 52; 63", "417; none", "417; 52?", "1,234", "yellow red 417")
   with_cattle([("Ana", cell)], () => {
