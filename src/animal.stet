@@ -149,18 +149,12 @@ pub fn Animal.fit(self, pairing: Pairing, clue: Clue) -> Fit {
   }
 }
 
-pub fn Animal.fits_in(self, pairing: Pairing, clues: [Clue]) -> Bool {
-  (pairing is :first_in_hand or @has_two_tags())
-    and clues.all(clue => @fit(pairing, clue) is not :differs)
+pub spec fn Animal.fits_in(self, pairing: Pairing, clues: [Clue]) -> Bool {
+  (pairing is :first_in_hand or @tag is some(:tagged(_, some(_))))
+    and every clue in clues { @fit(pairing, clue) is not :differs }
 }
 
-pub fn Animal.fits(self, clues: [Clue]) -> Bool {
-  // Other claims are about one clue at a time, so nothing else may rule the animal out.
-  claim result == any pairing in Pairing.all {
-    (pairing is :first_in_hand or @tag is some(:tagged(_, some(_))))
-      and not any clue in clues { @fit(pairing, clue) is :differs }
-  }
-
+pub spec fn Animal.fits(self, clues: [Clue]) -> Bool {
   @fits_in(:first_in_hand, clues) or @fits_in(:second_in_hand, clues)
 }
 
@@ -175,19 +169,26 @@ pub fn Animal.shares_a_character(self, pairing: Pairing, clue: Clue) -> Bool {
   }
 }
 
-fn Animal.points(self, pairing: Pairing, clues: [Clue]) -> Int {
+pub spec fn Animal.likelihood(self, pairing: Pairing, clues: [Clue]) -> Int {
   clues.sum(clue => clue.weight() * @fit(pairing, clue).points)
 }
 
-// The pairing that fits with most points. A tie goes to the first.
-pub fn Animal.best_pairing(self, clues: [Clue]) -> Pairing {
-  if not @fits_in(:second_in_hand, clues) { return :first_in_hand }
-  if not @fits_in(:first_in_hand, clues) { return :second_in_hand }
-  is_second_better = @points(:second_in_hand, clues) > @points(:first_in_hand, clues)
-  if is_second_better { :second_in_hand } else { :first_in_hand }
-}
+// Returns none if the animal doesn't fit in this pairing.
+pub fn Animal.points(self, pairing: Pairing, clues: [Clue]) -> Int? {
+  // Other claims are about one clue at a time, so nothing else may rule the animal out.
+  claim (result is not none) == @fits_in(pairing, clues)
+  claim if result is some(points) { points == @likelihood(pairing, clues) }
 
-pub fn Animal.likelihood(self, clues: [Clue]) -> Int { @points(@best_pairing(clues), clues) }
+  if pairing is :second_in_hand and not @has_two_tags() { return none }
+  var total = 0
+  for clue in clues {
+    fit = @fit(pairing, clue)
+    if fit is :differs { return none }
+    total += clue.weight() * fit.points
+  }
+
+  total
+}
 
 spec fn Animal.says_nothing_of(self, pairing: Pairing, clue: Clue) -> Bool {
   match clue {
@@ -202,10 +203,15 @@ spec fn Animal.says_nothing_of(self, pairing: Pairing, clue: Clue) -> Bool {
 }
 
 // Seeing a feature that the owner didn't list neither confirms the animal nor costs it any points.
-pub proof fn an_unlisted_feature_counts_for_nothing(animal: Animal, clues: List<Clue>, at: Size) {
-  require at < clues.size and every pairing: Pairing { animal.says_nothing_of(pairing, clues[at]) }
-  claim every pairing: Pairing { animal.fit(pairing, clues[at]) is :unknown }
-  claim animal.likelihood(clues) == animal.likelihood(clues.without(at))
+pub proof fn an_unlisted_feature_counts_for_nothing(
+  animal: Animal,
+  pairing: Pairing,
+  clues: List<Clue>,
+  at: Size,
+) {
+  require at < clues.size and animal.says_nothing_of(pairing, clues[at])
+  claim animal.fit(pairing, clues[at]) is :unknown
+  claim animal.likelihood(pairing, clues) == animal.likelihood(pairing, clues.without(at))
 }
 
 // An animal that fits would still fit if its owner had left any of its features out.

@@ -4,7 +4,7 @@ import ./roster
 fn points_for(fields: Str) -> Int {
   listed = roster.parse("owner,tag,species,sex,color,markings\nAna,blue 417; K52,goat,,red,horns")
   asked = request.parse("find 1 {fields}") else panic("it begins with find")
-  listed.animals[0].likelihood(asked.clues)
+  listed.animals[0].points(:first_in_hand, asked.clues) else panic("it fits")
 }
 
 test points_for {

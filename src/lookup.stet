@@ -1,10 +1,11 @@
 // Finds the listed animals that fit what a volunteer has seen.
 import ./animal { Animal, Clue, Pairing }
+import ./candidate { Candidate }
 
 pub type Verdict = certain | possible | unlisted
 
 // The likeliest candidate comes first.
-pub data Finding { verdict: Verdict, candidates: List<Animal> }
+pub data Finding { verdict: Verdict, candidates: List<Candidate> }
 
 // Whether any character that was read is really on the listed tag that it's paired with.
 spec fn is_really_on_tag(clue: Clue, animal: Animal, pairing: Pairing) -> Bool {
@@ -29,14 +30,18 @@ spec fn has_seen_a_tag(clues: [Clue]) -> Bool {
 // `is_current` is false if there may be listed animals that haven't been loaded.
 pub fn find(animals: [Animal], is_current: Bool, clues: [Clue]) -> Finding {
   // The candidates are all the animals that fit, and no others.
-  claim is_permutation(result.candidates, animals.filter(animal => animal.fits(clues)))
+  claim is_permutation(
+    result.candidates.map(each => each.animal),
+    animals.filter(animal => animal.fits(clues)),
+  )
   claim result.candidates.size == animals.count(animal => animal.fits(clues))
   claim (result.verdict is :unlisted) == result.candidates.is_empty()
   claim if result.verdict is :certain { is_current and result.candidates.size == 1 }
 
-  // The likeliest come first.
+  // Each has its best pairing, and the likeliest come first.
+  claim every each in result.candidates { each.is_paired_for(clues) }
   claim every i in 1..result.candidates.size {
-    result.candidates[i - 1].likelihood(clues) >= result.candidates[i].likelihood(clues)
+    result.candidates[i - 1].points >= result.candidates[i].points
   }
 
   // Nobody is sent home with a neighbor's animal: if two rows fit, even identical ones, neither is
@@ -51,7 +56,7 @@ pub fn find(animals: [Animal], is_current: Bool, clues: [Clue]) -> Finding {
   claim if result.verdict is :certain {
     every clue in clues {
       if clue is :tag(_) | :tag_character(_, some(_)) | :other_tag(_) {
-        result.candidates.all(animal => animal.tag is some(:tagged(_, _)))
+        result.candidates.all(each => each.animal.tag is some(:tagged(_, _)))
       }
     }
   }
@@ -60,30 +65,28 @@ pub fn find(animals: [Animal], is_current: Bool, clues: [Clue]) -> Finding {
   claim if result.verdict is :certain
       and clues.any(clue => clue is :tag(_) | :tag_character(_, some(_)) | :other_tag(_)) {
     any pairing in Pairing.all {
-      result.candidates[0].fits_in(pairing, clues)
-        and any clue in clues { is_really_on_tag(clue, result.candidates[0], pairing) }
+      result.candidates[0].animal.fits_in(pairing, clues)
+        and any clue in clues { is_really_on_tag(clue, result.candidates[0].animal, pairing) }
     }
   }
 
   // An animal that wears a tag is never certain to be one that's listed without.
   claim if result.verdict is :certain and has_seen_a_tag(clues) {
-    result.candidates[0].tag != :untagged
+    result.candidates[0].animal.tag != :untagged
   }
 
   // Any other animal that's been singled out is called certain.
   claim if is_current
       and result.candidates[..] is [only]
-      and (Pairing.all.any(
-        pairing => only.fits_in(pairing, clues)
-          and clues.any(clue => only.shares_a_character(pairing, clue))
-      ) or not clues.any(clue => clue.reads_a_character()))
-      and not (only.tag == :untagged and has_seen_a_tag(clues))
-      and clues.any(clue => only.fit(only.best_pairing(clues), clue) is :same | :alike) {
+      and (clues.any(clue => only.shares_a_character(clue))
+        or not clues.any(clue => clue.reads_a_character()))
+      and not (only.animal.tag == :untagged and has_seen_a_tag(clues))
+      and clues.any(clue => only.animal.fit(only.best, clue) is :same | :alike) {
     result.verdict is :certain
   }
 
-  candidates =
-    animals.filter(animal => animal.fits(clues)).sorted_by(animal => -animal.likelihood(clues))
+  var candidates = animals.filter_map(animal => candidate.consider(animal, clues))
+  candidates.sort_by(each => -each.points)
   verdict: Verdict = match candidates[..] {
     [] => :unlisted
     [only] if is_current and is_confirmed(only, clues) => :certain
@@ -95,17 +98,14 @@ pub fn find(animals: [Animal], is_current: Bool, clues: [Clue]) -> Finding {
 
 // A blank row fits anything, so being the only one left isn't enough. And a row whose tag is
 // unknown, or only looks alike, is what's left when a stray's tag has ruled out all the others.
-fn is_confirmed(animal: Animal, clues: [Clue]) -> Bool {
+fn is_confirmed(only: Candidate, clues: [Clue]) -> Bool {
   if clues.any(clue => clue.reads_a_character()) {
-    return Pairing.all.any(pairing => {
-      animal.fits_in(pairing, clues) and clues.any(clue => animal.shares_a_character(pairing, clue))
-    })
+    return clues.any(clue => only.shares_a_character(clue))
   }
 
   // If it has a short tag it isn't this animal, and if it has none it may be any that lost one.
   is_tag_short = clues.any(clue => clue is :tag_character(_, none)) and not clues.has(:no_tag)
-  if animal.tag == :untagged and is_tag_short { return false }
+  if only.animal.tag == :untagged and is_tag_short { return false }
 
-  best = animal.best_pairing(clues)
-  clues.any(clue => animal.fit(best, clue) is :same | :alike)
+  clues.any(clue => only.animal.fit(only.best, clue) is :same | :alike)
 }

@@ -6,7 +6,10 @@ fn look_up(rows: [Text], fields: Str) -> (Verdict, Text) {
   listed = roster.parse("owner,tag,species,sex,color,markings\n{rows.join("\n")}")
   asked = request.parse("find 1 {fields}") else panic("it begins with find")
   finding = find(listed.animals, is_current: true, asked.clues)
-  (finding.verdict, finding.candidates.map(animal => copy animal.description.cut(' ').0).join(" "))
+  (
+    finding.verdict,
+    finding.candidates.map(each => copy each.animal.description.cut(' ').0).join(" "),
+  )
 }
 
 test "what's the same comes before what's alike, and then what's unknown" {

@@ -1,9 +1,10 @@
 // Chooses the one observation that would best tell the candidates apart.
 import ./animal { Animal, Clue, Pairing }
+import ./candidate { Candidate }
 import ./coat
 import ./marking { Marking }
-import ./tag { Place, Tag }
-import ./tag_color { TagColor }
+import ./tag { Place }
+import ./tag_color
 
 pub type Check =
   | species
@@ -50,23 +51,6 @@ pub fn tag_checks(last: Place) -> List<Check> {
   }
 
   List.filled_by(last, i => Check.tag_character(i + 1))
-}
-
-// An animal that fits. Its own answers come from its best pairing, but it stays a candidate for as
-// long as either pairing fits.
-data Candidate { animal: read Animal, best: Pairing, fits_swapped: Bool }
-
-fn Candidate.new(animal: Animal, clues: [Clue]) -> Candidate {
-  best = animal.best_pairing(clues)
-  Candidate { animal, best, fits_swapped: animal.fits_in(best.swapped(), clues) }
-}
-
-fn Candidate.printed(self) -> read Tag? { @animal.printed(@best) }
-fn Candidate.tag_color(self) -> TagColor? { @animal.tag_color(@best) }
-
-fn Candidate.is_ruled_out_by(self, answer: Clue) -> Bool {
-  @animal.fit(@best, answer) is :differs
-    and (not @fits_swapped or @animal.fit(@best.swapped(), answer) is :differs)
 }
 
 // The first place never is, since it also shows whether there's a tag at all.
@@ -220,14 +204,12 @@ fn Check.score(self, candidates: [Candidate]) -> Int {
   total
 }
 
-// Takes the animals that fit the clues. Returns none if no check would help, other than those that
-// were `tried` already.
-pub fn choose(animals: [Animal], clues: [Clue], tried: [Check]) -> Check? {
-  candidates = animals.map(animal => Candidate(animal, clues))
+// Returns none if no check would help, other than those that were `tried` already.
+pub fn choose(candidates: [Candidate], tried: [Check]) -> Check? {
   if most_useful(candidates, tried) is some(best) { return best }
 
   // A second tag often takes a chute to read, so it's the last resort.
-  if not tried.has(:other_tag) and animals.any(animal => animal.has_two_tags()) {
+  if not tried.has(:other_tag) and candidates.any(candidate => candidate.animal.has_two_tags()) {
     :other_tag
   } else {
     none

@@ -1,9 +1,13 @@
 import ./roster
 
+fn everyone(listed: roster.Roster) -> List<Candidate> {
+  listed.animals.filter_map(animal => candidate.consider(animal, []))
+}
+
 // Each row begins after its owner's name.
 fn next_field(rows: [Text], tried: [Check] = []) -> Text? {
   listed = roster.parse("owner,tag,species,sex,color,markings\nAna{rows.join("\nAna")}")
-  choose(listed.animals, [], tried)?.field()
+  choose(everyone(listed), tried)?.field()
 }
 
 test "the check that splits the candidates most evenly wins" {
@@ -23,7 +27,7 @@ test "if two animals differ in everything, each check is asked for in order of e
     Ben,blue {"2".repeat(20)},sheep,m,white,no {markings.replace(" ", ";no ")}
     """)
   var tried = List<Check>()
-  while choose(listed.animals, [], tried) is some(next) { tried.push(next) }
+  while choose(everyone(listed), tried) is some(next) { tried.push(next) }
 
   places = List.filled_by(20, i => "right{i + 1}").join(" ")
   expect tried.map(each => each.field()).join(" ")
@@ -55,9 +59,9 @@ test "the first place is still asked for, to see whether there's a tag at all" {
 
 test "a row with no tag has no answer for a tag's color, but any color rules it out" {
   listed = roster.parse("owner,tag,species,sex,color,markings\nAna,red,,,,\nBen,none,,,,")
-  expect Check.tag_color.score(listed.animals.map(animal => Candidate(animal, []))) == 2 + 1
+  expect Check.tag_color.score(everyone(listed)) == 2 + 1
   expect next_field([",none,,,,", ",5,,,,"], [:tag_character(1)]) is none
 }
 
-expect choose([], [], []) is none
+expect choose([], []) is none
 expect next_field([",417,cow,f,red,horns"]) is none

@@ -1,5 +1,6 @@
 // Writes the datagram that answers a request.
-import ./animal { Animal, Clue, Fit, Pairing }
+import ./animal { Animal, Clue, Fit }
+import ./candidate { Candidate }
 import ./lookup { Verdict }
 import ./marking { Marking }
 import ./next_check { Check }
@@ -44,10 +45,10 @@ spec fn shows(line: [u8], animal: Animal) -> Bool {
 
 // Whether the lines show the candidates that come after the first `skip`, in order and with no
 // gaps. There's at least one line unless no candidate is left.
-spec fn is_page(lines: [[u8]], candidates: [Animal], skip: Int) -> Bool {
+spec fn is_page(lines: [[u8]], candidates: [Candidate], skip: Int) -> Bool {
   if not (0 <= skip < candidates.size) { return lines.is_empty() }
   1 <= lines.size <= candidates.size - skip
-    and every i, line in lines { shows(line, candidates[skip + i]) }
+    and every i, line in lines { shows(line, candidates[skip + i].animal) }
 }
 
 spec fn asks_for(line: [u8], chosen: Check?) -> Bool {
@@ -73,7 +74,7 @@ pub fn answer(animals: [Animal], is_current: Bool, request: Request) -> Text {
   // The check that's asked for is the one chosen for all the candidates, shown or not.
   claim if fit > 1 {
     any line in lines_in(result) {
-      asks_for(line, next_check.choose(finding.candidates, request.clues, request.tried))
+      asks_for(line, next_check.choose(finding.candidates, request.tried))
     }
   }
 
@@ -97,7 +98,7 @@ fn compose(animals: [Animal], is_current: Bool, request: Request) -> Reply {
   claim is_page(result.shown.map(line => line.bytes), found.candidates, request.skip)
   claim if found.candidates.size > 1 {
     result.notes.last() is some(note)
-      and asks_for(note, next_check.choose(found.candidates, request.clues, request.tried))
+      and asks_for(note, next_check.choose(found.candidates, request.tried))
   }
 
   finding = lookup.find(animals, is_current, request.clues)
@@ -121,17 +122,17 @@ fn compose(animals: [Animal], is_current: Bool, request: Request) -> Reply {
   Reply { id: request.id, verdict: finding.verdict, notes, shown, omitted }
 }
 
-fn next_line(candidates: [Animal], request: Request) -> Text {
+fn next_line(candidates: [Candidate], request: Request) -> Text {
   claim result.size <= 155 and is_line(result) and result.starts_with("next ")
-  claim asks_for(result, next_check.choose(candidates, request.clues, request.tried))
+  claim asks_for(result, next_check.choose(candidates, request.tried))
 
-  best = next_check.choose(candidates, request.clues, request.tried)
+  best = next_check.choose(candidates, request.tried)
     else return "next none Nothing else in the lists tells them apart.\n"
   "next {best.field()} {best.question()}\n"
 }
 
 // Stops at the first line that's too long, so that a request with `skip` can go on from there.
-fn candidate_lines(candidates: [Animal], request: Request, room: Int) -> List<Text> {
+fn candidate_lines(candidates: [Candidate], request: Request, room: Int) -> List<Text> {
   proved require room >= max_row_size
   claim is_page(result.map(line => line.bytes), candidates, request.skip)
   claim result.size <= candidates.size
@@ -139,11 +140,11 @@ fn candidate_lines(candidates: [Animal], request: Request, room: Int) -> List<Te
   claim 2 * result.size <= result.sum(line => line.size) <= room
 
   var lines = List<Text>(), used = 0
-  for position, animal in candidates {
+  for position, candidate in candidates {
     invariant lines.size == max(position - request.skip, 0)
 
     if position < request.skip { continue }
-    line = candidate_line(animal, request.clues)
+    line = candidate_line(candidate, request.clues)
     used += line.size
     if used > room { break }
     lines.push(line)
@@ -153,17 +154,16 @@ fn candidate_lines(candidates: [Animal], request: Request, room: Int) -> List<Te
 }
 
 // Ends with the fields that fit less than exactly, so that the volunteer can judge the match.
-fn candidate_line(animal: Animal, clues: [Clue]) -> Text {
+fn candidate_line(candidate: Candidate, clues: [Clue]) -> Text {
   claim is_line(result) and result.starts_with("row ")
-  claim shows(result, animal) and result.size <= max_row_size
+  claim shows(result, candidate.animal) and result.size <= max_row_size
 
-  best = animal.best_pairing(clues)
-  remarks = remark(:alike, animal, best, clues) + remark(:unknown, animal, best, clues)
-  "row {animal.row} | {animal.description}{remarks}\n"
+  remarks = remark(:alike, candidate, clues) + remark(:unknown, candidate, clues)
+  "row {candidate.animal.row} | {candidate.animal.description}{remarks}\n"
 }
 
 // Names the fields that have this fit, if there are any.
-fn remark(fit: Fit, animal: Animal, pairing: Pairing, clues: [Clue]) -> Text {
+fn remark(fit: Fit, candidate: Candidate, clues: [Clue]) -> Text {
   claim not result.has('\n')
   claim result.size <= 11 + 12 * fields_that_may_be(fit).size
 
@@ -173,7 +173,7 @@ fn remark(fit: Fit, animal: Animal, pairing: Pairing, clues: [Clue]) -> Text {
       not field.has('\n') and field.size <= 11 and fields_that_may_be(fit).has(field)
     }
 
-    if animal.fit(pairing, clue) == fit { fields.push_unique(clue.field()) }
+    if candidate.animal.fit(candidate.best, clue) == fit { fields.push_unique(clue.field()) }
   }
 
   proof pigeonhole(fields, field => field.bytes, fields_that_may_be(fit))
@@ -227,7 +227,7 @@ pub proof fn paging_reaches_each_candidate_once(
 
   spec candidates = lookup.find(animals, is_current, clues).candidates
   claim min(pages.size, candidates.size) <= rows_of(pages).size <= candidates.size
-  claim every i, line in rows_of(pages) { shows(line, candidates[i]) }
+  claim every i, line in rows_of(pages) { shows(line, candidates[i].animal) }
 
   decreases pages.size
 

@@ -1,5 +1,6 @@
 #!/usr/bin/env python3
 """Runs the built server on real sockets, with the largest lists and requests that it allows."""
+import contextlib
 import os
 import re
 import select
@@ -20,19 +21,34 @@ COSTLY_REQUESTS = [
 ]
 
 
-def write_lists(count):
-    """Gives each animal a tag of 20 digits. 10,000 of them come to nearly 4 MiB."""
+def write_lists(count, has_two_tags=False):
+    """Gives each animal a tag of 20 digits, or two. 10,000 of them come to nearly 4 MiB."""
     with open("animals.csv", "w", encoding="utf-8") as file:
         file.write("owner,tag,species,sex,color,markings\n")
         for n in range(count):
             coat = "/".join(color for bit, color in enumerate(COLORS) if (n % 63 + 1) >> bit & 1)
-            file.write(f"{'ñ' * 90},{'8' * 15}{n:05},goat,{'fm'[n % 2]},{coat},{'horns;' * 30}\n")
+            owner, tags = "ñ" * 90, f"{'8' * 15}{n:05}"
+            if has_two_tags:
+                owner, tags = "ñ" * 70, f"yellow {tags}; orange {n:05}{'8' * 15}"
+            file.write(f"{owner},{tags},goat,{'fm'[n % 2]},{coat},{'horns;' * 30}\n")
 
 
 def pad_lists(size):
     """Adds blank lines until the file has this many bytes."""
     with open("animals.csv", "ab") as file:
         file.write(b"\n" * (size - file.tell()))
+
+
+@contextlib.contextmanager
+def serving():
+    server = subprocess.Popen(COMMAND, stdout=subprocess.PIPE)
+    try:
+        assert server.stdout.readline().startswith(b"listening on ")
+        yield
+        server.terminate()
+        assert server.wait(10) == 0
+    finally:
+        server.kill()
 
 
 def handheld(address="127.0.0.1"):
@@ -66,6 +82,14 @@ def check_lookups():
     assert ask("find 1 tag=8".ljust(512, "*")) == ("possible", 10_000)
     assert ask("find 1" + " tag=8" * 84) == ("possible", 10_000)
     assert ask("find 1 tag=".ljust(512, "9")) == ("possible", 10_000)
+
+
+def check_two_tags():
+    """Most of these fit every row in both pairings."""
+    assert ask("find 1 tag-color=yellow") == ("possible", 10_000)
+    assert ask("find 1 right1=4 right2=3 right3=2 right4=1 other-tag=[01234") == ("certain", 1)
+    assert ask("find 1" + " tag=8" * 84) == ("possible", 10_000)
+    assert ask("find 1 other-tag=".ljust(512, "9")) == ("possible", 10_000)
 
 
 def check_odd_datagrams():
@@ -137,16 +161,14 @@ assert refused.returncode == 2 and b"--animals" in refused.stderr, refused
 
 write_lists(10_000)
 pad_lists(4 << 20)
-server = subprocess.Popen(COMMAND, stdout=subprocess.PIPE)
-try:
-    assert server.stdout.readline().startswith(b"listening on ")
+with serving():
     check_lookups()
     check_odd_datagrams()
     check_flood()
     check_whole_burst()
     for n, request in enumerate(COSTLY_REQUESTS):
         check_busy_neighbor(f"127.0.0.{3 + n}", request)
-    server.terminate()
-    assert server.wait(10) == 0
-finally:
-    server.kill()
+
+write_lists(10_000, has_two_tags=True)
+with serving():
+    check_two_tags()
