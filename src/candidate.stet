@@ -53,3 +53,13 @@ pub fn Candidate.shares_a_character(self, clue: Clue) -> Bool {
   @animal.shares_a_character(@best, clue)
     or (@fits_swapped and @animal.shares_a_character(@best.swapped(), clue))
 }
+
+// Scoring foresees just what the next request will find.
+pub proof fn ruled_out_means_it_would_not_fit(
+  candidate: Candidate,
+  clues: List<Clue>,
+  answer: Clue,
+) {
+  require candidate.is_paired_for(clues)
+  claim candidate.is_ruled_out_by(answer) == not candidate.animal.fits(clues + [answer])
+}

@@ -86,7 +86,10 @@ pub fn find(animals: [Animal], is_current: Bool, clues: [Clue]) -> Finding {
   }
 
   var candidates = animals.filter_map(animal => candidate.consider(animal, clues))
+  spec unsorted = candidates
+  prove identical(unsorted.map(each => each.animal), animals.filter(animal => animal.fits(clues)))
   candidates.sort_by(each => -each.points)
+  prove is_permutation(candidates.map(each => each.animal), unsorted.map(each => each.animal))
   verdict: Verdict = match candidates[..] {
     [] => :unlisted
     [only] if is_current and is_confirmed(only, clues) => :certain

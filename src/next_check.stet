@@ -206,6 +206,12 @@ fn Check.score(self, candidates: [Candidate]) -> Int {
 
 // Returns none if no check would help, other than those that were `tried` already.
 pub fn choose(candidates: [Candidate], tried: [Check]) -> Check? {
+  // The other tag is asked for only when no check scores, and nobody gives up before that.
+  spec scored = most_useful(candidates, tried)
+  spec has_last_resort = not tried.has(:other_tag)
+    and any candidate in candidates { candidate.animal.tag is some(:tagged(_, some(_))) }
+  claim if scored is none and has_last_resort { result == :other_tag } else { result == scored }
+
   if most_useful(candidates, tried) is some(best) { return best }
 
   // A second tag often takes a chute to read, so it's the last resort.

@@ -165,19 +165,17 @@ fn candidate_line(candidate: Candidate, clues: [Clue]) -> Text {
 // Names the fields that have this fit, if there are any.
 fn remark(fit: Fit, candidate: Candidate, clues: [Clue]) -> Text {
   claim not result.has('\n')
-  claim result.size <= 11 + 12 * fields_that_may_be(fit).size
+  claim result.size <= if fit is :alike { 50 } else { 200 }
 
   var fields = List<Str>()
   for clue in clues {
-    invariant every field in fields {
-      not field.has('\n') and field.size <= 11 and fields_that_may_be(fit).has(field)
-    }
+    invariant every field in fields { not field.has('\n') and fields_that_may_be(fit).has(field) }
 
     if candidate.animal.fit(candidate.best, clue) == fit { fields.push_unique(clue.field()) }
   }
 
-  proof pigeonhole(fields, field => field.bytes, fields_that_may_be(fit))
-  proof listed_size(fields, 11)
+  proof some_names_take_less_room(fields, fields_that_may_be(fit))
+  proof listed_size(fields)
   if fields.is_empty() { "" } else { " | {fit.name}={fields.join(",")}" }
 }
 

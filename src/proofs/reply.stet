@@ -54,11 +54,24 @@ proof fn line_reads_back(start: [u8], line: [u8]) {
 
 // Only a tag or a color can be alike.
 spec fn fields_that_may_be(fit: Fit) -> [[u8]] {
-  if fit is :alike { return ["tag", "color"] }
-  ["tag", "color", "species", "sex"] + Marking.all.map(which => which.field.bytes)
+  claim result.sum(name => name.size + 1) <= if fit is :alike { 35 } else { 185 }
+
+  if fit is :alike { return ["tag", "tag-color", "other-tag", "color"] }
+  ["tag", "tag-color", "other-tag", "color", "species", "sex"]
+    + Marking.all.map(which => which.field.bytes)
 }
 
-proof fn listed_size(fields: [Str], longest: Int) {
-  require every field in fields { field.size <= longest }
-  claim fields.join(",").size <= (longest + 1) * fields.size
+proof fn listed_size(fields: [Str]) {
+  claim fields.join(",").size <= fields.sum(field => field.size + 1)
+}
+
+// Some of the names, once each, take no more room than all of them.
+proof fn some_names_take_less_room(fields: [Str], names: [[u8]]) {
+  require fields.all_distinct(field => field.bytes), every field in fields { names.has(field) }
+  claim fields.sum(field => field.size + 1) <= names.sum(name => name.size + 1)
+  decreases fields.size
+
+  last = fields.last() else return
+  at = names.find(last.bytes) else return
+  some_names_take_less_room(fields[..fields.size - 1], names.without(at))
 }
