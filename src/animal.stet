@@ -389,12 +389,11 @@ proof fn the_true_pairing_fits(
     :tag(reading) => if animal.printed(pairing) is some(listed) and listed != in_hand.printed {
       tag.lost_zeros_never_hide_a_tag(listed, in_hand.printed, reading)
     }
+    // The other tag may have lost zeros too.
     :other_tag(reading) => if animal.printed(pairing.swapped()) is some(listed)
         and listed != other.printed {
       tag.lost_zeros_never_hide_a_tag(listed, other.printed, reading)
     }
-    :tag_character(place, _) =>
-      a_true_character_rules_nothing_out(animal, pairing, in_hand.printed, place)
     else => {}
   }
 }

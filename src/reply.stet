@@ -175,7 +175,6 @@ fn remark(fit: Fit, candidate: Candidate, clues: [Clue]) -> Text {
   }
 
   proof some_names_take_less_room(fields, fields_that_may_be(fit))
-  proof listed_size(fields)
   if fields.is_empty() { "" } else { " | {fit.name}={fields.join(",")}" }
 }
 

@@ -61,10 +61,6 @@ spec fn fields_that_may_be(fit: Fit) -> [[u8]] {
     + Marking.all.map(which => which.field.bytes)
 }
 
-proof fn listed_size(fields: [Str]) {
-  claim fields.join(",").size <= fields.sum(field => field.size + 1)
-}
-
 // Some of the names, once each, take no more room than all of them.
 proof fn some_names_take_less_room(fields: [Str], names: [[u8]]) {
   require fields.all_distinct(field => field.bytes), every field in fields { names.has(field) }
