@@ -24,17 +24,23 @@ In bash, with the sample lists above:
     $ ask 'find 2 tag=41? species=cow color=chestnut right1=1'
     certain 2 fit=1 shown=1 omitted=0
     row 3 | Ana Ruiz | 411 | cattle | heifer | dark red | white face
+    $ ask 'find 3 tag=[426] species=steer tag-color=yellow other-tag=2260]'
+    certain 3 fit=1 shown=1 omitted=0
+    row 4 | Ana Ruiz | yellow 426; metal 93VAB2260 | cattle | steer | black | polled, brand
 
 ## Requests
 
 A request is one datagram of up to 512 bytes: `find ID FIELD=VALUE …`. The id is up to 16 letters
 and digits, and comes back in the reply. The server remembers nothing between requests, so send all
 that's been seen each time, and send it again if no reply comes. Every field is optional.
+`tag`, `rightN` and `tag-color` all describe one tag, the one in hand.
 
 | Field | Value |
 |-|-|
-| `tag` | What can be read, anywhere on the tag. `?` is one unreadable character, `*` is any number, and `[` and `]` are the tag's edges: `47`, `4?7`, `[4*7`, `[417]`. It may be given several times. `none` means that the animal has no tag. Other letters with no digit, `?`, `*` or bracket are ignored, as `red` is, so send a state's code as `ca*` or `[ca`. |
+| `tag` | What can be read, anywhere on the tag. `?` is one unreadable character, `*` is any number, and `[` and `]` are the tag's edges: `47`, `4?7`, `[4*7`, `[417]`. It may be given several times. `none` means that the animal has no tag. Other letters with no digit, `?`, `*` or bracket are ignored, as `mud` is, so send a state's code as `ca*` or `[ca`. A reading is also ignored if a whole run of its letters is a tag color, as in `yellow-417`. |
 | `right1` to `right20` | One character that was read for sure, counting only letters and digits from the right. `short` means that the tag doesn't have that many, and `none` that there's no tag. |
+| `tag-color` | One of `white`, `yellow`, `orange`, `red`, `pink`, `purple`, `blue`, `green`, `black` and `metal`. Tags fade, so neighbors among the first eight are alike. `none` means `tag=none`. |
+| `other-tag` | A reading of a second tag, written as for `tag`, but given just once. `none` means that there's no second tag, and rules nothing out. |
 | `species` | `cattle`, `sheep`, `goat`, or a word such as `calf` or `ewe` |
 | `sex` | `female`, `male`, `f`, `m`, or a word such as `heifer` or `wether` |
 | `color` | One or more everyday names, as in `dark-red/white` or `chestnut` |
@@ -52,15 +58,20 @@ A reply is one datagram of up to 1,200 bytes, with these lines in this order.
 | `VERDICT ID fit=N shown=N omitted=N` | Always. The verdict is `certain`, `possible`, or `unlisted` if nothing fits. |
 | `stale …` | The lists' file has changes that aren't loaded. Nothing is certain until they are. |
 | `ignored FIELD=VALUE …` | Those fields weren't understood, and ruled nothing out. |
-| `next FIELD QUESTION` | Several animals fit. Add the answer as that field. It's `none` if no check would help. |
+| `next FIELD QUESTION` | Several animals fit. Add the answer as that field. If no other check would help, it's `other-tag` when that's unanswered and a candidate lists two tags, and otherwise `none`. |
 | `row N \| owner \| tag \| species \| sex \| color \| markings` | For each candidate shown, likeliest first. `alike=…` follows with the fields that were only similar, and `unknown=…` with those that the row can't confirm. |
 
 A malformed request gets just `error ID MESSAGE`.
 
+A *pairing* takes one of a row's tags as the one in hand, and the other, if any, as the second. A row fits
+if nothing differs in some pairing, and it's still one candidate. Its place in the order, `alike=` and
+`unknown=` come from the pairing that fits best.
+
 The verdict is `certain` when just one animal fits, and something that was seen agrees with its row.
-Once a character has been read in `tag` or `rightN`, at least one that was read also has to fall on the
-very same character of the listed tag, in some way that the reading fits. A look-alike or a lost zero
-doesn't count, and a row whose tag is blank or not understood is then only `possible`. `?`, `none`,
+Once a character has been read in `tag`, `rightN` or `other-tag`, at least one that was read also has to
+fall on the very same character of the listed tag that it's paired with, in some pairing that fits and
+some way that the reading fits. A look-alike or a lost zero
+doesn't count, and a row whose tag is blank, just a color or not understood is then only `possible`. `?`, `none`,
 `short` and ignored fields read no character. After `short` for `right2` or beyond, a row that's listed
 with no tag is only `possible`, unless the request also says that there's no tag.
 
@@ -71,13 +82,18 @@ The server only knows the animals that are listed.
 
 They go in one UTF-8 CSV file like [animals.csv](animals.csv), with a row for each animal and the
 columns `owner`, `tag`, `species`, `sex`, `color` and `markings`. Other columns are never sent. Give
-one whole tag just as it's printed, or `none`, and leave blank what isn't known. Files with the same
+each whole tag just as it's printed, or `none`, and leave blank what isn't known. Files with the same
 columns in the same order can be joined: a row that repeats the six headings, apart from case, surrounding
 spaces and a byte-order mark, is passed over and keeps its row number. The file may have 10,000 animals and
 4 MiB, and the server takes up changes within a few seconds. It's safest to rename a new file over the
 old one. A file that's written in place may be loaded half-written if its writer stalls, and a match
 can then be wrongly certain. After a change that keeps both its size and its time, replies say `stale`
 until the file is saved again or the server gets SIGHUP.
+
+A tag may have its color at its start or end, as in `yellow 417`, `417-Red` or `green417`, or be just a
+color if its characters aren't known. A cell may give two tags, separated by a semicolon, or by a comma
+or slash with a space after it: `yellow 417; metal 93VAB2260`. A cell with three or more tags, with `none`
+beside a tag or color, or with any part that isn't understood is logged, and is wholly unknown.
 
 Don't type `"` as a ditto mark, since in CSV two of them join their rows. A file is refused if any cell,
 in any column, holds a line break and begins, spaces aside, with a comma or a line break. The message
@@ -92,12 +108,16 @@ not matched, and the cell's other phrases still count. So `white face and polled
 
 ## Limits
 
-The first three can end in `certain` of the wrong animal.
+All but the last two can end in `certain` of the wrong animal.
 
+- A tag in hand that the owner didn't list can rule its animal out, so begin with the large plastic one.
+- An abbreviation, as in `yel-417`, is taken as printed.
+- A ditto mark with words after it is only logged.
 - `417 418` in a list is one tag, 417418.
 - A list that leaves out a printed dash, or adds zeros that aren't printed, can rule its animal out. `tag=[12?38]` rules out a listed 1238, and `tag=[47]` a listed 047.
 - A file that has lost whole rows is trusted, since it looks like animals going home.
 - A place past every candidate's listed tag is never asked for, though it could help if a candidate's tag is unknown.
+- The next check takes each candidate's answer from its best pairing, so it can miss one that would only help if the other tag is in hand.
 
 ## What's proved, and what's tested
 
@@ -105,18 +125,22 @@ These are proved of the lists and the request as they were read.
 
 **Matching**
 - The candidates are exactly the animals that fit, and a match is certain only when no other fits.
-- Once a character of a tag has been read, a match is certain only if its tag is listed and has a character that was read. For `rightN`, that's in the place that was read. That a `tag` reading fits with the character in its place is only tested.
+- Whichever of an animal's listed tags is in hand, true observations of its tags never rule it out. That allows for mud, look-alikes, a faded color, lost zeros and a second tag that wasn't listed.
+- A row with two tags fits just when one of them fits all that was seen of the tag in hand, and the other fits `other-tag`.
+- Once a character of either tag has been read, a match is certain only if, in a pairing that fits, a listed tag has a character that was read on the tag that it's paired with. For `rightN`, that's in the place that was read. That a `tag` reading fits with the character in its place is only tested.
 - After `short`, a match is never certain for an animal that's listed with no tag, unless it was also seen to have none.
-- An animal that fits would still fit if its owner had left features out, or the volunteer had made fewer observations.
-- The candidates are in order of their points, and a feature that the owner didn't list neither adds any nor takes any away. How many the other features get is only tested.
+- An animal that fits would still fit if its owner had left features out, or the volunteer had made fewer observations. That includes a tag's color or its characters, but not one of two whole tags.
+- The candidates are in order of their points, which come from the pairing that fits with most, or on a tie the one with the first tag in hand. A feature that the owner didn't list neither adds to a pairing's points nor takes any away. How many the other features get is only tested.
 - A reading never rules out the tag that it came from, however many characters were hidden or taken for their look-alikes. That includes a `?` for a dash, if the list has that dash.
 - Two coats are alike exactly when the server's table calls a color of each similar, and then neither rules the other out.
+- A tag's listed color fits just itself and its neighbors among the first eight.
 - A true `rightN` answer about the tag that an animal wears never rules it out, even where the list lost its leading zeros. Nor does seeing that it has no tag. That `short` then rules nothing out is only tested.
 - Whatever fits an all-digit tag listed with its leading zeros also fits it listed without them.
 
 **The next check**
-- No untried check scores higher than the one that's chosen, by the measure in [NOTES.md](NOTES.md), worked out from the rows alone. That leaves out one case: a place past every listed tag is never asked for, though it can score when a candidate's tag is unknown.
-- It's `none` only if no untried check, of any place or feature, would tell two candidates apart by what's listed.
+- No untried check scores higher than the one that's chosen, by the measure in [NOTES.md](NOTES.md), worked out from the rows and their pairings alone. That leaves out one case: a place past every candidate's tag in hand is never asked for, though it can score when a candidate's tag is unknown.
+- An answer counts as ruling a candidate out just when none of its pairings would still fit.
+- It's `other-tag` or `none` only if there's no other untried check, of any place or feature, for which one candidate's listed answer in its best pairing would rule another out. It's then `other-tag` just when that's untried and some candidate lists two tags.
 
 **A reply's text**
 - Its first line has the lookup's verdict and the request's id. `fit` is the number of animals that fit, `shown` is the number of `row` lines, and `omitted` is the rest.
@@ -129,10 +153,10 @@ that reading a request never panics, whatever its bytes. The other proofs are ab
 finish. Overflow and a lookup's time are checked as it runs, and a failure there ends only that request.
 
 These are only tested:
-- What the words in lists and requests are taken to mean, including which phrases of markings count, and which checks a request has tried.
+- What the words in lists and requests are taken to mean, including a cell's tags and their colors, which phrases of markings count, and which checks a request has tried.
 - Finding ditto marks and repeated headings in the file.
 - Which characters and colors look alike. That's a judgment, in src/tag.stet and src/coat.stet, and the proofs take it as given. The tests have every pair and every everyday word.
-- How ties are broken, how a row's cells are worded, how many rows go in a reply, and the rest of a reply's text.
+- How ties between candidates or checks are broken, how a row's cells, `alike=` and `unknown=` are worded, how many rows go in a reply, and the rest of a reply's text.
 - That the server looks in the lists that it has loaded, and sends the reply to the handheld that asked.
 - Noticing that the file has changed, which is what keeps a match from being certain until it's loaded.
 - That no datagram stops the server, that one address can't hold up the others, and the limits on a sender's pace, on how many lookups run at once, on a request's wait and on the file's size.
