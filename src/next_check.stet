@@ -183,6 +183,8 @@ fn Check.score(self, candidates: [Candidate]) -> Int {
   claim result == usefulness(self, candidates)
 
   listed = candidates.count(candidate => @answer_for(candidate) is not none)
+  if listed == 0 { return 0 }  // This saves a pass for each marking that nobody mentions.
+
   var ruled_out = Map<Clue, Int>(), total = 0  // Few answers differ, so each is tried just once.
   for at, candidate in candidates {
     invariant total == candidates[..at].sum(each => points_if_it_is(each, self, candidates))
