@@ -1,13 +1,11 @@
 # Notes
 
 ## Open questions
-Both can rule the true animal out, and so end in `certain` of another.
-
-- Can a color's name be printed on a tag? A listed `RED417` is a red tag that reads 417. If the letters are really printed, `tag=red417` is ignored, but `tag=d417]` or `right4=d` rules the animal out. The letters could be allowed for, as lost zeros are.
-- Should a row with two tags allow for a third? If the animal wears one, and it's read as `other-tag`, the row is ruled out.
+- Should `owner` be enough to make a match certain? Rule 1 says no, so if one of that owner's animals fits and so does someone else's, the reply is `possible` with `fit=1`. It has no `next` line and doesn't say why, so the volunteer has to ask again without `owner` to see the other animal.
+- Is an owner cell with no words, such as `-` or a ditto mark, as good as blank? It's taken that way, by rules 2 and 10, since otherwise no name would find its animal.
 
 ## Rules that must always hold
-1. An animal is called a certain match only when no other listed animal fits.
+1. An animal is called a certain match only when no other listed animal fits, whoever owns it.
 2. What the owner didn't list, or the volunteer couldn't see, never counts against an animal. The exception is a tag that the owner left out, if it's read in place of a listed one.
 3. A shortened reply says exactly how many candidates were left out, and paging with `skip` reaches each one once.
 4. My animal isn't ruled out by mud on its tag, a digit that looks like another, a true `rightN` answer, or another name for its color.
@@ -19,6 +17,8 @@ Both can rule the true animal out, and so end in `certain` of another.
 10. Ditto marks never make a listed animal vanish without a word.
 11. Whichever of my animal's listed tags is in hand, true observations of its tags never rule it out.
 12. What's seen on one tag is never matched partly with one listed tag and partly with the other.
+13. When the name that I give is recognized, I'm never shown a row that's listed under an owner who doesn't match it.
+14. A request without `owner` gets the same reply as if there were no such field.
 
 ## Other rules
 - A tag, species, sex or color cell that isn't wholly understood is logged and taken as unknown, and its animal stays listed. So is a tag of over 20 characters, or with a doubt or a remark, such as `47?` or `torn 47`.
@@ -43,6 +43,11 @@ Both can rule the true animal out, and so end in `certain` of another.
 - `other-tag` isn't scored. It's asked for in place of `next none`, if it's unanswered and some candidate lists two tags.
 - A check is never asked for once it's been answered, or for a place beyond the longest of the candidates' tags. `right1` may be asked for even if none has a listed tag, since it shows whether there's a tag at all.
 - `rightN=none`, `right1=short` and `tag-color=none` say that there's no tag, as `tag=none` does, and always answer their own check. Unless `tag` or `rightN` has read a character, seeing no tag answers every `rightN`, `tag-color` and `other-tag`, and `tag=?` answers just every `rightN`.
+- A row is an owner's if each word of `owner` is a whole word of its owner cell, in any order. White space and ASCII punctuation separate words, and only A to Z match in either case. All of the cell counts, even where a reply cuts it short.
+- With `owner`, the candidates are that owner's animals that fit. The counts, the rows, `skip`, the next check and `unlisted` go by these.
+- A row could be anyone's if its owner cell is `unknown`, or has no words apart from the ditto marks `“`, `”` and `〃`. It's included with every owner's animals, but doesn't make a name recognized.
+- An `owner` that has no words, or that no row matches, is reported in its place among the ignored fields. `?`, `unknown` and an empty value give no owner, and aren't reported.
+- The name earns no points, confirms no row, is never in `alike=` or `unknown=`, and is never asked for.
 - `omitted` includes the candidates that `skip` passed over.
 - Any white space counts as a space before the comma or line break of a ditto mark, and around a repeated heading.
 - A reply shows up to 80 bytes of each cell, and up to 100 of the ignored fields.
