@@ -1,6 +1,7 @@
 // A listed animal, and how it compares with one thing that a volunteer has seen.
 import ./coat { Coat }
 import ./marking { Marking }
+import ./owner { Name }
 import ./tag { ListedTag, Listing, Place, Reading, Tag }
 import ./tag_color { TagColor }
 import ./words { OneLine, Sex, Species }
@@ -13,6 +14,7 @@ pub type Description = OneLine where it.size <= max_description_size
 pub data Animal {
   row: Size,                      // its row in the spreadsheet
   description: Description = "",  // the owner's own words, for replies
+  owner: Name? = none,
   tag: Listing? = none,
   species: Species? = none,
   sex: Sex? = none,

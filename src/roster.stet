@@ -7,6 +7,7 @@ import unicode
 import ./animal { Animal }
 import ./coat
 import ./marking
+import ./owner
 import ./tag
 import ./words
 
@@ -97,6 +98,7 @@ fn Roster.add(edit self, row: Size, cells: Cells) {
   animal = Animal {
     row,
     description: cells.description(),
+    owner: owner.parse_cell(cells.owner),
     tag: @understand(row, "tag", cells.tag, tag.parse_listing),
     species: @understand(row, "species", cells.species, words.parse_species),
     sex: @understand(row, "sex", cells.sex, words.parse_sex),

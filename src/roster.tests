@@ -19,8 +19,14 @@ test "an animal stays listed when a cell isn't understood" {
 
 test "an owner who doesn't know gets no warning" {
   roster = parse("{header}Ana{",{each("", "?", "Unknown")}".repeat(5)}\n")
-  expect Animal { ..roster.animals[0], description: "" } == Animal { row: 2 }
+  expect Animal { ..roster.animals[0], description: "" }
+    == Animal { row: 2, owner: owner.parse_name("Ana") }
   expect roster.warnings.is_empty()
+}
+
+test "all of an owner's name is read, even where a reply would cut it short" {
+  name = "{"Long ".repeat(20)}Ruiz"
+  expect parse("{header}{name},,,,,\n").animals[0].owner == owner.parse_name("long ruiz")
 }
 
 test "identical rows are different animals, and blank rows aren't animals" {
