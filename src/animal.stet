@@ -22,6 +22,17 @@ pub data Animal {
   markings: Map<Marking, Bool> = Map(),
 }
 
+pub fn Animal.is_listed_under(self, name: Name) -> Bool {
+  claim result == (@owner is some(listed) and every word in name { listed.has(word) })
+
+  @owner is some(listed) and listed.has_all(name)
+}
+
+// A row that names nobody could be anyone's. With no name to go by, so could every row.
+pub fn Animal.may_belong_to(self, name: Name?) -> Bool {
+  @owner is none or @is_listed_under(name else return true)
+}
+
 // Nobody knows which of a row's tags the volunteer is holding, so each is tried in turn.
 pub type Pairing = first_in_hand | second_in_hand
 

@@ -1,6 +1,7 @@
 // Finds the listed animals that fit what a volunteer has seen.
 import ./animal { Animal, Clue, Pairing }
 import ./candidate { Candidate }
+import ./owner { Name }
 
 pub type Verdict = certain | possible | unlisted
 
@@ -28,15 +29,18 @@ spec fn has_seen_a_tag(clues: [Clue]) -> Bool {
 }
 
 // `is_current` is false if there may be listed animals that haven't been loaded.
-pub fn find(animals: [Animal], is_current: Bool, clues: [Clue]) -> Finding {
-  // The candidates are all the animals that fit, and no others.
+pub fn find(animals: [Animal], is_current: Bool, clues: [Clue], name: Name? = none) -> Finding {
+  // The candidates are all the animals that fit and may be that owner's, and no others.
   claim is_permutation(
     result.candidates.map(each => each.animal),
-    animals.filter(animal => animal.fits(clues)),
+    animals.filter(animal => animal.fits(clues) and animal.may_belong_to(name)),
   )
-  claim result.candidates.size == animals.count(animal => animal.fits(clues))
+  claim result.candidates.size
+    == animals.count(animal => animal.fits(clues) and animal.may_belong_to(name))
   claim (result.verdict is :unlisted) == result.candidates.is_empty()
-  claim if result.verdict is :certain { is_current and result.candidates.size == 1 }
+  claim if result.verdict is :certain {
+    is_current and result.candidates.size == 1 and animals.count(animal => animal.fits(clues)) == 1
+  }
 
   // Each has its best pairing, and the likeliest come first.
   claim every each in result.candidates { each.is_paired_for(clues) }
@@ -45,7 +49,7 @@ pub fn find(animals: [Animal], is_current: Bool, clues: [Clue]) -> Finding {
   }
 
   // Nobody is sent home with a neighbor's animal: if two rows fit, even identical ones, neither is
-  // certain.
+  // certain, whatever name was given.
   claim if result.verdict is :certain {
     every i, one in animals {
       every j, other in animals { i == j or not (one.fits(clues) and other.fits(clues)) }
@@ -77,6 +81,7 @@ pub fn find(animals: [Animal], is_current: Bool, clues: [Clue]) -> Finding {
 
   // Any other animal that's been singled out is called certain.
   claim if is_current
+      and animals.count(animal => animal.fits(clues)) == 1
       and result.candidates[..] is [only]
       and (clues.any(clue => only.shares_a_character(clue))
         or not clues.any(clue => clue.reads_a_character()))
@@ -86,13 +91,21 @@ pub fn find(animals: [Animal], is_current: Bool, clues: [Clue]) -> Finding {
   }
 
   var candidates = animals.filter_map(animal => candidate.consider(animal, clues))
+
+  // A name isn't something seen on the animal, so another owner's that fits is still a rival.
+  has_rivals = candidates.size > 1
+  candidates.retain(each => each.animal.may_belong_to(name))
+
   spec unsorted = candidates
-  prove identical(unsorted.map(each => each.animal), animals.filter(animal => animal.fits(clues)))
+  prove identical(
+    unsorted.map(each => each.animal),
+    animals.filter(animal => animal.fits(clues) and animal.may_belong_to(name)),
+  )
   candidates.sort_by(each => -each.points)
   prove is_permutation(candidates.map(each => each.animal), unsorted.map(each => each.animal))
   verdict: Verdict = match candidates[..] {
     [] => :unlisted
-    [only] if is_current and is_confirmed(only, clues) => :certain
+    [only] if is_current and not has_rivals and is_confirmed(only, clues) => :certain
     else => :possible
   }
 

@@ -2,10 +2,10 @@ import ./request
 import ./roster
 
 // Returns the verdict, and the candidates' owners in order.
-fn look_up(rows: [Text], fields: Str) -> (Verdict, Text) {
+fn look_up(rows: [Text], fields: Str, name: Str = "") -> (Verdict, Text) {
   listed = roster.parse("owner,tag,species,sex,color,markings\n{rows.join("\n")}")
   asked = request.parse("find 1 {fields}") else panic("it begins with find")
-  finding = find(listed.animals, is_current: true, asked.clues)
+  finding = find(listed.animals, is_current: true, asked.clues, owner.parse_name(name))
   (
     finding.verdict,
     finding.candidates.map(each => copy each.animal.description.cut(' ').0).join(" "),
@@ -87,6 +87,20 @@ test "once a character is read, the only candidate is certain only if its tag is
   expect look_up(rows, "tag=[999] species=goat") == (:possible, "B")
   expect look_up(rows, "tag=none tag=[999] species=goat") == (:possible, "B")
   expect look_up(rows, "tag=[25] species=cow") == (:certain, "A")
+}
+
+test "a name leaves that owner's animals and those that could be anyone's, in their usual order" {
+  rows: List<Text> = ["A,41,,,,", "B,47,,,,", ",47,,,,", "A,47,,,,", "A,52,,,,", "A,,,,,"]
+  expect look_up(rows, "tag=47", name: "a") == (:possible, "? A A A")
+  expect look_up(rows, "tag=47", name: "b") == (:possible, "B ?")
+  expect look_up(rows[..2], "tag=[52]", name: "b") == (:unlisted, "")
+}
+
+test "an owner's only candidate isn't certain while someone else's animal fits" {
+  rows: List<Text> = ["A,25,goat,,,", "B,25,sheep,,,"]
+  expect look_up(rows, "tag=[25]", name: "a") == (:possible, "A")
+  expect look_up(rows, "tag=[25] species=goat", name: "a") == (:certain, "A")
+  expect look_up(rows, "tag=[25] species=sheep", name: "a") == (:unlisted, "")
 }
 
 // Tries every way to lay a whole reading over a tag, on which _ is a zero that may have been lost.
