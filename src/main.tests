@@ -436,6 +436,119 @@ test "answering each next check leads to a certain match" {
   })
 }
 
+fn with_owners(more_rows: [Text], scenario: fn()) {
+  rows: List<Text> = [
+    "Ana Ruiz,417,cattle,,,",
+    "Ana Ruiz,411,cattle,,,",
+    "Ben Okafor,2477,cattle,,,",
+    "Ruiz-Tran Dairy,52,goat,,,",
+    "Muñoz & Sons,63,sheep,,,",
+  ]
+  with_rows(rows + more_rows, scenario)
+}
+
+fn rows_for(fields: Str) -> List<Int> {
+  lines = ask("find 1 {fields}").lines()
+  lines.filter_map(line => (try line.strip_prefix("row ")).cut(' ').0.to_int())
+}
+
+test "an owner is found by whole words of the name, in any order" {
+  with_owners([], () => {
+    expect ask("find 1 owner=ruiz").starts_with("possible 1 fit=3 shown=3 omitted=0\nnext ")
+    expect rows_for("owner=ruiz") == [2, 3, 5]
+    for field in ["owner=ANA-Ruiz", "owner=ruiz,ana"] {
+      expect gist(field).starts_with("possible fit=2; next ") and rows_for(field) == [2, 3]
+    }
+  })
+}
+
+test "an animal is checked against one owner's list" {
+  with_owners([], () => {
+    expect gist("tag=41?").starts_with("possible fit=3;")
+    expect gist("tag=41? owner=ana") == "possible fit=2; next right1; Ana Ruiz; Ana Ruiz"
+    expect rows_for("tag=41? owner=ana") == [2, 3]
+    expect ask("find 1 tag=41? owner=ana right1=1")
+      .starts_with("certain 1 fit=1 shown=1 omitted=0\nrow 3 ")
+
+    expect ask("find 1 owner=muñoz species=sheep")
+      == "certain 1 fit=1 shown=1 omitted=0\nrow 6 | Muñoz & Sons | 63 | sheep | ? | ? | ?\n"
+    expect ask("find 1 owner=okafor species=goat") == "unlisted 1 fit=0 shown=0 omitted=0\n"
+  })
+}
+
+test "giving a name doesn't send a neighbor's animal home with that owner" {
+  with_owners([], () => {
+    expect gist("tag=41? owner=okafor") == "possible fit=1; Ben Okafor alike=tag"
+    expect gist("species=cattle owner=okafor") == "possible fit=1; Ben Okafor"
+    expect gist("tag=[2477] owner=okafor") == "certain fit=1; Ben Okafor"
+  })
+}
+
+test "a name that no row matches is ignored" {
+  with_owners([], () => {
+    for field in ["owner=rui", "owner=ana-okafor", "owner=-", "owner=MUÑOZ", "owner=munoz"] {
+      expect gist(field).starts_with("possible fit=5; ignored {field}; next ")
+    }
+
+    for field in ["owner=?", "owner=unknown"] {
+      expect gist(field).starts_with("possible fit=5; next ")
+    }
+
+    expect ask("find 1 owner=ana owner=ruiz") == "error 1 a field was given twice\n"
+  })
+}
+
+test "an ignored name is reported as it was sent, in its place among the others" {
+  with_owners([], () => {
+    for fields in [
+      "Owner=Rui a=1 b=2", "a=1 Owner=Rui b=2", "a=1 b=2 Owner=Rui", "a=1 owner=- b=2",
+    ] {
+      expect ask("find 1 sex=f {fields}").lines()[1] == "ignored {fields}"
+    }
+
+    expect ask("find 1 a=1 owner=ruiz b=2").lines()[1] == "ignored a=1 b=2"
+  })
+}
+
+test "a row that names no owner could be anyone's" {
+  cell = each("", "?", "Unknown", "-", `""""`)
+  with_owners(["{cell},88,goat,,,"], () => {
+    expect gist("owner=okafor").starts_with("possible fit=2; next species; ")
+    expect rows_for("owner=okafor") == [4, 7] and not gist("owner=okafor").contains("unknown=")
+    for field in ["owner=rui", "owner=unknown-"] {
+      expect gist(field).starts_with("possible fit=6; ignored {field}; ")
+    }
+  })
+}
+
+test "paging and the next check go by the owner's animals" {
+  owners = ["Ana Ruiz", "Ben Okafor"]
+  with_rows(List.filled_by(60, i => "{owners[i % 2]},{101 + i},cattle,,,"), () => {
+    shown = rows_for("owner=okafor").size
+    expect ask("find 1 owner=okafor")
+      .starts_with("possible 1 fit=30 shown={shown} omitted={30 - shown}\nnext right2 ")
+    expect ask("find 1 owner=okafor skip=29").starts_with("possible 1 fit=30 shown=1 omitted=29\n")
+    expect rows_for("owner=okafor skip=29") == [61]
+  })
+}
+
+test "a name alone doesn't make a match certain" {
+  with_rows(["Ana Ruiz,417,cattle,,,"], () => {
+    expect gist("owner=ruiz") == "possible fit=1; Ana Ruiz"
+    expect gist("owner=ruiz tag=[417]") == "certain fit=1; Ana Ruiz"
+  })
+}
+
+test "a new owner's name is recognized once the lists are loaded" {
+  with_server(() => {
+    write_file("animals.csv", "{three_animals}Dee,52,goat,,,\n")
+    lines = ask("find 1 owner=dee").lines()
+    expect lines[1].starts_with("stale ") and lines[2] == "ignored owner=dee"
+    wait(3s)
+    expect gist("owner=dee") == "possible fit=1; Dee"
+  })
+}
+
 test "the headings of a second owner's file aren't an animal" {
   with_rows(["Ana,417,cattle,,,", "Owner,Tag,Species,Sex,Color,Markings", "Ben,52,goat,,,"], () => {
     certain = "certain 1 fit=1 shown=1 omitted=0"

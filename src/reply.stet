@@ -4,6 +4,7 @@ import ./candidate { Candidate }
 import ./lookup { Verdict }
 import ./marking { Marking }
 import ./next_check { Check }
+import ./owner { Name }
 import ./request { Id, Refusal, Request }
 import ./words
 
@@ -61,12 +62,15 @@ pub fn answer(animals: [Animal], is_current: Bool, request: Request) -> Text {
 
   // The first line has the lookup's verdict, and counts the animals that fit, the rows that follow
   // and the rest.
-  spec finding = lookup.find(animals, is_current, request.clues)
-  spec fit = animals.count(animal => animal.fits(request.clues))
+  spec name = request.recognized_name(animals)
+  spec finding = lookup.find(animals, is_current, request.clues, name)
+  spec fit = animals.count(animal => animal.fits(request.clues) and animal.may_belong_to(name))
   claim result.starts_with(first_line(finding.verdict, request.id, fit, row_lines(result).size))
 
-  // Nobody reads "certain" while another animal fits, or may have been listed since.
-  claim if result.starts_with("certain") { is_current and fit == 1 }
+  // Nobody reads "certain" while anyone's other animal fits, or may have been listed since.
+  claim if result.starts_with("certain") {
+    is_current and fit == 1 and animals.count(animal => animal.fits(request.clues)) == 1
+  }
 
   // The rows go on from `skip`, and there's always room for the next one.
   claim is_page(row_lines(result), finding.candidates, request.skip)
@@ -82,8 +86,10 @@ pub fn answer(animals: [Animal], is_current: Bool, request: Request) -> Text {
 }
 
 fn compose(animals: [Animal], is_current: Bool, request: Request) -> Reply {
-  // Every animal that fits is either shown or counted as left out.
-  claim result.shown.size + result.omitted == animals.count(animal => animal.fits(request.clues))
+  spec found = lookup.find(animals, is_current, request.clues, request.recognized_name(animals))
+
+  // Every candidate is either shown or counted as left out.
+  claim result.shown.size + result.omitted == found.candidates.size
 
   // Showing just one of several candidates doesn't make it certain.
   claim if result.verdict is :certain {
@@ -93,7 +99,6 @@ fn compose(animals: [Animal], is_current: Bool, request: Request) -> Reply {
   claim result.notes.join("").size + result.shown.join("").size <= max_size - room_for_first_line
   claim result.shown.size < 1000
 
-  spec found = lookup.find(animals, is_current, request.clues)
   claim result.id == request.id and result.verdict == found.verdict
   claim is_page(result.shown.map(line => line.bytes), found.candidates, request.skip)
   claim if found.candidates.size > 1 {
@@ -101,14 +106,16 @@ fn compose(animals: [Animal], is_current: Bool, request: Request) -> Reply {
       and asks_for(note, next_check.choose(found.candidates, request.tried))
   }
 
-  finding = lookup.find(animals, is_current, request.clues)
+  name = request.recognized_name(animals)
+  finding = lookup.find(animals, is_current, request.clues, name)
   var notes = List<Text>()
   if not is_current {
     notes.push("stale The lists have changes that aren't loaded yet.\n")
   }
 
-  if not request.ignored.is_empty() {
-    notes.push("ignored {words.shorten(request.ignored.join(" "), max_ignored_size)}\n")
+  ignored = request.all_ignored(is_name_recognized: name is not none)
+  if not ignored.is_empty() {
+    notes.push("ignored {words.shorten(ignored.join(" "), max_ignored_size)}\n")
   }
 
   // This goes by all the candidates, and not just those that are shown.
@@ -211,18 +218,20 @@ pub proof fn paging_reaches_each_candidate_once(
   animals: [Animal],
   is_current: Bool,
   clues: [Clue],
+  name: Name?,
   requests: [Request],
   pages: [Text],
 ) {
   require requests.size >= pages.size
   require every i, page in pages {
     requests[i].clues == clues
+      and identical(requests[i].recognized_name(animals), name)
       and requests[i].skip == rows_of(pages[..i]).size
       and answer(animals, is_current, requests[i]) returns _
       and page == answer(animals, is_current, requests[i])
   }
 
-  spec candidates = lookup.find(animals, is_current, clues).candidates
+  spec candidates = lookup.find(animals, is_current, clues, name).candidates
   claim min(pages.size, candidates.size) <= rows_of(pages).size <= candidates.size
   claim every i, line in rows_of(pages) { shows(line, candidates[i].animal) }
 
@@ -230,6 +239,6 @@ pub proof fn paging_reaches_each_candidate_once(
 
   last = pages.last() else return
   earlier = pages[..pages.size - 1]
-  paging_reaches_each_candidate_once(animals, is_current, clues, requests, earlier)
+  paging_reaches_each_candidate_once(animals, is_current, clues, name, requests, earlier)
   prove is_page(row_lines(last), candidates, rows_of(earlier).size)
 }

@@ -1,8 +1,9 @@
 // Reads a handheld's datagram, which is `find ID FIELD=VALUE …`.
-import ./animal { Clue }
+import ./animal { Animal, Clue }
 import ./coat
 import ./marking
 import ./next_check { Check }
+import ./owner { Name }
 import ./tag
 import ./tag_color { TagColor }
 import ./words { OneLine }
@@ -15,12 +16,32 @@ const max_id_size = 16
 pub type Id = Text
   where 1 <= it.size <= max_id_size and it.bytes.all(b => b.is_letter() or b.is_digit())
 
+// Only the lists can say whether this field is ignored, so it keeps what's needed to report it.
+pub data OwnerField { name: Name, text: OneLine, ignored_before: Size }
+
 pub data Request {
   id: Id,
   clues: List<Clue> = [],
   tried: List<Check> = [],      // what the volunteer has checked, or found no way to check
   ignored: List<OneLine> = [],  // the fields that weren't understood
   skip: Size = 0,               // how many candidates the handheld has been shown already
+  owner: OwnerField? = none,
+}
+
+// Returns none if no name was given, or no row is listed under it.
+pub fn Request.recognized_name(self, animals: [Animal]) -> Name? {
+  given = try @owner
+  if animals.any(animal => animal.is_listed_under(given.name)) { given.name } else { none }
+}
+
+// The fields to report, in the order that they were sent.
+pub fn Request.all_ignored(self, is_name_recognized: Bool) -> List<OneLine> {
+  var fields = copy @ignored
+  if @owner is some(given) and not is_name_recognized {
+    fields.insert(given.ignored_before, given.text)
+  }
+
+  fields
 }
 
 pub table Problem | message: Str {
@@ -63,6 +84,8 @@ fn Request.add_fields(edit self, fields: [Str]) fails Problem {
       @skip = parse_count(value) else fail :bad_skip
     } else if name == "tag" and cannot_tell(value) {
       is_tag_unreadable = true
+    } else if name == "owner" {
+      @add_owner(field, value)
     } else if not @add_observation(name, value) {
       @ignored.push(field)
     }
@@ -89,6 +112,15 @@ fn Request.add_fields(edit self, fields: [Str]) fails Problem {
 
 fn cannot_tell(value: Str) -> Bool { value is "?" | "unknown" }
 fn says_no_tag(value: Str) -> Bool { value is "none" | "no" }
+
+fn Request.add_owner(edit self, field: OneLine, value: Str) {
+  if cannot_tell(value) { return }
+  if owner.parse_name(value) is some(name) {
+    @owner = OwnerField { name, text: field, ignored_before: @ignored.size }
+  } else {
+    @ignored.push(field)
+  }
+}
 
 // Returns false if the value isn't understood.
 fn Request.add_tag(edit self, value: Str) -> Bool {

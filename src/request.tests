@@ -117,6 +117,16 @@ test "a few letters are a reading if they come with a digit, mud or an edge" {
   expect parsed.clues[..] is [:tag(_)] and parsed.ignored.is_empty()
 }
 
+test "a name is no clue, and answers no check" {
+  parsed = request("Owner=ANA-Ruiz")
+  expect parsed.owner?.name == owner.parse_name("ana ruiz")
+  expect Request { ..parsed, owner: none } == Request { id: "1" }
+}
+
+test "a volunteer who doesn't know the owner gives none" {
+  expect request("owner={each("?", "Unknown", "")}") == Request { id: "1" }
+}
+
 expect request("tag=no") == request("tag=none")
 
 expect parse("find") fails Refusal { id: none, problem: :bad_id }
