@@ -1,5 +1,6 @@
-// Compares whole replies with a slow model of how a row's tags are paired, scored and asked about.
-// The model works on text, and uses none of the server's types or tables.
+// Compares whole replies with a slow model of how a row's tags are paired, scored and asked about,
+// and of whose rows are shown. The model works on text, and uses none of the server's types or
+// tables.
 import ./reply
 import ./request
 import ./roster
@@ -144,23 +145,52 @@ fn Row.remark(self, fit: Fit, fields: [Field]) -> Text {
   if names.is_empty() { "" } else { " | {fit.name}={names.join(",")}" }
 }
 
-fn expect_agreement(rows: [Row], listed: roster.Roster, fields: [Field]) {
-  sent = fields.map(field => "{field.name}={field.value}").join(" ")
+// `answers_to` has those of `names_given` that match the cell.
+table Owner | cell: Str         | answers_to: Str {
+  ana       | "Ana Ruiz"        | "ruiz Ruiz,ANA"
+  dairy     | "Ruiz-Tran Dairy" | "ruiz tran"
+  ben       | "Ben Tran"        | "tran"
+  blank     | ""                | ""
+  unknown   | "Unknown"         | ""
+}
+
+const names_given: List<Text> = ["ruiz", "Ruiz,ANA", "tran", "rui", "ana-tran"]
+
+// Each row has a species, since one that's wholly blank isn't an animal.
+fn load(rows: [Row], owners: [Owner]) -> roster.Roster {
+  lines = List.filled_by(rows.size, at => "{owners[at].cell},{rows[at].cell()},goat,,,\n")
+  roster.parse("owner,tag,species,sex,color,markings\n{lines.join("")}")
+}
+
+fn expect_agreement(rows: [Row], owners: [Owner], listed: roster.Roster, all_fields: [Field]) {
+  fields = all_fields.filter(field => field.name != "owner")
+  name = all_fields.first_where(field => field.name == "owner")?.value
+  matches = owners.map(owner => name is some(given) and owner.answers_to.words().has(given))
+  is_recognized = matches.has(true)
+
+  sent = all_fields.map(field => "{field.name}={field.value}").join(" ")
   asked = request.parse("find 1 {sent}") else panic("it begins with find")
   text = reply.answer(listed.animals, is_current: true, asked)
 
   order = List
     .filled_by(rows.size, at => at)
+    .filter(at => not is_recognized or matches[at] or owners[at] is :blank | :unknown)
     .filter(at => not rows[at].fitting(fields).is_empty())
     .sorted_by(at => -rows[at].points(rows[at].best(fields), fields))
   candidates = order.map(at => rows[at])
+  is_alone = rows.count(row => not row.fitting(fields).is_empty()) == 1
   verdict = match candidates[..] {
     [] => "unlisted"
-    [only] if only.is_confirmed(fields) => "certain"
+    [only] if is_alone and only.is_confirmed(fields) => "certain"
     else => "possible"
   }
 
-  lines = text.lines()
+  var lines = text.lines()
+  if name is some(given) and not is_recognized {
+    expect (sent, lines.remove(1)) == (sent, "ignored owner={given}")
+  }
+
+  expect (sent, lines.size) == (sent, order.size + if order.size > 1 { 2 } else { 1 })
   expect (sent, lines[0]) == (sent, "{verdict} 1 fit={order.size} shown={order.size} omitted=0")
   if order.size > 1 {
     expect (sent, lines[1].words().list()[1]) == (sent, next_field(candidates, fields))
@@ -183,12 +213,25 @@ test "every reply about tags and their colors agrees with the model" (
   both: (Tag, Tag),
 ) {
   herd = rows[..] + [Row.two(both.0, both.1)]
-  lines = herd.map(row => "Ana,{row.cell()},,,,\n").join("")
-  listed = roster.parse("owner,tag,species,sex,color,markings\n{lines}")
+  owners = herd.map(_ => Owner.ana)
+  listed = load(herd, owners)
 
   var requests = with_field([[]], "tag", ["7]", "11]", "57]"])
   requests = with_field(requests, "tag-color", ["red", "blue"])
   requests = with_field(requests, "right3", ["k", "short"])
   requests = with_field(requests, "other-tag", ["1]", "57]"])
-  for fields in requests { expect_agreement(herd, listed, fields) }
+  for fields in requests { expect_agreement(herd, owners, listed, fields) }
+}
+
+test "every reply about one owner's animals agrees with the model" (
+  rows: [Row; 5],
+  owners: [Owner; 5],
+) {
+  listed = load(rows, owners)
+
+  var requests = with_field([[]], "tag", ["7]", "57]"])
+  requests = with_field(requests, "owner", names_given.map(name => name[..]))
+  requests = with_field(requests, "tag-color", ["blue"])
+  requests = with_field(requests, "other-tag", ["1]"])
+  for fields in requests { expect_agreement(rows, owners, listed, fields) }
 }

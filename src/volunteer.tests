@@ -255,6 +255,7 @@ test "whatever is typed, the reply fits in a datagram" (cell: Text, typed: List<
   listed = roster.parse(text)
   for start in [
     "", "find ", "find 1 ", "find 1 tag=4", "find 1 color=", "find 1 right", "find 1 skip=",
+    "find 1 owner=",
   ] {
     expect ask(listed, concat([start, typed])).size <= 1200
   }

@@ -1,10 +1,12 @@
 #!/usr/bin/env python3
 """Runs the built server on real sockets, with the largest lists and requests that it allows."""
 import contextlib
+import itertools
 import os
 import re
 import select
 import socket
+import string
 import subprocess
 import time
 
@@ -31,6 +33,14 @@ def write_lists(count, has_two_tags=False):
             if has_two_tags:
                 owner, tags = "ñ" * 70, f"yellow {tags}; orange {n:05}{'8' * 15}"
             file.write(f"{owner},{tags},goat,{'fm'[n % 2]},{coat},{'horns;' * 30}\n")
+
+
+def write_wordy_lists(words):
+    """Gives 10,000 animals an owner's name with all these words, and then a number."""
+    with open("animals.csv", "w", encoding="utf-8") as file:
+        file.write("owner,tag,species,sex,color,markings\n")
+        for n in range(10_000):
+            file.write(f"{' '.join(words)} {n // 2:04},{n},,,,\n")
 
 
 def pad_lists(size):
@@ -90,6 +100,17 @@ def check_two_tags():
     assert ask("find 1 right1=4 right2=3 right3=2 right4=1 other-tag=[01234") == ("certain", 1)
     assert ask("find 1" + " tag=8" * 84) == ("possible", 10_000)
     assert ask("find 1 other-tag=".ljust(512, "9")) == ("possible", 10_000)
+
+
+def check_owners(words):
+    """Each row has every word of these names, or all but the last."""
+    assert ask("find 1") == ("possible", 10_000)
+    name = "-".join(reversed(words))
+    assert ask(f"find 1 owner={name}") == ("possible", 10_000)
+    assert ask(f"find 1 owner={name}-4999") == ("possible", 2)
+    assert ask(f"find 1 owner={name}-4999 right1=8 right2=9 right3=9 right4=9") == ("certain", 1)
+    assert ask(f"find 1 owner={name}-nobody") == ("possible", 10_000)
+    assert ask("find 1 owner=".ljust(512, "-")) == ("possible", 10_000)
 
 
 def check_odd_datagrams():
@@ -172,3 +193,10 @@ with serving():
 write_lists(10_000, has_two_tags=True)
 with serving():
     check_two_tags()
+
+# This is about as many different words as 10,000 rows have room for.
+SYMBOLS = string.ascii_lowercase + string.digits
+WORDS = [*SYMBOLS, *map("".join, itertools.product(SYMBOLS, repeat=2))][:145]
+write_wordy_lists(WORDS)
+with serving():
+    check_owners(WORDS)
