@@ -90,11 +90,9 @@ pub fn find(animals: [Animal], is_current: Bool, clues: [Clue], name: Name? = no
     result.verdict is :certain
   }
 
-  var candidates = animals.filter_map(animal => candidate.consider(animal, clues))
-
-  // A name isn't something seen on the animal, so another owner's that fits is still a rival.
-  has_rivals = candidates.size > 1
-  candidates.retain(each => each.animal.may_belong_to(name))
+  var candidates = animals.filter_map(animal => {
+    if animal.may_belong_to(name) { candidate.consider(animal, clues) } else { none }
+  })
 
   spec unsorted = candidates
   prove identical(
@@ -105,11 +103,21 @@ pub fn find(animals: [Animal], is_current: Bool, clues: [Clue], name: Name? = no
   prove is_permutation(candidates.map(each => each.animal), unsorted.map(each => each.animal))
   verdict: Verdict = match candidates[..] {
     [] => :unlisted
-    [only] if is_current and not has_rivals and is_confirmed(only, clues) => :certain
+    [only] if is_current and is_confirmed(only, clues) and not has_rival(animals, clues, name) =>
+      :certain
     else => :possible
   }
 
   Finding { verdict, candidates }
+}
+
+// Whether another owner's animal fits. A name isn't something seen, so it can't rule that one out.
+fn has_rival(animals: [Animal], clues: [Clue], name: Name?) -> Bool {
+  claim result == animals.any(animal => animal.fits(clues) and not animal.may_belong_to(name))
+
+  animals.any(
+    animal => not animal.may_belong_to(name) and candidate.consider(animal, clues) is not none
+  )
 }
 
 // A blank row fits anything, so being the only one left isn't enough. And a row whose tag is
