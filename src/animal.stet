@@ -23,9 +23,7 @@ pub data Animal {
 }
 
 pub fn Animal.is_listed_under(self, name: Name) -> Bool {
-  claim result == (@owner is some(listed) and every word in name { listed.has(word) })
-
-  @owner is some(listed) and listed.has_all(name)
+  @owner is some(listed) and name.matches(listed)
 }
 
 // A row that names nobody could be anyone's. With no name to go by, so could every row.

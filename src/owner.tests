@@ -1,4 +1,4 @@
-fn words_of(text: Str) -> Text? { (try parse_name(text)).keys().join(" ") }
+fn words_of(text: Str) -> Text? { (try parse_name(text)).text }
 
 test words_of {
   "Ana Ruiz"          => "ana ruiz"

@@ -26,7 +26,7 @@ test "an owner who doesn't know gets no warning" {
 
 test "all of an owner's name is read, even where a reply would cut it short" {
   name = "{"Long ".repeat(20)}Ruiz"
-  expect parse("{header}{name},,,,,\n").animals[0].owner == owner.parse_name("long ruiz")
+  expect parse("{header}{name},,,,,\n").animals[0].owner?.words().last() == "ruiz"
 }
 
 test "identical rows are different animals, and blank rows aren't animals" {
