@@ -57,6 +57,10 @@ spec fn asks_for(line: [u8], chosen: Check?) -> Bool {
   line.starts_with("next {best.field()} ")
 }
 
+spec fn is_named(animal: Animal, name: Name) -> Bool {
+  animal.owner is some(listed) and every word in name.words() { listed.words().has(word) }
+}
+
 pub fn answer(animals: [Animal], is_current: Bool, request: Request) -> Text {
   claim result.size <= 1200
 
@@ -74,6 +78,23 @@ pub fn answer(animals: [Animal], is_current: Bool, request: Request) -> Text {
 
   // The rows go on from `skip`, and there's always room for the next one.
   claim is_page(row_lines(result), finding.candidates, request.skip)
+
+  // Nobody who gave a name that's recognized is shown a row that's listed under someone else.
+  claim if request.owner is some(given) and animals.any(animal => is_named(animal, given.name)) {
+    every each in finding.candidates {
+      each.animal.owner is none or is_named(each.animal, given.name)
+    }
+  }
+
+  // But no row is left out for naming nobody, or for a name that wasn't given or recognized.
+  claim every animal in animals {
+    animal.may_belong_to(name)
+      == (animal.owner is none or match request.owner {
+        some(given) =>
+          is_named(animal, given.name) or not animals.any(other => is_named(other, given.name))
+        none => true
+      })
+  }
 
   // The check that's asked for is the one chosen for all the candidates, shown or not.
   claim if fit > 1 {
