@@ -28,6 +28,17 @@ In bash, with the sample lists above:
     certain 3 fit=1 shown=1 omitted=0
     row 4 | Ana Ruiz | yellow 426; metal 93VAB2260 | cattle | steer | black | polled, brand
 
+When an owner comes to the gate, look through that owner's list, and check an animal against it:
+
+    $ ask 'find 4 owner=okafor'
+    possible 4 fit=2 shown=2 omitted=0
+    next sex Is it female or male?
+    row 5 | Ben Okafor | 2477 | cattle | cow | brown | polled
+    row 6 | Ben Okafor | 2503 | cattle | bull | black and white | belt
+    $ ask 'find 5 owner=okafor tag=[247? species=cow'
+    certain 5 fit=1 shown=1 omitted=0
+    row 5 | Ben Okafor | 2477 | cattle | cow | brown | polled
+
 ## Requests
 
 A request is one datagram of up to 512 bytes: `find ID FIELD=VALUE …`. The id is up to 16 letters
@@ -45,6 +56,7 @@ that's been seen each time, and send it again if no reply comes. Every field is 
 | `sex` | `female`, `male`, `f`, `m`, or a word such as `heifer` or `wether` |
 | `color` | One or more everyday names, as in `dark-red/white` or `chestnut` |
 | `horns` `white-face` `black-face` `belt` `spots` `blaze` `star` `socks` `beard` `docked-tail` `brand` `wattles` `ear-notch` | `yes` or `no` |
+| `owner` | Whole words of an owner's name, in any order, as in `ruiz` or `ana-ruiz`. ASCII punctuation separates them, and case makes no difference for A to Z. The reply is then about that owner's animals, and any whose owner isn't listed. A name that no row matches is ignored. |
 | `skip` | How many candidates to pass over, to see those that a reply left out |
 
 A value of just `?` means "I can't tell", and the server then asks for something else.
@@ -55,10 +67,10 @@ A reply is one datagram of up to 1,200 bytes, with these lines in this order.
 
 | Line | When |
 |-|-|
-| `VERDICT ID fit=N shown=N omitted=N` | Always. The verdict is `certain`, `possible`, or `unlisted` if nothing fits. |
+| `VERDICT ID fit=N shown=N omitted=N` | Always. The verdict is `certain`, `possible`, or `unlisted` if nothing fits. With `owner`, the counts and `unlisted` go by that owner's animals. |
 | `stale …` | The lists' file has changes that aren't loaded. Nothing is certain until they are. |
 | `ignored FIELD=VALUE …` | Those fields weren't understood, and ruled nothing out. |
-| `next FIELD QUESTION` | Several animals fit. Add the answer as that field. If no other check would help, it's `other-tag` when that's unanswered and a candidate lists two tags, and otherwise `none`. |
+| `next FIELD QUESTION` | There are several candidates. Add the answer as that field. If no other check would help, it's `other-tag` when that's unanswered and a candidate lists two tags, and otherwise `none`. |
 | `row N \| owner \| tag \| species \| sex \| color \| markings` | For each candidate shown, likeliest first. `alike=…` follows with the fields that were only similar, and `unknown=…` with those that the row can't confirm. |
 
 A malformed request gets just `error ID MESSAGE`.
@@ -75,6 +87,10 @@ doesn't count, and a row whose tag is blank, just a color or not understood is t
 `short` and ignored fields read no character. After `short` for `right2` or beyond, a row that's listed
 with no tag is only `possible`, unless the request also says that there's no tag.
 
+A name isn't something seen on the animal, so it never makes a match certain. If someone else's animal
+fits too, an owner's only candidate is just `possible`. Ask again without `owner` to see them all, and
+what would tell them apart.
+
 **A stray whose tag resembles a listed one can still be taken for that animal, even with `certain`.**
 The server only knows the animals that are listed.
 
@@ -89,6 +105,8 @@ spaces and a byte-order mark, is passed over and keeps its row number. The file 
 old one. A file that's written in place may be loaded half-written if its writer stalls, and a match
 can then be wrongly certain. After a change that keeps both its size and its time, replies say `stale`
 until the file is saved again or the server gets SIGHUP.
+
+A row could be anyone's if its owner is blank, `?` or `unknown`, or just punctuation or ditto marks.
 
 A tag may have its color at its start or end, as in `yellow 417`, `417-Red` or `green417`, or be just a
 color if its characters aren't known. A cell may give two tags, separated by a semicolon, or by a comma
@@ -108,9 +126,11 @@ not matched, and the cell's other phrases still count. So `white face and polled
 
 ## Limits
 
-All but the last two can end in `certain` of the wrong animal.
+All but the last three can end in `certain` of the wrong animal.
 
 - A tag in hand that the owner didn't list can rule its animal out, so begin with the large plastic one.
+- A row with two tags doesn't allow for a third.
+- A color's name at either end of a listed tag is always its color, even if it's really printed there.
 - An abbreviation, as in `yel-417`, is taken as printed.
 - A ditto mark with words after it is only logged.
 - `417 418` in a list is one tag, 417418.
@@ -118,13 +138,16 @@ All but the last two can end in `certain` of the wrong animal.
 - A file that has lost whole rows is trusted, since it looks like animals going home.
 - A place past every candidate's listed tag is never asked for, though it could help if a candidate's tag is unknown.
 - The next check takes each candidate's answer from its best pairing, so it can miss one that would only help if the other tag is in hand.
+- `owner` leaves out a row that spells the name another way, or has a word such as `same` or `n/a` in its place. So ask without it before you take an animal for a stray.
 
 ## What's proved, and what's tested
 
 These are proved of the lists and the request as they were read.
 
 **Matching**
-- The candidates are exactly the animals that fit, and a match is certain only when no other fits.
+- With no name, or one that no row matches, the candidates are exactly the animals that fit.
+- When some row's owner has every word of the name that was given, the candidates are just those that fit and either have such an owner or name nobody. No other owner's row is shown.
+- A match is certain only when no other animal fits, whoever owns it.
 - Whichever of an animal's listed tags is in hand, true observations of its tags never rule it out. That allows for mud, look-alikes, a faded color, lost zeros and a second tag that wasn't listed.
 - A row with two tags fits just when one of them fits all that was seen of the tag in hand, and the other fits `other-tag`.
 - Once a character of either tag has been read, a match is certain only if, in a pairing that fits, a listed tag has a character that was read on the tag that it's paired with. For `rightN`, that's in the place that was read. That a `tag` reading fits with the character in its place is only tested.
@@ -143,17 +166,18 @@ These are proved of the lists and the request as they were read.
 - It's `other-tag` or `none` only if there's no other untried check, of any place or feature, for which one candidate's listed answer in its best pairing would rule another out. It's then `other-tag` just when that's untried and some candidate lists two tags.
 
 **A reply's text**
-- Its first line has the lookup's verdict and the request's id. `fit` is the number of animals that fit, `shown` is the number of `row` lines, and `omitted` is the rest.
+- Its first line has the lookup's verdict and the request's id. `fit` is the number of candidates, `shown` is the number of `row` lines, and `omitted` is the rest.
 - Its rows are the candidates after `skip`, in order and with no gaps, and there's at least one if any is left. No cell or ignored field can add a row.
-- A handheld that keeps skipping the rows that it has seen is shown each candidate once, as long as the lists and its observations stay the same.
-- If several animals fit, it asks for the check that was chosen for all of them, shown or not.
+- A handheld that keeps skipping the rows that it has seen is shown each candidate once, as long as the lists, its observations and the name stay the same.
+- If there are several candidates, it asks for the check that was chosen for all of them, shown or not.
 
 It's also proved that every datagram the server sends has at most 1,200 bytes, errors included, and
 that reading a request never panics, whatever its bytes. The other proofs are about lookups that
 finish. Overflow and a lookup's time are checked as it runs, and a failure there ends only that request.
 
 These are only tested:
-- What the words in lists and requests are taken to mean, including a cell's tags and their colors, which phrases of markings count, and which checks a request has tried.
+- What the words in lists and requests are taken to mean, including a cell's tags and their colors, which phrases of markings count, how a name is split into words, which owner cells name nobody, and which checks a request has tried.
+- That a name which no row matches is reported.
 - Finding ditto marks and repeated headings in the file.
 - Which characters and colors look alike. That's a judgment, in src/tag.stet and src/coat.stet, and the proofs take it as given. The tests have every pair and every everyday word.
 - How ties between candidates or checks are broken, how a row's cells, `alike=` and `unknown=` are worded, how many rows go in a reply, and the rest of a reply's text.

@@ -326,6 +326,19 @@ test "an abbreviated color, or a second number after just a space, is taken as p
   })
 }
 
+test "a color's name on a listed tag is its color, even if it's really printed" {
+  with_cattle([("Ana", "RED417")], () => {
+    expect gist("tag=[417] tag-color=red") == "certain fit=1; Ana"
+    expect gist("right4=d") == "unlisted fit=0"
+  })
+}
+
+test "a row with two tags doesn't allow for a third" {
+  with_cattle([("Ana", "417; 52")], () => {
+    expect gist("tag=[417] other-tag=[K4]") == "unlisted fit=0"
+  })
+}
+
 test "a few letters before a dash are printed on the tag" {
   with_rows(["Cho,USA-CA12-0038,sheep,,,"], () => {
     expect ask("find 1 tag=[USACA120038]").starts_with("certain 1 fit=1 ")
@@ -529,6 +542,13 @@ test "paging and the next check go by the owner's animals" {
       .starts_with("possible 1 fit=30 shown={shown} omitted={30 - shown}\nnext right2 ")
     expect ask("find 1 owner=okafor skip=29").starts_with("possible 1 fit=30 shown=1 omitted=29\n")
     expect rows_for("owner=okafor skip=29") == [61]
+  })
+}
+
+test "the sample lists have an owner with two animals" {
+  with_lists(sample_lists, () => {
+    expect gist("owner=okafor") == "possible fit=2; next sex; Ben Okafor; Ben Okafor"
+    expect gist("owner=okafor tag=[247? species=cow") == "certain fit=1; Ben Okafor"
   })
 }
 
