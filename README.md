@@ -142,28 +142,33 @@ All but the last three can end in `certain` of the wrong animal.
 
 ## What's proved, and what's tested
 
-These are proved of the lists and the request as they were read.
+These are proved of the lists and the request as they were read, so a field that was ignored counts as
+not seen. Those about true observations hold only if the tag in hand is listed just as it's printed,
+apart from lost zeros. The limits above say what can happen if it isn't.
 
-**Matching**
+**The candidates**
 - With no name, or one that no row matches, the candidates are exactly the animals that fit.
-- When some row's owner has every word of the name that was given, the candidates are just those that fit and either have such an owner or name nobody. No other owner's row is shown.
-- A match is certain only when no other animal fits, whoever owns it.
-- Whichever of an animal's listed tags is in hand, true observations of its tags never rule it out. That allows for mud, look-alikes, a faded color, lost zeros and a second tag that wasn't listed.
-- A row with two tags fits just when one of them fits all that was seen of the tag in hand, and the other fits `other-tag`.
-- Once a character of either tag has been read, a match is certain only if, in a pairing that fits, a listed tag has a character that was read on the tag that it's paired with. For `rightN`, that's in the place that was read. That a `tag` reading fits with the character in its place is only tested.
-- After `short`, a match is never certain for an animal that's listed with no tag, unless it was also seen to have none.
-- An animal that fits would still fit if its owner had left features out, or the volunteer had made fewer observations. That includes a tag's color or its characters, but not one of two whole tags.
-- The candidates are in order of their points, which come from the pairing that fits with most, or on a tie the one with the first tag in hand. A feature that the owner didn't list neither adds to a pairing's points nor takes any away. How many the other features get is only tested.
-- A reading never rules out the tag that it came from, however many characters were hidden or taken for their look-alikes. That includes a `?` for a dash, if the list has that dash.
-- Two coats are alike exactly when the server's table calls a color of each similar, and then neither rules the other out.
-- A tag's listed color fits just itself and its neighbors among the first eight.
-- A true `rightN` answer about the tag that an animal wears never rules it out, even where the list lost its leading zeros. Nor does seeing that it has no tag. That `short` then rules nothing out is only tested.
+- With a name that some row matches, they're exactly those that fit and are listed under that name or under nobody. No other owner's row is shown.
+- They're in order of their points, and each has the points of its best pairing. A feature that the owner didn't list neither adds points nor takes any away. How many the other features get is only tested.
+
+**A certain match**
+- A match is certain only when no other animal fits, whoever owns it. That something seen must also agree with its row, so that a name alone isn't enough, is only tested.
+- Once a character of either tag has been read, a match is certain only if one that was read is really on the listed tag that it's paired with. For `rightN`, it's in the place that was read. For `tag` and `other-tag`, its place is only tested.
+- After `short` for `right2` or beyond, a match is never certain for an animal that's listed with no tag, unless it was also seen to have none.
+
+**What fits**
+- Whichever of an animal's listed tags is in hand, true observations of its tags never rule it out. That allows for any amount of mud, a `?` for a dash, look-alikes in `tag` and `other-tag`, a color that has faded to its neighbor, and a second tag that wasn't listed.
+- A true `rightN` answer never rules an animal out. Nor does seeing that it has no tag. That `short` then rules nothing out is only tested.
 - Whatever fits an all-digit tag listed with its leading zeros also fits it listed without them.
+- A row's two tags fit just when one of them fits all that was seen of the tag in hand, and the other fits `other-tag`.
+- A tag's listed color fits just itself and its neighbors among the first eight.
+- Two coats are alike exactly when the server's table calls a color of each similar, and then neither rules the other out.
+- An animal that fits would still fit if its owner had left features out, or the volunteer had made fewer observations. The owner may leave out a tag's color or all its characters, but not one of two whole tags.
 
 **The next check**
-- No untried check scores higher than the one that's chosen, by the measure in [NOTES.md](NOTES.md), worked out from the rows and their pairings alone. That leaves out one case: a place past every candidate's tag in hand is never asked for, though it can score when a candidate's tag is unknown.
-- An answer counts as ruling a candidate out just when none of its pairings would still fit.
-- It's `other-tag` or `none` only if there's no other untried check, of any place or feature, for which one candidate's listed answer in its best pairing would rule another out. It's then `other-tag` just when that's untried and some candidate lists two tags.
+- No untried check scores higher than the one that's chosen, by the measure in [NOTES.md](NOTES.md). The exception is a place past every candidate's tag in hand, which is never asked for.
+- In that score, an answer rules a candidate out just when sending it would.
+- `next` is `other-tag` or `none` only if no other untried check would tell two candidates apart, taking each one's answer from its best pairing. It's then `other-tag` just when that's untried and some candidate lists two tags.
 
 **A reply's text**
 - Its first line has the lookup's verdict and the request's id. `fit` is the number of candidates, `shown` is the number of `row` lines, and `omitted` is the rest.
