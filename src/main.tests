@@ -200,6 +200,37 @@ fn gist(fields: Str) -> Text {
   lines.join("; ")
 }
 
+test "a red cow that looks gray with ash isn't ruled out" {
+  with_rows(["Ana,417,cattle,,red,", "Ben,411,cattle,,black,"], () => {
+    expect gist("tag=[417] color=gray")
+      == "possible fit=2; next right1; Ana alike=color; Ben alike=tag,color"
+    expect gist("tag=[417] color=gray right1=7") == "certain fit=1; Ana alike=color"
+    expect gist("color=black") == "certain fit=1; Ben"
+    expect gist("tag=[417] color=black") == "certain fit=1; Ben alike=tag"
+  })
+}
+
+test "a cow that's listed as gray may turn out to be brown" {
+  with_rows(["Ana,417,cattle,,gray,", "Ben,411,cattle,,black,"], () => {
+    expect gist("color=brown").starts_with("possible fit=2;")
+  })
+}
+
+test "a dark coat may be called black, and a light one white" {
+  alike = "certain fit=1; Ana alike=color"
+  (listed, seen, expected) = each(
+    ("dark red", "black", alike),
+    ("dark red", "red", "certain fit=1; Ana"),
+    ("dark red", "white", "unlisted fit=0"),
+    ("cream", "light-brown", alike),
+    ("cream", "pale-red", alike),
+    ("cream", "brown", "unlisted fit=0"),
+    ("black", "dark-red", alike),
+    ("black", "light-red", "unlisted fit=0"),
+  )
+  with_rows(["Ana,417,cattle,,{listed},"], () => { expect gist("color={seen}") == expected })
+}
+
 test "a tag's color tells apart animals that have the same number" {
   rows = [
     ("Ana", "orange 417"),
