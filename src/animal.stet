@@ -134,7 +134,14 @@ pub fn Animal.fit(self, pairing: Pairing, clue: Clue) -> Fit {
     result is :same | :alike
   }
 
-  // A tag that's been torn off doesn't either.
+  // Any coat may look gray under ash, to the volunteer or to the owner.
+  claim if clue is :coat(seen)
+      and @coat is some(listed)
+      and (seen.has(:gray) or listed.has(:gray)) {
+    result is :same | :alike
+  }
+
+  // A tag that's been torn off doesn't rule the animal out.
   claim if clue is :no_tag { result is not :differs }
 
   // But a character that was read clean rules out a tag that has another in that place. Unless it's

@@ -229,6 +229,42 @@ test "an animal fits, whichever of its names its owner and the volunteer use" {
   }
 }
 
+table Hair | word: Str {
+  black    | "black"
+  gray     | "silver"
+  white    | "cream"
+  tan      | "fawn"
+  red      | "red"
+  brown    | "chocolate"
+}
+
+// `passes_for` is what someone else may call a coat of that tone.
+table Tone | word: Str | passes_for: Str {
+  plain    | ""        | "grey"
+  dark     | "Dark"    | "black"
+  light    | "light"   | "white"
+  pale     | "pale"    | "ivory"
+}
+
+test "no coat is ruled out by ash or its tone, whoever describes it and however it's checked" (
+  hair: (Hair, Hair?),
+  tone: Tone,
+  patch: Hair?,
+) {
+  coat = "{tone.word}-{hair.0.word}/{hair.1?.word else ""}"
+  for look in ["gray", tone.passes_for] {
+    impression = "{look}/{patch?.word else ""}"
+    for (written, said) in [(coat, impression), (impression, coat)] {
+      listed = roster.parse("{header}Ana,,,,{written},\nBen,,,,{said},\n")
+      expect listed.warnings.is_empty()
+      expect ask(listed, "find 1 color={said}").starts_with("possible 1 fit=2 ")
+
+      // Nobody is sent to look at a color that would rule neither out.
+      expect ask(listed, "find 1").contains("\nnext none ")
+    }
+  }
+}
+
 test "a row with an unknown tag is certain only until a character is read" (penned: Resident) {
   row = Resident { ..penned, is_listed: [false, true, true, true, true] }.row()
   listed =
