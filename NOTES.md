@@ -19,6 +19,7 @@
 12. What's seen on one tag is never matched partly with one listed tag and partly with the other.
 13. When the name that I give is recognized, I'm never shown a row that's listed under an owner who doesn't match it.
 14. A request without `owner` gets the same reply as if there were no such field.
+15. Calling my animal's coat gray never rules it out.
 
 ## Other rules
 - A tag, species, sex or color cell that isn't wholly understood is logged and taken as unknown, and its animal stays listed. So is a tag of over 20 characters, or with a doubt or a remark, such as `47?` or `torn 47`.
@@ -35,7 +36,7 @@
 - `tag`, `rightN` and `tag-color` describe the tag in hand, and `other-tag` a second one. `other-tag=none` and `other-tag=?` only answer that check. `unknown` means `?` in every observation.
 - A pairing takes one listed tag as the one in hand, and the other, if any, as the second. A row fits if nothing differs in some pairing. `tag-color` is unknown for a tag that's listed without a color, and `other-tag` for a row with one tag.
 - A row's points, `alike=` and `unknown=` come from its best pairing: the one that fits with most points, or on a tie the one with the first listed tag in hand. The character that `certain` needs may come from any pairing that fits.
-- Two coats fit if any color of one is, or may be called, a color of the other.
+- Two coats are the same if they have the same colors, whatever their shades. They're alike if any color of one is, or may be called, a color of the other. `dun` and `roan` have gray in them, so they're alike with every coat.
 - Steers, wethers and bucks are male. `wether` and `buck` name no species, in a request or a list.
 - Candidates are ordered by what agrees: 2 points for a feature that's the same, 1 for one that's alike, and a reading of either tag counts once for each character read. An unknown feature neither adds nor takes away. Ties keep the file's order.
 - To score a check, each candidate in turn is taken to be the animal in the pen. The check gets 2 points for each candidate that this one's listed answer would rule out. If its answer isn't listed, the check gets 1 for each candidate whose answer is. Ties go to the easier check: species, color, sex, the tag's color, markings, and then the tag from its right.

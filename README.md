@@ -54,7 +54,7 @@ that's been seen each time, and send it again if no reply comes. Every field is 
 | `other-tag` | A reading of a second tag, written as for `tag`, but given just once. `none` means that there's no second tag, and rules nothing out. |
 | `species` | `cattle`, `sheep`, `goat`, or a word such as `calf` or `ewe` |
 | `sex` | `female`, `male`, `f`, `m`, or a word such as `heifer` or `wether` |
-| `color` | One or more everyday names, as in `dark-red/white` or `chestnut` |
+| `color` | One or more everyday names, as in `dark-red/white` or `chestnut`. Ash can make any coat gray, so gray is alike with every color. A coat with the word `dark` is alike with any that has black, and one with `light` or `pale` with any that has white. That goes for the lists' colors too. |
 | `horns` `white-face` `black-face` `belt` `spots` `blaze` `star` `socks` `beard` `docked-tail` `brand` `wattles` `ear-notch` | `yes` or `no` |
 | `owner` | Whole words of an owner's name, in any order, as in `ruiz` or `ana-ruiz`. ASCII punctuation separates them, and case makes no difference for A to Z. The reply is then about that owner's animals, and any whose owner isn't listed. A name that no row matches is ignored. |
 | `skip` | How many candidates to pass over, to see those that a reply left out |
@@ -129,6 +129,7 @@ not matched, and the cell's other phrases still count. So `white face and polled
 All but the last three can end in `certain` of the wrong animal.
 
 - A tag in hand that the owner didn't list can rule its animal out, so begin with the large plastic one.
+- A color other than gray can still rule its animal out, as `color=black` does a `red` cow that's covered in soot.
 - A row with two tags doesn't allow for a third.
 - A color's name at either end of a listed tag is always its color, even if it's really printed there.
 - An abbreviation, as in `yel-417`, is taken as printed.
@@ -162,7 +163,8 @@ apart from lost zeros. The limits above say what can happen if it isn't.
 - Whatever fits an all-digit tag listed with its leading zeros also fits it listed without them.
 - A row's two tags fit just when one of them fits all that was seen of the tag in hand, and the other fits `other-tag`.
 - A tag's listed color fits just itself and its neighbors among the first eight.
-- Two coats are alike exactly when the server's table calls a color of each similar, and then neither rules the other out.
+- Two coats are alike exactly when the server's table calls a color of each similar, or one is dark and the other has black, or one is light and the other has white. Neither then rules the other out.
+- Color never rules an animal out if the volunteer or the owner said gray.
 - An animal that fits would still fit if its owner had left features out, or the volunteer had made fewer observations. The owner may leave out a tag's color or all its characters, but not one of two whole tags.
 
 **The next check**

@@ -113,7 +113,8 @@ fn compare_tag_colors(listed: TagColor, seen: TagColor) -> Fit {
 }
 
 fn compare_coats(listed: Coat, seen: Coat) -> Fit {
-  if listed == seen { :same } else if coat.are_alike(listed, seen) { :alike } else { :differs }
+  if listed.colors == seen.colors { return :same }
+  if coat.are_alike(listed, seen) { :alike } else { :differs }
 }
 
 pub fn Animal.fit(self, pairing: Pairing, clue: Clue) -> Fit {
@@ -137,7 +138,7 @@ pub fn Animal.fit(self, pairing: Pairing, clue: Clue) -> Fit {
   // Any coat may look gray under ash, to the volunteer or to the owner.
   claim if clue is :coat(seen)
       and @coat is some(listed)
-      and (seen.has(:gray) or listed.has(:gray)) {
+      and (seen.colors.has(:gray) or listed.colors.has(:gray)) {
     result is :same | :alike
   }
 

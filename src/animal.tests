@@ -10,7 +10,9 @@ fn points_for(fields: Str) -> Int {
 test points_for {
   "species=goat"        => 2
   "horns=yes color=red" => 4
+  "color=dark-red"      => 2
   "color=brown"         => 1
+  "color=gray"          => 1
   "sex=f"               => 0
   "tag=none"            => 0
   "tag=417"             => 6

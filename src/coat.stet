@@ -3,15 +3,18 @@
 pub type Color = black | gray | white | tan | red | brown
 
 // The colors on one animal. `parse` gives each just once, in the order above.
-pub type Coat = List<Color> where not it.is_empty()
+pub type Colors = List<Color> where not it.is_empty()
+
+pub data Coat { colors: Colors, is_dark: Bool = false, is_light: Bool = false }
 
 const separators = ascii_set(" /,;-&+")
 
 // What someone else might call a color, or what it looks like under ash, dust or sun-bleaching.
 table may_be_called(color: Color, name: Color) -> Bool {
-  :black | :black or :gray or :brown        => true
-  :gray  | :gray or :black or :white        => true
-  :white | :white or :gray or :tan          => true
+  :gray  | _                                => true
+  _      | :gray                            => true
+  :black | :black or :brown                 => true
+  :white | :white or :tan                   => true
   :tan   | :tan or :white or :red or :brown => true
   :red   | :red or :tan or :brown           => true
   :brown | :brown or :black or :tan or :red => true
@@ -25,21 +28,34 @@ claim every a: Color {
   every b: Color { may_be_called(a, b) == may_be_called(b, a) }
 }
 
+fn Coat.may_pass_for(self, other: Coat) -> Bool {
+  (@is_dark and other.colors.has(:black)) or (@is_light and other.colors.has(:white))
+}
+
 // One color in common is enough, since one person's "red" cow is another's "red and white".
 pub fn are_alike(listed: Coat, seen: Coat) -> Bool {
-  claim every color in listed {
-    every name in seen {
+  // Either of them may have said dark for the other's black, or light for the other's white.
+  spec is_shade = (listed.is_dark and seen.colors.has(:black))
+    or (seen.is_dark and listed.colors.has(:black))
+    or (listed.is_light and seen.colors.has(:white))
+    or (seen.is_light and listed.colors.has(:white))
+  claim if is_shade { result }
+
+  claim every color in listed.colors {
+    every name in seen.colors {
       if may_be_called(color, name) { result }
     }
   }
 
-  claim if result {
-    any color in listed {
-      any name in seen { may_be_called(color, name) }
+  claim if result and not is_shade {
+    any color in listed.colors {
+      any name in seen.colors { may_be_called(color, name) }
     }
   }
 
-  listed.any(color => seen.any(name => may_be_called(color, name)))
+  listed.colors.any(color => seen.colors.any(name => may_be_called(color, name)))
+    or listed.may_pass_for(seen)
+    or seen.may_pass_for(listed)
 }
 
 // A word that only shades or joins other words names no color.
@@ -66,8 +82,13 @@ pub fn is_color_name(word: Str) -> Bool {
 // Reads lower-case text such as "dark red and white". Returns none if any word is unfamiliar, since
 // that may be the color that the other person named.
 pub fn parse(text: Str) -> Coat? {
+  words = text.split_in(separators).list()
   var named = List<Color>()
-  for word in text.split_in(separators) { named.extend(try colors_named(word)) }
+  for word in words { named.extend(try colors_named(word)) }
 
-  Coat.of(Color.all.filter(color => named.has(color)))
+  Coat {
+    colors: try Colors.of(Color.all.filter(color => named.has(color))),
+    is_dark: words.has("dark"),
+    is_light: words.has("light") or words.has("pale"),
+  }
 }

@@ -1,8 +1,8 @@
 fn alike(listed: Str, seen: Str) -> Bool? { are_alike(try parse(listed), try parse(seen)) }
 
 expect parse("grey") == parse("silver")
-expect parse("white & black") == Coat.of([:black, :white])
-expect parse("dark reddish-brown") == Coat.of([:red, :brown])
+expect parse("white & black")?.colors == Colors.of([:black, :white])
+expect parse("dark reddish-brown")?.colors == Colors.of([:red, :brown])
 
 test "a coat that isn't wholly understood is unknown" {
   expect parse(each("grulla", "grulla/white", "not black", "dark", "")) is none
@@ -17,31 +17,43 @@ test "each everyday word names its color" {
     (:red, "red reddish rust ginger orange sorrel chestnut"),
     (:brown, "brown brownish chocolate liver bay mahogany moorit"),
   ] {
-    for name in names.words() { expect (name, parse(name)) == (name, Coat.of([color])) }
+    for name in names.words() {
+      expect (name, parse(name)?.colors) == (name, Colors.of([color]))
+    }
   }
 }
 
-expect parse("dun") == Coat.of([:gray, :tan])
-expect parse("roan") == Coat.of([:gray, :red])
-expect parse("brindle") == Coat.of([:black, :brown])
+expect parse("dun")?.colors == Colors.of([:gray, :tan])
+expect parse("roan")?.colors == Colors.of([:gray, :red])
+expect parse("brindle")?.colors == Colors.of([:black, :brown])
 
 test "a shade changes no color, and isn't one by itself" {
   shade = each("dark", "light", "pale", "off", "solid", "mostly")
-  expect parse("{shade} white") == Coat.of([:white])
+  expect parse("{shade} white")?.colors == Colors.of([:white])
   expect parse(shade) is none
 }
 
 test "two colors can be joined in any of the usual ways" {
   joiner = each(" ", "/", ", ", ";", "-", "&", "+", " and ", " or ", " with ")
-  expect parse("red{joiner}white") == Coat.of([:white, :red])
+  expect parse("red{joiner}white")?.colors == Colors.of([:white, :red])
 }
 
 test "each pair of similar colors is alike both ways round, and no other pair is" {
-  similar = "black/gray black/brown gray/white white/tan tan/red tan/brown red/brown"
+  similar = """
+    gray/black gray/white gray/tan gray/red gray/brown
+    black/brown white/tan tan/red tan/brown red/brown
+    """
   listed = each(Color.all).name
   seen = each(Color.all).name
   is_pair = similar.words().any(pair => pair == "{listed}/{seen}" or pair == "{seen}/{listed}")
   expect alike(listed, seen) == (listed == seen or is_pair)
+}
+
+test "only dark may be black, and only light and pale may be white" {
+  shade = each("dark", "light", "pale", "off", "solid", "mostly")
+  coat = each("{shade} red", "red, {shade}")
+  expect alike(coat, "black") == (shade == "dark")
+  expect alike(coat, "white") == (shade is "light" | "pale")
 }
 
 expect alike("chestnut", "brown") == true
@@ -49,4 +61,6 @@ expect alike("white", "gray") == true
 expect alike("red", "white/red") == true
 expect alike("black and white", "cream") == true
 expect alike("black", "white") == false
-expect alike("red", "black/gray") == false
+expect alike("red", "black/gray") == true
+expect alike("red", "black/white") == false
+expect alike("dark red", "dark white") == false
