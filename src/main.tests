@@ -392,6 +392,34 @@ test "a short word isn't taken for letters on the tag" {
   })
 }
 
+test "nothing is certain while a tag's digits are ignored" {
+  with_rows(["Ana,52,goat,,,", "Ben,none,sheep,,,"], () => {
+    for (ignored, others) in [
+      ("tag=yellow-417", "species=goat"),
+      ("right1=17", "species=goat"),
+      ("other-tag=red-9", "tag=[52]"),
+      ("tag=4.7", "tag=[52]"),
+    ] {
+      expect gist("{others} {ignored}") == "possible fit=1; ignored {ignored}; Ana"
+    }
+
+    for (ignored, others) in [
+      ("tag=mud", "species=goat"),
+      ("tag=[??]", "species=goat"),
+      ("color=7", "tag=[52]"),
+    ] {
+      expect gist("{others} {ignored}") == "certain fit=1; ignored {ignored}; Ana"
+    }
+  })
+}
+
+test "a row that's listed with no tag isn't certain while any tag is ignored" {
+  with_rows(["Ana,52,goat,,,", "Ben,none,sheep,,,"], () => {
+    expect gist("tag=[???] species=sheep") == "possible fit=1; ignored tag=[???]; Ben"
+    expect gist("tag=? species=sheep") == "certain fit=1; Ben"
+  })
+}
+
 test "a listed tag with a letter in it has lost no zeros" {
   with_rows(["Ana,K7,goat,f,tan,"], () => {
     expect ask("find 1 tag=[8K7]") == "unlisted 1 fit=0 shown=0 omitted=0\n"
