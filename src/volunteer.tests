@@ -279,6 +279,47 @@ test "a row with an unknown tag is certain only until a character is read" (penn
   }
 }
 
+table Typed | text: Str {
+  digit     | "9"
+  zero      | "0"
+  letter    | "O"
+  color     | "Yellow"
+  mud       | "?"
+  dash      | "-"
+  dot       | "."
+  edge      | "["
+  equals    | "="
+}
+
+type Value = List<Typed> where 1 <= it.size <= 4
+
+test "an ignored field changes only the verdict, and only if it may show another tag" (
+  typed: Value,
+) {
+  value = typed.map(each => each.text).join("")
+  has_digit = typed.any(each => each is :digit | :zero)
+  readings = "tag TAG other-tag Other-Tag right1 RIGHT20 right0 right21 right{"9".repeat(30)}"
+  for cell in ["52", "52; 63", "", "none"] {
+    listed = roster.parse("{header}Ana,{cell},goat,,,\n")
+    plain = ask(listed, "find 1 species=goat").lines()
+    expect plain[0].starts_with("certain ")
+    for name in "{readings} color tag-color tags upright1 right1x owner".words() {
+      field = "{name}={value}"
+      if not ask(listed, "find 1 {field}").contains("\nignored {field}\n") { continue }
+      may_be_another =
+        (has_digit and readings.words().has(name)) or (cell == "none" and name is "tag" | "TAG")
+      verdict = if may_be_another { "possible" } else { "certain" }
+
+      // The second of these pushes the field off the `ignored` line.
+      for others in ["species=goat", "species=goat x={"y".repeat(100)}"] {
+        lines = ask(listed, "find 1 {others} {field}").lines()
+        expect (cell, field, lines[0], lines[2..])
+          == (cell, field, plain[0].replace("certain", verdict), plain[1..])
+      }
+    }
+  }
+}
+
 test "whatever is typed, the reply fits in a datagram" (cell: Text, typed: List<u8>) {
   quoted = "\"{cell.replace("\"", "\"\"")}\""
   text = "{header}{List.filled(6, quoted).join(",")}\nAna,47,goat,f,red,horns"
