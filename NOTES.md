@@ -20,6 +20,7 @@
 13. When the name that I give is recognized, I'm never shown a row that's listed under an owner who doesn't match it.
 14. A request without `owner` gets the same reply as if there were no such field.
 15. Calling my animal's coat gray never rules it out.
+16. While digits that I sent for a tag are ignored, I'm never told `certain`.
 
 ## Other rules
 - A tag, species, sex or color cell that isn't wholly understood is logged and taken as unknown, and its animal stays listed. So is a tag of over 20 characters, or with a doubt or a remark, such as `47?` or `torn 47`.
@@ -33,6 +34,7 @@
 - Case, `-` and `#` make no difference in a tag, O is 0, and I is 1. But where the listed tag has a dash, a space or a `#`, one or more `?` may stand for it.
 - A listed number may have lost its leading zeros, and those may be misread like any others. So 47 fits `tag=[0047]`, `tag=[847]` and `right3=0`, with `alike=tag`, but not `right3=8`. A listed tag with a letter in it, other than O or I, has lost no zeros.
 - A reading with no readable character is ignored, and so is one of more than three letters and no digit, such as `[muddy]`, or one in which a whole run of letters is a tag color.
+- An ignored digit stops `certain` in any field that's `right` and a number, even `right0` or `right21`, and even if the `ignored` line has no room for it. One in `tag-color` doesn't.
 - `tag`, `rightN` and `tag-color` describe the tag in hand, and `other-tag` a second one. `other-tag=none` and `other-tag=?` only answer that check. `unknown` means `?` in every observation.
 - A pairing takes one listed tag as the one in hand, and the other, if any, as the second. A row fits if nothing differs in some pairing. `tag-color` is unknown for a tag that's listed without a color, and `other-tag` for a row with one tag.
 - A row's points, `alike=` and `unknown=` come from its best pairing: the one that fits with most points, or on a tie the one with the first listed tag in hand. The character that `certain` needs may come from any pairing that fits.

@@ -69,7 +69,7 @@ A reply is one datagram of up to 1,200 bytes, with these lines in this order.
 |-|-|
 | `VERDICT ID fit=N shown=N omitted=N` | Always. The verdict is `certain`, `possible`, or `unlisted` if nothing fits. With `owner`, the counts and `unlisted` go by that owner's animals. |
 | `stale …` | The lists' file has changes that aren't loaded. Nothing is certain until they are. |
-| `ignored FIELD=VALUE …` | Those fields weren't understood, and ruled nothing out. |
+| `ignored FIELD=VALUE …` | Those fields weren't understood, and ruled nothing out. An ignored reading can keep a match from being certain. |
 | `next FIELD QUESTION` | There are several candidates. Add the answer as that field. If no other check would help, it's `other-tag` when that's unanswered and a candidate lists two tags, and otherwise `none`. |
 | `row N \| owner \| tag \| species \| sex \| color \| markings` | For each candidate shown, likeliest first. `alike=…` follows with the fields that were only similar, and `unknown=…` with those that the row can't confirm. |
 
@@ -86,6 +86,10 @@ some way that the reading fits. A look-alike or a lost zero
 doesn't count, and a row whose tag is blank, just a color or not understood is then only `possible`. `?`, `none`,
 `short` and ignored fields read no character. After `short` for `right2` or beyond, a row that's listed
 with no tag is only `possible`, unless the request also says that there's no tag.
+
+Nothing is certain while an ignored `tag`, `other-tag` or `rightN` value has a digit, 0 to 9, so send
+`tag=yellow-417` again as `tag=417 tag-color=yellow`. While any `tag` value is ignored, a row that's listed
+with `none` is only `possible`. The rest of the reply is as it would be without that field.
 
 A name isn't something seen on the animal, so it never makes a match certain. If someone else's animal
 fits too, an owner's only candidate is just `possible`. Ask again without `owner` to see them all, and
@@ -144,7 +148,7 @@ All but the last three can end in `certain` of the wrong animal.
 ## What's proved, and what's tested
 
 These are proved of the lists and the request as they were read, so a field that was ignored counts as
-not seen. Those about true observations hold only if the tag in hand is listed just as it's printed,
+not seen, except where they say otherwise. Those about true observations hold only if the tag in hand is listed just as it's printed,
 apart from lost zeros. The limits above say what can happen if it isn't.
 
 **The candidates**
@@ -156,6 +160,7 @@ apart from lost zeros. The limits above say what can happen if it isn't.
 - A match is certain only when no other animal fits, whoever owns it. That something seen must also agree with its row, so that a name alone isn't enough, is only tested.
 - Once a character of either tag has been read, a match is certain only if one that was read is really on the listed tag that it's paired with. For `rightN`, it's in the place that was read. For `tag` and `other-tag`, its place is only tested.
 - After `short` for `right2` or beyond, a match is never certain for an animal that's listed with no tag, unless it was also seen to have none.
+- No reply says `certain` while an ignored field has a tag's digits, or says it of a row that's listed with no tag while a `tag` field is ignored. Which fields those are is only tested.
 
 **What fits**
 - Whichever of an animal's listed tags is in hand, true observations of its tags never rule it out. That allows for any amount of mud, a `?` for a dash, look-alikes in `tag` and `other-tag`, a color that has faded to its neighbor, and a second tag that wasn't listed.

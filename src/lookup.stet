@@ -8,6 +8,12 @@ pub type Verdict = certain | possible | unlisted
 // The likeliest candidate comes first.
 pub data Finding { verdict: Verdict, candidates: List<Candidate> }
 
+// What was sent of a tag, but ignored. It rules nothing out, though it might have if understood.
+pub data Unread {
+  has_digits: Bool = false,  // of either tag
+  has_tag: Bool = false,     // whatever was said of the one in hand
+}
+
 // Whether any character that was read is really on the listed tag that it's paired with.
 spec fn is_really_on_tag(clue: Clue, animal: Animal, pairing: Pairing) -> Bool {
   paired = if clue is :other_tag(_) { pairing.swapped() } else { pairing }
@@ -29,7 +35,13 @@ spec fn has_seen_a_tag(clues: [Clue]) -> Bool {
 }
 
 // `is_current` is false if there may be listed animals that haven't been loaded.
-pub fn find(animals: [Animal], is_current: Bool, clues: [Clue], name: Name? = none) -> Finding {
+pub fn find(
+  animals: [Animal],
+  is_current: Bool,
+  clues: [Clue],
+  unread: Unread,
+  name: Name? = none,
+) -> Finding {
   // The candidates are all the animals that fit and may be that owner's, and no others.
   claim is_permutation(
     result.candidates.map(each => each.animal),
@@ -75,17 +87,22 @@ pub fn find(animals: [Animal], is_current: Bool, clues: [Clue], name: Name? = no
   }
 
   // An animal that wears a tag is never certain to be one that's listed without.
-  claim if result.verdict is :certain and has_seen_a_tag(clues) {
+  spec wears_a_tag = has_seen_a_tag(clues) or unread.has_tag
+  claim if result.verdict is :certain and wears_a_tag {
     result.candidates[0].animal.tag != :untagged
   }
 
+  // Digits that were ignored may be those of any other animal.
+  claim if unread.has_digits { result.verdict is not :certain }
+
   // Any other animal that's been singled out is called certain.
   claim if is_current
+      and not unread.has_digits
       and animals.count(animal => animal.fits(clues)) == 1
       and result.candidates[..] is [only]
       and (clues.any(clue => only.shares_a_character(clue))
         or not clues.any(clue => clue.reads_a_character()))
-      and not (only.animal.tag == :untagged and has_seen_a_tag(clues))
+      and not (only.animal.tag == :untagged and wears_a_tag)
       and clues.any(clue => only.animal.fit(only.best, clue) is :same | :alike) {
     result.verdict is :certain
   }
@@ -103,8 +120,9 @@ pub fn find(animals: [Animal], is_current: Bool, clues: [Clue], name: Name? = no
   prove is_permutation(candidates.map(each => each.animal), unsorted.map(each => each.animal))
   verdict: Verdict = match candidates[..] {
     [] => :unlisted
-    [only] if is_current and is_confirmed(only, clues) and not has_rival(animals, clues, name) =>
-      :certain
+    [only]
+      if is_current and is_confirmed(only, clues, unread) and not has_rival(animals, clues, name) =>
+        :certain
     else => :possible
   }
 
@@ -122,7 +140,8 @@ fn has_rival(animals: [Animal], clues: [Clue], name: Name?) -> Bool {
 
 // A blank row fits anything, so being the only one left isn't enough. And a row whose tag is
 // unknown, or only looks alike, is what's left when a stray's tag has ruled out all the others.
-fn is_confirmed(only: Candidate, clues: [Clue]) -> Bool {
+fn is_confirmed(only: Candidate, clues: [Clue], unread: Unread) -> Bool {
+  if unread.has_digits or (unread.has_tag and only.animal.tag == :untagged) { return false }
   if clues.any(clue => clue.reads_a_character()) {
     return clues.any(clue => only.shares_a_character(clue))
   }

@@ -5,7 +5,8 @@ import ./roster
 fn look_up(rows: [Text], fields: Str, name: Str = "") -> (Verdict, Text) {
   listed = roster.parse("owner,tag,species,sex,color,markings\n{rows.join("\n")}")
   asked = request.parse("find 1 {fields}") else panic("it begins with find")
-  finding = find(listed.animals, is_current: true, asked.clues, owner.parse_name(name))
+  finding =
+    find(listed.animals, is_current: true, asked.clues, asked.unread(), owner.parse_name(name))
   (
     finding.verdict,
     finding.candidates.map(each => copy each.animal.description.cut(' ').0).join(" "),

@@ -456,9 +456,10 @@ test "a reading that fits in several ways needs to share a character in just one
 
 test "a row whose tag is blank can be certain if no character was read" {
   with_lists(sample_lists, () => {
-    unread = each("", "tag=?", "tag=none", "tag=[??]", "right1=?", "right3=short", "right1=47")
+    unread = each("", "tag=?", "tag=none", "tag=[??]", "right1=?", "right3=short", "right1=ab")
     reply = ask("find 1 species=goat sex=f color=black {unread}")
     expect reply.starts_with("certain 1 fit=1") and reply.contains("\nrow 11 | Eli Stone")
+    expect ask("find 1 species=goat sex=f color=black right1=47").starts_with("possible 1 fit=1")
   })
 }
 

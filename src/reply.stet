@@ -5,7 +5,7 @@ import ./lookup { Verdict }
 import ./marking { Marking }
 import ./next_check { Check }
 import ./owner { Name }
-import ./request { Id, Refusal, Request }
+import ./request { Id, Refusal, Request, has_tag_digits, is_tag_field }
 import ./words
 
 part proofs/reply
@@ -67,13 +67,21 @@ pub fn answer(animals: [Animal], is_current: Bool, request: Request) -> Text {
   // The first line has the lookup's verdict, and counts the animals that fit, the rows that follow
   // and the rest.
   spec name = request.recognized_name(animals)
-  spec finding = lookup.find(animals, is_current, request.clues, name)
+  spec finding = lookup.find(animals, is_current, request.clues, request.unread(), name)
   spec fit = animals.count(animal => animal.fits(request.clues) and animal.may_belong_to(name))
   claim result.starts_with(first_line(finding.verdict, request.id, fit, row_lines(result).size))
 
   // Nobody reads "certain" while anyone's other animal fits, or may have been listed since.
   claim if result.starts_with("certain") {
     is_current and fit == 1 and animals.count(animal => animal.fits(request.clues)) == 1
+  }
+
+  // Nor while a tag's digits are ignored, or of an untagged row while any `tag` field is.
+  claim if result.starts_with("certain") {
+    every field in request.ignored {
+      not has_tag_digits(field)
+        and if is_tag_field(field) { finding.candidates[0].animal.tag != :untagged }
+    }
   }
 
   // The rows go on from `skip`, and there's always room for the next one.
@@ -107,7 +115,13 @@ pub fn answer(animals: [Animal], is_current: Bool, request: Request) -> Text {
 }
 
 fn compose(animals: [Animal], is_current: Bool, request: Request) -> Reply {
-  spec found = lookup.find(animals, is_current, request.clues, request.recognized_name(animals))
+  spec found = lookup.find(
+    animals,
+    is_current,
+    request.clues,
+    request.unread(),
+    request.recognized_name(animals),
+  )
 
   // Every candidate is either shown or counted as left out.
   claim result.shown.size + result.omitted == found.candidates.size
@@ -128,7 +142,7 @@ fn compose(animals: [Animal], is_current: Bool, request: Request) -> Reply {
   }
 
   name = request.recognized_name(animals)
-  finding = lookup.find(animals, is_current, request.clues, name)
+  finding = lookup.find(animals, is_current, request.clues, request.unread(), name)
   var notes = List<Text>()
   if not is_current {
     notes.push("stale The lists have changes that aren't loaded yet.\n")
@@ -252,7 +266,7 @@ pub proof fn paging_reaches_each_candidate_once(
       and page == answer(animals, is_current, requests[i])
   }
 
-  spec candidates = lookup.find(animals, is_current, clues, name).candidates
+  spec candidates = lookup.find(animals, is_current, clues, lookup.Unread {}, name).candidates
   claim min(pages.size, candidates.size) <= rows_of(pages).size <= candidates.size
   claim every i, line in rows_of(pages) { shows(line, candidates[i].animal) }
 

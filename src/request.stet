@@ -1,6 +1,7 @@
 // Reads a handheld's datagram, which is `find ID FIELD=VALUE …`.
 import ./animal { Animal, Clue }
 import ./coat
+import ./lookup { Unread }
 import ./marking
 import ./next_check { Check }
 import ./owner { Name }
@@ -42,6 +43,25 @@ pub fn Request.all_ignored(self, is_name_recognized: Bool) -> List<OneLine> {
   }
 
   fields
+}
+
+pub fn Request.unread(self) -> Unread {
+  Unread {
+    has_digits: @ignored.any(field => has_tag_digits(field)),
+    has_tag: @ignored.any(field => is_tag_field(field)),
+  }
+}
+
+pub fn is_tag_field(field: Str) -> Bool { field.cut('=').0.equals_no_case_ascii("tag") }
+
+// A place that no tag has counts too, as in `right21=7`, since its digit was still read from one.
+pub fn has_tag_digits(field: Str) -> Bool {
+  lowered = field.lower_ascii()
+  (name, some(value)) = lowered.cut('=') else return false
+  is_place = name.strip_prefix("right") is some(place)
+    and not place.is_empty()
+    and place.bytes.all(byte => byte.is_digit())
+  (is_place or name is "tag" | "other-tag") and tag.has_digit(value)
 }
 
 pub table Problem | message: Str {

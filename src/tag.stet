@@ -52,7 +52,7 @@ pub fn canonical(byte: u8) -> u8? {
   }
 }
 
-fn has_digit(text: Str) -> Bool { text.bytes.any(byte => byte.is_digit()) }
+pub fn has_digit(text: Str) -> Bool { text.bytes.any(byte => byte.is_digit()) }
 
 // Whether this part of an owner's text describes the tag, as in "tan-417" or "417-torn".
 fn is_remark(part: Str) -> Bool {
