@@ -267,6 +267,21 @@ test "a color alone is a tag whose characters are unknown" {
   })
 }
 
+test "a number and a color with a comma or a slash between them are one tag" {
+  with_cattle([("Ana", each("417, yellow", "Yellow, 417", "417 / yellow")), ("Ben", "52")], () => {
+    expect not was_logged("unknown")
+    expect gist("tag=[417] tag-color=green") == "unlisted fit=0"
+    expect gist("tag=[417] tag-color=yellow") == "certain fit=1; Ana"
+    expect gist("tag=[52]") == "certain fit=1; Ben"
+  })
+}
+
+test "a color is a second tag after a semicolon, or after a tag that has its own" {
+  with_cattle([("Ana", each("417; yellow", "green 417, yellow")), ("Ben", "52")], () => {
+    expect gist("tag=[52]").starts_with("possible fit=2;")
+  })
+}
+
 test "either of two tags may be in hand, but not half of each" {
   with_cattle([("Ana", "yellow 417; metal 93VAB2260"), ("Ben", "52")], () => {
     expect not was_logged("unknown")
