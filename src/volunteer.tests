@@ -180,6 +180,29 @@ test "whichever tag is in hand, all that can be seen of both keeps the animal" (
   expect ask(listed, "find 1 tag={penned.in_hand.reading()} {seen.join(" ")}").contains(" fit=1 ")
 }
 
+test "a tag's number and color get the same replies, however an owner joins them" (
+  worn: WornTag,
+  penned: Resident,
+) {
+  number = WornTag { ..worn, wording: :number }.written()
+  color = worn.plastic.owner_says
+  plain = roster.parse("{header}Ana,{color} {number},,,,\n{penned.row()}")
+  for joiner in ["", "-", " #", ", ", " ,  ", "/ ", " / ", ",\u{a0}"] {
+    for cell in ["{number}{joiner}{color}", "{color}{joiner}{number}"] {
+      var listed = roster.parse("{header}Ana,\"{cell}\",,,,\n{penned.row()}")
+      listed.animals[0].description = plain.animals[0].description
+      for fields in [
+        "tag={penned.in_hand.reading()}",
+        "tag={worn.reading()} tag-color={worn.plastic.volunteer_says}",
+        "tag={worn.reading()} tag-color=green",
+        "other-tag={penned.read_other_tag()}",
+      ] {
+        expect (cell, ask(listed, "find 1 {fields}")) == (cell, ask(plain, "find 1 {fields}"))
+      }
+    }
+  }
+}
+
 test "a volunteer who counts just as the question says is made certain of the right tag" {
   printed = each("CA12-0038", "840 003 123", "K#47", "4-7-", "1-2-3")
   at = each(0..printed.size)
