@@ -24,7 +24,7 @@
 
 ## Other rules
 - A tag, species, sex or color cell that isn't wholly understood is logged and taken as unknown, and its animal stays listed. So is a tag of over 20 characters, or with a doubt or a remark, such as `47?` or `torn 47`.
-- A tag cell may give two tags, separated by a semicolon, or by a comma or slash with a space after it. It's logged and wholly unknown if it has three or more, `none` beside anything else, or a part that's empty or not understood.
+- A tag cell may give two tags, separated by a semicolon, or by a comma or slash with a space after it. But a comma or slash between just a color alone and a tag with no color, in either order, makes them one tag. A cell is logged and wholly unknown if it has three or more, `none` beside anything else, or a part that's empty or not understood.
 - A tag's color is a whole run of letters at its start or end. The spaces, dashes and `#` between it and the rest aren't printed on the tag. A color alone is a tag whose characters are unknown. A tag with two colors, such as `yellow417red`, isn't understood.
 - The tag colors are white, yellow, orange, red, pink, purple, blue, green, black and metal. Neighbors among the first eight are alike.
 - Apart from its color, a tag has a remark if a word between its spaces has no digit. It also has one if a part between its dashes, spaces and `#` is four or more letters with no digit, or is a name for a coat's color. So `tan-417` and `417-torn` are unknown, and `USA-CA12-0038` is a tag.

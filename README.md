@@ -114,8 +114,10 @@ A row could be anyone's if its owner is blank, `?` or `unknown`, or just punctua
 
 A tag may have its color at its start or end, as in `yellow 417`, `417-Red` or `green417`, or be just a
 color if its characters aren't known. A cell may give two tags, separated by a semicolon, or by a comma
-or slash with a space after it: `yellow 417; metal 93VAB2260`. A cell with three or more tags, with `none`
-beside a tag or color, or with any part that isn't understood is logged, and is wholly unknown.
+or slash with a space after it: `yellow 417; metal 93VAB2260`. But `417, yellow` and `yellow / 417` are one
+yellow tag, so a second tag that's known only by its color needs a semicolon: `417; yellow`. A cell with
+three or more parts, with `none` beside a tag or color, or with any part that isn't understood is logged,
+and is wholly unknown.
 
 Don't type `"` as a ditto mark, since in CSV two of them join their rows. A file is refused if any cell,
 in any column, holds a line break and begins, spaces aside, with a comma or a line break. The message

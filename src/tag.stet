@@ -67,9 +67,24 @@ pub fn parse_listing(text: Str) -> Listing? {
   separated = text.replace(", ", ";").replace("/ ", ";")
   match separated.split(';').map(part => part.trim())[..] {
     [only] => :tagged(try parse_listed_tag(only), none)
-    [first, second] => :tagged(try parse_listed_tag(first), try parse_listed_tag(second))
+    [first_part, second_part] => {
+      first = try parse_listed_tag(first_part)
+      second = try parse_listed_tag(second_part)
+      whole = as_one_tag(first, second) else as_one_tag(second, first)
+      if whole is some(only) and not text.has(';') {
+        :tagged(only, none)
+      } else {
+        :tagged(first, second)
+      }
+    }
     else => none
   }
+}
+
+// Returns none unless the parts are a tag with no color and a color alone, as in "417, yellow".
+fn as_one_tag(number: ListedTag, color: ListedTag) -> ListedTag? {
+  if number.color is not none or color.printed is not none { return none }
+  ListedTag { printed: number.printed, color: color.color }
 }
 
 fn parse_listed_tag(text: Str) -> ListedTag? {

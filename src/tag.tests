@@ -134,18 +134,24 @@ test "a space or a # isn't one of a tag's characters" {
     and tag.characters[..] == "840003123".bytes
 }
 
-test "a cell may give two tags, each read as it would be alone" {
+test "a cell's two parts are two tags, unless they're just a number and its color" {
   first = each("417", "yellow 417", "12-38 red", "green", "7".repeat(20))
   second = each("52", "metal 93vab2260", "blue", "8".repeat(20))
   for separator in [";", "; ", " ; ", ", ", " , ", "/ ", " / "] {
-    expect parse_listing("{first}{separator}{second}")
-      == :tagged(try parse_listed_tag(first), try parse_listed_tag(second))
+    expected: Listing = match (first[..], second[..], separator.has(';')) {
+      ("417" | "77777777777777777777", "blue", false) => listing(first, second)
+      ("green", "52" | "88888888888888888888", false) => listing(second, first)
+      else => :tagged(try parse_listed_tag(first), try parse_listed_tag(second))
+    }
+
+    expect parse_listing("{first}{separator}{second}") == expected
   }
 }
 
 test "half of a cell isn't taken for the whole" {
   for cell in [
     "417;", "; 417", "417;; 52", "417,52", "417 /52", "417; ?", "none, red", "1, 2 / 3",
+    "417, red; 52", "417, red, 52", "417,red",
   ] {
     expect (cell, parse_listing(cell)) == (cell, none)
   }

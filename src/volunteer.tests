@@ -77,8 +77,12 @@ fn WornTag.written(self) -> Text {
 
 fn Resident.tag_cell(self) -> Text {
   other = @other_tag else return @in_hand.written()
+
+  // A slash would make one tag of these.
+  needs_semicolon = (@in_hand.wording, other.wording) is (:number, :color) | (:color, :number)
   match @other_tag_is {
     :listed_second => "{@in_hand.written()}; {other.written()}"
+    :listed_first if needs_semicolon => "{other.written()}; {@in_hand.written()}"
     :listed_first => "{other.written()} / {@in_hand.written()}"
     :left_out => @in_hand.written()
   }
