@@ -609,6 +609,49 @@ test "a row that names no owner could be anyone's" {
   })
 }
 
+fn with_goat_of(owner: Str, scenario: fn()) {
+  with_rows(["Ana Ruiz,417,cattle,,,", "Ben Okafor,900,cattle,,,", "{owner},52,goat,,,"], scenario)
+}
+
+test "an owner cell with no words but unknown and owner could be anyone's" {
+  with_goat_of(
+    each("—", "…", "’’", "„", "\u{2033}", "\u{200e}", "unknown?", "Owner unknown"),
+    () => {
+      expect gist("owner=ruiz").starts_with("possible fit=2;") and rows_for("owner=ruiz") == [2, 4]
+      expect gist("owner=okafor").starts_with("possible fit=2;")
+        and rows_for("owner=okafor") == [3, 4]
+      expect gist("owner=—").starts_with("possible fit=3; ignored owner=—; ")
+    },
+  )
+}
+
+test "a name is found among invisible marks, long dashes, curled quotes and remarks" {
+  cell = each(
+    "\u{202a}Ana Ruiz\u{202c}",
+    "Ana Ruiz\u{200b}",
+    "Ruiz–Tran",
+    "“Ana Ruiz”",
+    "Ana Ruiz (phone unknown)",
+  )
+  with_goat_of(cell, () => {
+    for name in ["ruiz", "\u{202a}ruiz\u{202c}"] {
+      expect ask("find 1 owner={name} tag=[52]")
+        .starts_with("certain 1 fit=1 shown=1 omitted=0\nrow 4 ")
+    }
+
+    expect gist("owner=okafor tag=[52]") == "unlisted fit=0"
+  })
+}
+
+test "an accent counts in a name, but not its case, how it's stored or an apostrophe's style" {
+  owners = ["Pat O’Neil", "Pat O'Neil", "Muñoz", "MUÑOZ", "Mun\u{303}oz", "Munoz"]
+  with_rows(List.filled_by(6, i => "{owners[i]},{i + 1},cattle,,,"), () => {
+    for name in ["o'neil", "O’NEIL"] { expect rows_for("owner={name}") == [2, 3] }
+    for name in ["muñoz", "MUÑOZ"] { expect rows_for("owner={name}") == [4, 5, 6] }
+    expect rows_for("owner=munoz") == [7]
+  })
+}
+
 test "paging and the next check go by the owner's animals" {
   owners = ["Ana Ruiz", "Ben Okafor"]
   with_rows(List.filled_by(60, i => "{owners[i % 2]},{101 + i},cattle,,,"), () => {
