@@ -21,6 +21,7 @@
 14. A request without `owner` gets the same reply as if there were no such field.
 15. Calling my animal's coat gray never rules it out.
 16. While digits that I sent for a tag are ignored, I'm never told `certain`.
+17. `owner` never hides a row over case, the style of a dash or apostrophe, or a character that can't be seen.
 
 ## Other rules
 - A tag, species, sex or color cell that isn't wholly understood is logged and taken as unknown, and its animal stays listed. So is a tag of over 20 characters, or with a doubt or a remark, such as `47?` or `torn 47`.
@@ -46,9 +47,11 @@
 - `other-tag` isn't scored. It's asked for in place of `next none`, if it's unanswered and some candidate lists two tags.
 - A check is never asked for once it's been answered, or for a place beyond the longest of the candidates' tags. `right1` may be asked for even if none has a listed tag, since it shows whether there's a tag at all.
 - `rightN=none`, `right1=short` and `tag-color=none` say that there's no tag, as `tag=none` does, and always answer their own check. Unless `tag` or `rightN` has read a character, seeing no tag answers every `rightN`, `tag-color` and `other-tag`, and `tag=?` answers just every `rightN`.
-- A row is an owner's if each word of `owner` is a whole word of its owner cell, in any order. White space and ASCII punctuation separate words, and only A to Z match in either case. All of the cell counts, even where a reply cuts it short.
+- A row is an owner's if each word of `owner` is a whole word of its owner cell, in any order. All of the cell counts, even where a reply cuts it short.
+- By rule 17, an apostrophe separates words even if Unicode calls it a letter, as in `OʼNeil` and `Kaʻai`. And `ß` is `ss`, and `i`, `I`, `ı` and `İ` are one letter.
+- A request is answered as if its `owner` value had no invisible formatting characters, even on the `ignored` line. A direction mark in any other field, or a control character in any field, makes the request malformed.
 - With `owner`, the candidates are that owner's animals that fit. The counts, the rows, `skip`, the next check and `unlisted` go by these.
-- A row could be anyone's if its owner cell is `unknown`, or has no words apart from the ditto marks `“`, `”` and `〃`. It's included with every owner's animals, but doesn't make a name recognized.
+- A row that could be anyone's is included with every owner's animals, but doesn't make a name recognized.
 - An `owner` that has no words, or that no row matches, is reported in its place among the ignored fields. `?`, `unknown` and an empty value give no owner, and aren't reported.
 - The name earns no points, confirms no row, is never in `alike=` or `unknown=`, and is never asked for.
 - `omitted` includes the candidates that `skip` passed over.

@@ -56,7 +56,7 @@ that's been seen each time, and send it again if no reply comes. Every field is 
 | `sex` | `female`, `male`, `f`, `m`, or a word such as `heifer` or `wether` |
 | `color` | One or more everyday names, as in `dark-red/white` or `chestnut`. Ash can make any coat gray, so gray is alike with every color. A coat with the word `dark` is alike with any that has black, and one with `light` or `pale` with any that has white. That goes for the lists' colors too. |
 | `horns` `white-face` `black-face` `belt` `spots` `blaze` `star` `socks` `beard` `docked-tail` `brand` `wattles` `ear-notch` | `yes` or `no` |
-| `owner` | Whole words of an owner's name, in any order, as in `ruiz` or `ana-ruiz`. ASCII punctuation separates them, and case makes no difference for A to Z. The reply is then about that owner's animals, and any whose owner isn't listed. A name that no row matches is ignored. |
+| `owner` | Whole words of an owner's name, in any order, as in `ruiz` or `ana-ruiz`. A word is a run of letters, with their accents, and numerals, in any script. Invisible formatting characters are dropped, and everything else separates words. Case makes no difference, nor does how an accent is stored, but `n` isn't `ñ`. The reply is then about that owner's animals, and any whose owner isn't listed. A name that no row matches is ignored. |
 | `skip` | How many candidates to pass over, to see those that a reply left out |
 
 A value of just `?` means "I can't tell", and the server then asks for something else.
@@ -110,7 +110,8 @@ old one. A file that's written in place may be loaded half-written if its writer
 can then be wrongly certain. After a change that keeps both its size and its time, replies say `stale`
 until the file is saved again or the server gets SIGHUP.
 
-A row could be anyone's if its owner is blank, `?` or `unknown`, or just punctuation or ditto marks.
+An owner's name is read as the `owner` field is. A row could be anyone's if that cell has no words apart
+from `unknown` and `owner`, as when it's blank, a dash or a ditto mark.
 
 A tag may have its color at its start or end, as in `yellow 417`, `417-Red` or `green417`, or be just a
 color if its characters aren't known. A cell may give two tags, separated by a semicolon, or by a comma

@@ -574,7 +574,7 @@ test "giving a name doesn't send a neighbor's animal home with that owner" {
 
 test "a name that no row matches is ignored" {
   with_owners([], () => {
-    for field in ["owner=rui", "owner=ana-okafor", "owner=-", "owner=MUÑOZ", "owner=munoz"] {
+    for field in ["owner=rui", "owner=ana-okafor", "owner=-", "owner=MUNOZ", "owner=munoz"] {
       expect gist(field).starts_with("possible fit=5; ignored {field}; next ")
     }
 

@@ -5,7 +5,7 @@ import ./lookup { Verdict }
 import ./marking { Marking }
 import ./next_check { Check }
 import ./owner { Name }
-import ./request { Id, Refusal, Request, has_tag_digits, is_tag_field }
+import ./request { Id, Refusal, Request, has_name, has_tag_digits }
 import ./words
 
 part proofs/reply
@@ -80,7 +80,7 @@ pub fn answer(animals: [Animal], is_current: Bool, request: Request) -> Text {
   claim if result.starts_with("certain") {
     every field in request.ignored {
       not has_tag_digits(field)
-        and if is_tag_field(field) { finding.candidates[0].animal.tag != :untagged }
+        and if has_name(field, "tag") { finding.candidates[0].animal.tag != :untagged }
     }
   }
 

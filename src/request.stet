@@ -48,11 +48,11 @@ pub fn Request.all_ignored(self, is_name_recognized: Bool) -> List<OneLine> {
 pub fn Request.unread(self) -> Unread {
   Unread {
     has_digits: @ignored.any(field => has_tag_digits(field)),
-    has_tag: @ignored.any(field => is_tag_field(field)),
+    has_tag: @ignored.any(field => has_name(field, "tag")),
   }
 }
 
-pub fn is_tag_field(field: Str) -> Bool { field.cut('=').0.equals_no_case_ascii("tag") }
+pub fn has_name(field: Str, name: Str) -> Bool { field.cut('=').0.equals_no_case_ascii(name) }
 
 // A place that no tag has counts too, as in `right21=7`, since its digit was still read from one.
 pub fn has_tag_digits(field: Str) -> Bool {
@@ -92,7 +92,9 @@ pub fn parse(datagram: [u8]) -> Request? fails Refusal {
 
 fn Request.add_fields(edit self, fields: [Str]) fails Problem {
   var names = Set<Text>(), is_tag_unreadable = false
-  for field in fields {
+  for sent in fields {
+    // A direction mark is refused in any other field, and is never sent back.
+    field = if has_name(sent, "owner") { owner.without_invisibles(sent) } else { copy sent }
     lowered = field.lower_ascii()
     (name, some(value)) = lowered.cut('=') else fail :bad_field
     if field.chars.any(c => c.is_unsafe_to_print()) { fail :bad_field }

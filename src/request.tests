@@ -123,6 +123,17 @@ test "a name is no clue, and answers no check" {
   expect Request { ..parsed, owner: none } == Request { id: "1" }
 }
 
+test "a name is read and reported as if its invisible characters weren't there" {
+  value = each("Ruiz", "-", "?", "unknown", "")
+  unseen = each("\u{200b}", "\u{200e}", "\u{202e}")
+  expect request("Owner={unseen}{value}{unseen}") == request("Owner={value}")
+}
+
+test "a control character is refused in a name, and a direction mark anywhere else" {
+  field = each("owner=ruiz\u{1b}", "color=red\u{200e}", "\u{200e}owner=ruiz")
+  expect request(field) fails Refusal { problem: :bad_field, .. }
+}
+
 test "a volunteer who doesn't know the owner gives none" {
   expect request("owner={each("?", "Unknown", "")}") == Request { id: "1" }
 }
