@@ -696,6 +696,26 @@ test "the headings of a second owner's file aren't an animal" {
   })
 }
 
+fn exported(row: Str, ending: Str) -> Text {
+  "\u{feff}\"owner\",\"tag\",\"species\",\"sex\",\"color\",\"markings\"{ending}{row}{ending}"
+}
+
+test "two files with byte-order marks and quoted headings load once they're joined" {
+  ending = each("\n", "\r\n")
+  first = exported(`"Ana","417","cattle","","",""`, ending)
+  joined = first + exported(`"Ben","52","goat","","",""`, ending)
+  is_added_later = each(false, true)
+  with_lists(if is_added_later { first } else { joined }, () => {
+    if is_added_later {
+      write_file("animals.csv", joined)
+      wait(3s)
+    }
+
+    expect gist("").starts_with("possible fit=2; next ") and rows_for("") == [2, 4]
+    expect ask("find 1 tag=[52]").starts_with("certain 1 fit=1 shown=1 omitted=0\nrow 4 ")
+  })
+}
+
 test "a cell with line breaks can't add a row to a reply" {
   with_rows(["\"Ana\r\nrow 9 | Eve\",417,goat,f,red,"], () => {
     expect ask("find 1 tag=417")
