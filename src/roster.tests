@@ -48,6 +48,37 @@ test "joining files gives just their animals, however their headings are written
   expect roster.warnings.is_empty()
 }
 
+// The tag comes first, where a mark that was kept would make it unknown.
+table Line        | text: Str {
+  headings        | "tag,owner,species,sex,color,markings"
+  quoted_headings | `"tag","owner","species","sex","color","markings"`
+  plain           | "417,Ana,cow,,,"
+  quoted          | `"52","Ben ""B"" Okafor",goat,,,""`
+  two_lines       | "63,Cho,sheep,,,\"horns,\nbelt\""
+  ditto           | `",Ana,cow,,,`
+  stray_quote     | `7,Dee,goat,,,5" horns`
+  blank           | ""
+}
+
+test "a file loads, or is refused, just the same with a byte-order mark before any of its rows" (
+  rows: [(Line, Bool); 5],
+) {
+  ending = each("\n", "\r\n")
+  var plain = "", marked = "", is_in_ditto = false
+  for (line, has_mark) in [(Line.quoted_headings, true)] + rows[..] {
+    plain.add("{line.text}{ending}")
+    marked.add("{if has_mark and not is_in_ditto { "\u{feff}" } else { "" }}{line.text}{ending}")
+    if line is :ditto { is_in_ditto = true }  // The lines after it may not begin rows.
+    expect refusal(marked) == refusal(plain)
+    if refusal(plain).is_empty() { expect parse(marked) == parse(plain) }
+  }
+}
+
+test "a line inside a quoted cell isn't a row, so it keeps a byte-order mark" {
+  expect parse("{header}Ana,,,,,\"5\"\" horns\n\u{feff}belt\"\n").animals[0].description
+    .ends_with(" | 5\" horns \u{feff}belt")
+}
+
 test "a row is an animal unless all six cells name their own columns" {
   name = each("owner", "tag", "species", "sex", "color", "markings")
   row = header.replace(name, each("", "{name}s", if name == "sex" { "tag" } else { "sex" }))
