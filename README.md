@@ -104,7 +104,8 @@ They go in one UTF-8 CSV file like [animals.csv](animals.csv), with a row for ea
 columns `owner`, `tag`, `species`, `sex`, `color` and `markings`. Other columns are never sent. Give
 each whole tag just as it's printed, or `none`, and leave blank what isn't known. Files with the same
 columns in the same order can be joined: a row that repeats the six headings, apart from case, surrounding
-spaces and a byte-order mark, is passed over and keeps its row number. The file may have 10,000 animals and
+spaces and a byte-order mark, is passed over and keeps its row number. A byte-order mark at the start of
+any row is passed over too. The file may have 10,000 animals and
 4 MiB, and the server takes up changes within a few seconds. It's safest to rename a new file over the
 old one. A file that's written in place may be loaded half-written if its writer stalls, and a match
 can then be wrongly certain. After a change that keeps both its size and its time, replies say `stale`

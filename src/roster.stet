@@ -42,7 +42,8 @@ pub DittoMarks is Shown {
   }
 }
 
-pub fn parse(text: Str) -> Roster {
+pub fn parse(file: Str) -> Roster {
+  text = without_byte_order_marks(file)
   refuse_ditto_marks(text)
   var reader = csv.named_reader(text, ',')
   reader.rename_columns(name => name.trim().lower_ascii())
@@ -64,7 +65,20 @@ pub fn parse(text: Str) -> Roster {
   roster
 }
 
-// Joining two files leaves the second one's headings, and any byte-order mark, in a row.
+// Joining files leaves each one's mark at the start of a row, and csv only passes over the first.
+fn without_byte_order_marks(file: Str) -> Text {
+  var text = "", quotes = 0
+  for part in file.split('"') {
+    if quotes > 0 { text.push('"') }
+    is_in_quotes = quotes % 2 == 1
+    if is_in_quotes { text.add(part) } else { text.add(part.replace("\n\u{feff}", "\n")) }
+    quotes += 1
+  }
+
+  text
+}
+
+// Joining files also leaves their headings. If it's saved again, a mark may be inside their quotes.
 fn repeats_headings(reader: csv.Reader) -> Bool {
   csv.column_names<Cells>().all(name => {
     reader.get(name) is some(cell) and normalize(cell.replace("\u{feff}", "")) == name
