@@ -13,6 +13,7 @@ import time
 ADDRESS = ("127.0.0.1", int(os.environ["PORT"]))
 COMMAND = [os.environ["PROGRAM"], "--listen", "%s:%d" % ADDRESS, "--animals", "animals.csv"]
 COLORS = ["black", "gray", "white", "tan", "red", "brown"]
+SHADES = ["", "dark ", "light ", "dark light "]
 
 # Their time goes on choosing a check, on many clues, on gaps and on lost zeros.
 COSTLY_REQUESTS = [
@@ -41,6 +42,16 @@ def write_wordy_lists(words):
         file.write("owner,tag,species,sex,color,markings\n")
         for n in range(10_000):
             file.write(f"{' '.join(words)} {n // 2:04},{n},,,,\n")
+
+
+def write_shaded_lists():
+    """Has every coat in every shade, and names that are nearly all accents and direction marks."""
+    with open("animals.csv", "w", encoding="utf-8") as file:
+        file.write("owner,tag,species,sex,color,markings\n")
+        for n in range(10_000):
+            coat = "/".join(color for bit, color in enumerate(COLORS) if (n % 63 + 1) >> bit & 1)
+            owner = "N\u0303\u200e" * 60
+            file.write(f'\ufeff"{owner}","{n:04}, red",goat,,{SHADES[n % 4]}{coat},\n')
 
 
 def pad_lists(size):
@@ -111,6 +122,14 @@ def check_owners(words):
     assert ask(f"find 1 owner={name}-4999 right1=8 right2=9 right3=9 right4=9") == ("certain", 1)
     assert ask(f"find 1 owner={name}-nobody") == ("possible", 10_000)
     assert ask("find 1 owner=".ljust(512, "-")) == ("possible", 10_000)
+
+
+def check_shades():
+    assert ask("find 1 color=gray") == ("possible", 10_000)
+    assert ask("find 1 owner=" + "ñ\u202a\u202c" * 60 + " skip=9999") == ("possible", 10_000)
+    one = "find 1 right1=4 right2=3 right3=2 right4=1"
+    assert ask(one + " tag=." * 78) == ("certain", 1)
+    assert ask(one + " tag=." * 77 + " tag=.4") == ("possible", 1)
 
 
 def check_odd_datagrams():
@@ -193,6 +212,10 @@ with serving():
 write_lists(10_000, has_two_tags=True)
 with serving():
     check_two_tags()
+
+write_shaded_lists()
+with serving():
+    check_shades()
 
 # This is about as many different words as 10,000 rows have room for.
 SYMBOLS = string.ascii_lowercase + string.digits
