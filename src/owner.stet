@@ -17,7 +17,14 @@ pub fn Name.matches(self, listed: Name) -> Bool {
 
 // A pasted name can bring direction marks, joiners and soft hyphens with it.
 pub fn without_invisibles(text: Str) -> Text {
-  unicode.split_where(text, c => is_invisible(c)).join("")
+  claim if not text.has('\n') { not result.has('\n') }
+
+  var visible = ""
+  for c in text.chars {
+    if not is_invisible(c) { visible.push_char(c) }
+  }
+
+  visible
 }
 
 fn is_invisible(c: Char) -> Bool {

@@ -150,6 +150,7 @@ fn compose(animals: [Animal], is_current: Bool, request: Request) -> Reply {
 
   ignored = request.all_ignored(is_name_recognized: name is not none)
   if not ignored.is_empty() {
+    prove not ignored.join(" ").has('\n')
     notes.push("ignored {words.shorten(ignored.join(" "), max_ignored_size)}\n")
   }
 
