@@ -1,8 +1,8 @@
 # Notes
 
 ## Open questions
-- Should `owner` be enough to make a match certain? Rule 1 says no, so if one of that owner's animals fits and so does someone else's, the reply is `possible` with `fit=1`. It has no `next` line and doesn't say why, so the volunteer has to ask again without `owner` to see the other animal.
-- Is an owner cell with no words, such as `-` or a ditto mark, as good as blank? It's taken that way, by rules 2 and 10, since otherwise no name would find its animal.
+- Should a tag's digits stop `certain` if they're ignored in some other field, as in `tag-color=yellow-417` or a misspelled `tga=417`? They don't, since rule 16 is taken to be about `tag`, `other-tag` and `rightN`.
+- Is a control character in an owner cell one that "can't be seen", by rule 17? It isn't formatting, and a reply shows it as a space, so it separates words. One in the middle of `Ruiz` hides that row from `owner=ruiz`.
 
 ## Rules that must always hold
 1. An animal is called a certain match only when no other listed animal fits, whoever owns it.
@@ -35,7 +35,7 @@
 - Case, `-` and `#` make no difference in a tag, O is 0, and I is 1. But where the listed tag has a dash, a space or a `#`, one or more `?` may stand for it.
 - A listed number may have lost its leading zeros, and those may be misread like any others. So 47 fits `tag=[0047]`, `tag=[847]` and `right3=0`, with `alike=tag`, but not `right3=8`. A listed tag with a letter in it, other than O or I, has lost no zeros.
 - A reading with no readable character is ignored, and so is one of more than three letters and no digit, such as `[muddy]`, or one in which a whole run of letters is a tag color.
-- An ignored digit stops `certain` in any field that's `right` and a number, even `right0` or `right21`, and even if the `ignored` line has no room for it. One in `tag-color` doesn't.
+- An ignored digit stops `certain` in any field that's `right` and a number, even `right0` or `right21`, and even if the `ignored` line has no room for it.
 - `tag`, `rightN` and `tag-color` describe the tag in hand, and `other-tag` a second one. `other-tag=none` and `other-tag=?` only answer that check. `unknown` means `?` in every observation.
 - A pairing takes one listed tag as the one in hand, and the other, if any, as the second. A row fits if nothing differs in some pairing. `tag-color` is unknown for a tag that's listed without a color, and `other-tag` for a row with one tag.
 - A row's points, `alike=` and `unknown=` come from its best pairing: the one that fits with most points, or on a tie the one with the first listed tag in hand. The character that `certain` needs may come from any pairing that fits.

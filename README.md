@@ -105,11 +105,12 @@ columns `owner`, `tag`, `species`, `sex`, `color` and `markings`. Other columns 
 each whole tag just as it's printed, or `none`, and leave blank what isn't known. Files with the same
 columns in the same order can be joined: a row that repeats the six headings, apart from case, surrounding
 spaces and a byte-order mark, is passed over and keeps its row number. A byte-order mark at the start of
-any row is passed over too. The file may have 10,000 animals and
-4 MiB, and the server takes up changes within a few seconds. It's safest to rename a new file over the
-old one. A file that's written in place may be loaded half-written if its writer stalls, and a match
-can then be wrongly certain. After a change that keeps both its size and its time, replies say `stale`
-until the file is saved again or the server gets SIGHUP.
+any row is passed over too.
+
+The file may have 10,000 animals and 4 MiB, and the server takes up changes within a few seconds. It's
+safest to rename a new file over the old one. A file that's written in place may be loaded half-written if
+its writer stalls, and a match can then be wrongly certain. After a change that keeps both its size and
+its time, replies say `stale` until the file is saved again or the server gets SIGHUP.
 
 An owner's name is read as the `owner` field is. A row could be anyone's if that cell has no words apart
 from `unknown` and `owner`, as when it's blank, a dash or a ditto mark.
@@ -134,20 +135,29 @@ not matched, and the cell's other phrases still count. So `white face and polled
 
 ## Limits
 
-All but the last three can end in `certain` of the wrong animal.
+These can end in `certain` of the wrong animal:
 
 - A tag in hand that the owner didn't list can rule its animal out, so begin with the large plastic one.
 - A color other than gray can still rule its animal out, as `color=black` does a `red` cow that's covered in soot.
 - A row with two tags doesn't allow for a third.
 - A color's name at either end of a listed tag is always its color, even if it's really printed there.
 - An abbreviation, as in `yel-417`, is taken as printed.
+- A note in a tag cell or a reading can be taken as printed: `tag417`, `417L`, `415-420`, a spreadsheet's `Dec-38`, or `tag=417-torn`.
+- Markings are read phrase by phrase, so `no horns, brand` says that there's a brand, and `horns, removed in May` that there are horns.
+- `species=bull` says nothing of sex, nor `sex=ewe` of species.
 - A ditto mark with words after it is only logged.
 - `417 418` in a list is one tag, 417418.
 - A list that leaves out a printed dash, or adds zeros that aren't printed, can rule its animal out. `tag=[12?38]` rules out a listed 1238, and `tag=[47]` a listed 047.
 - A file that has lost whole rows is trusted, since it looks like animals going home.
+
+And there are these others:
+
 - A place past every candidate's listed tag is never asked for, though it could help if a candidate's tag is unknown.
 - The next check takes each candidate's answer from its best pairing, so it can miss one that would only help if the other tag is in hand.
 - `owner` leaves out a row that spells the name another way, or has a word such as `same` or `n/a` in its place. So ask without it before you take an animal for a stray.
+- `certain` of a row that could be anyone's doesn't say whose it is.
+- Files to be joined must end in a line break.
+- Lists from a named pipe may stay `stale`.
 
 ## What's proved, and what's tested
 
@@ -173,7 +183,7 @@ apart from lost zeros. The limits above say what can happen if it isn't.
 - A row's two tags fit just when one of them fits all that was seen of the tag in hand, and the other fits `other-tag`.
 - A tag's listed color fits just itself and its neighbors among the first eight.
 - Two coats are alike exactly when the server's table calls a color of each similar, or one is dark and the other has black, or one is light and the other has white. Neither then rules the other out.
-- Color never rules an animal out if the volunteer or the owner said gray.
+- Color never rules an animal out if the coat that was seen, or the listed one, has gray.
 - An animal that fits would still fit if its owner had left features out, or the volunteer had made fewer observations. The owner may leave out a tag's color or all its characters, but not one of two whole tags.
 
 **The next check**
@@ -192,9 +202,9 @@ that reading a request never panics, whatever its bytes. The other proofs are ab
 finish. Overflow and a lookup's time are checked as it runs, and a failure there ends only that request.
 
 These are only tested:
-- What the words in lists and requests are taken to mean, including a cell's tags and their colors, which phrases of markings count, how a name is split into words, which owner cells name nobody, and which checks a request has tried.
+- What the words in lists and requests are taken to mean, including a cell's tags and their colors, a coat's colors and shade, which phrases of markings count, how a name is split into words, that its case, dashes, apostrophes and invisible characters make no difference, which owner cells name nobody, and which checks a request has tried.
 - That a name which no row matches is reported.
-- Finding ditto marks and repeated headings in the file.
+- Finding ditto marks, byte-order marks and repeated headings in the file.
 - Which characters and colors look alike. That's a judgment, in src/tag.stet and src/coat.stet, and the proofs take it as given. The tests have every pair and every everyday word.
 - How ties between candidates or checks are broken, how a row's cells, `alike=` and `unknown=` are worded, how many rows go in a reply, and the rest of a reply's text.
 - That the server looks in the lists that it has loaded, and sends the reply to the handheld that asked.
