@@ -1,9 +1,5 @@
 # Notes
 
-## Open questions
-- Should a tag's digits stop `certain` if they're ignored in some other field, as in `tag-color=yellow-417` or a misspelled `tga=417`? They don't, since rule 16 is taken to be about `tag`, `other-tag` and `rightN`.
-- Is a control character in an owner cell one that "can't be seen", by rule 17? It isn't formatting, and a reply shows it as a space, so it separates words. One in the middle of `Ruiz` hides that row from `owner=ruiz`.
-
 ## Rules that must always hold
 1. An animal is called a certain match only when no other listed animal fits, whoever owns it.
 2. What the owner didn't list, or the volunteer couldn't see, never counts against an animal. The exception is a tag that the owner left out, if it's read in place of a listed one.
@@ -20,8 +16,8 @@
 13. When the name that I give is recognized, I'm never shown a row that's listed under an owner who doesn't match it.
 14. A request without `owner` gets the same reply as if there were no such field.
 15. Calling my animal's coat gray never rules it out.
-16. While digits that I sent for a tag are ignored, I'm never told `certain`.
-17. `owner` never hides a row over case, the style of a dash or apostrophe, or a character that can't be seen.
+16. While digits that I sent in `tag`, `other-tag` or `rightN` are ignored, I'm never told `certain`.
+17. `owner` never hides a row over case, the style of a dash or apostrophe, or an invisible formatting character. A control character isn't one of those.
 
 ## Other rules
 - A tag, species, sex or color cell that isn't wholly understood is logged and taken as unknown, and its animal stays listed. So is a tag of over 20 characters, or with a doubt or a remark, such as `47?` or `torn 47`.

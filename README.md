@@ -145,6 +145,7 @@ These can end in `certain` of the wrong animal:
 - A note in a tag cell or a reading can be taken as printed: `tag417`, `417L`, `415-420`, a spreadsheet's `Dec-38`, or `tag=417-torn`.
 - Markings are read phrase by phrase, so `no horns, brand` says that there's a brand, and `horns, removed in May` that there are horns.
 - `species=bull` says nothing of sex, nor `sex=ewe` of species.
+- Digits that are ignored in a field other than `tag`, `other-tag` or `rightN` don't stop `certain`, as in `tag-color=yellow-417` or a misspelled `tga=417`.
 - A ditto mark with words after it is only logged.
 - `417 418` in a list is one tag, 417418.
 - A list that leaves out a printed dash, or adds zeros that aren't printed, can rule its animal out. `tag=[12?38]` rules out a listed 1238, and `tag=[47]` a listed 047.
@@ -155,6 +156,7 @@ And there are these others:
 - A place past every candidate's listed tag is never asked for, though it could help if a candidate's tag is unknown.
 - The next check takes each candidate's answer from its best pairing, so it can miss one that would only help if the other tag is in hand.
 - `owner` leaves out a row that spells the name another way, or has a word such as `same` or `n/a` in its place. So ask without it before you take an animal for a stray.
+- A control character in an owner cell separates words, so one in the middle of `Ruiz` hides that row from `owner=ruiz`.
 - `certain` of a row that could be anyone's doesn't say whose it is.
 - Files to be joined must end in a line break.
 - Lists from a named pipe may stay `stale`.
