@@ -1,10 +1,8 @@
-import ./request
-import ./roster
+import ./helpers { load, request_for }
 
 fn points_for(fields: Str) -> Int {
-  listed = roster.parse("owner,tag,species,sex,color,markings\nAna,blue 417; K52,goat,,red,horns")
-  asked = request.parse("find 1 {fields}") else panic("it begins with find")
-  listed.animals[0].points(:first_in_hand, asked.clues) else panic("it fits")
+  listed = load(["Ana,blue 417; K52,goat,,red,horns"])
+  listed.animals[0].points(:first_in_hand, request_for(fields).clues) else panic("it fits")
 }
 
 test points_for {

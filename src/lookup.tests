@@ -1,10 +1,9 @@
-import ./request
-import ./roster
+import ./helpers { load, request_for }
 
 // Returns the verdict, and the candidates' owners in order.
 fn look_up(rows: [Text], fields: Str, name: Str = "") -> (Verdict, Text) {
-  listed = roster.parse("owner,tag,species,sex,color,markings\n{rows.join("\n")}")
-  asked = request.parse("find 1 {fields}") else panic("it begins with find")
+  listed = load(rows)
+  asked = request_for(fields)
   finding =
     find(listed.animals, is_current: true, asked.clues, asked.unread(), owner.parse_name(name))
   (

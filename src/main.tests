@@ -2,11 +2,11 @@
 import server/scenarios {
   checkpoint, run_command, send_sigterm, udp_connect_to, wait, write_bytes, write_file,
 }
+import ./helpers { headings, rows_in }
 
 with scenarios
 
-const three_animals = """
-  owner,tag,species,sex,color,markings
+const three_animals = headings + """
   Ana,417,cattle,cow,chestnut,"white face, horns"
   Ben,2411,cattle,steer,black,polled
   Cho,none,goat,,,
@@ -20,9 +20,7 @@ const counting_advice =
 
 fn with_server(scenario: fn()) { with_lists(three_animals, scenario) }
 
-fn with_rows(rows: [Text], scenario: fn()) {
-  with_lists("owner,tag,species,sex,color,markings\n{rows.join("\n")}\n", scenario)
-}
+fn with_rows(rows: [Text], scenario: fn()) { with_lists("{headings}{rows.join("\n")}\n", scenario) }
 
 fn with_lists(contents: Str, scenario: fn()) {
   scenarios.run(
@@ -535,10 +533,7 @@ fn with_owners(more_rows: [Text], scenario: fn()) {
   with_rows(rows + more_rows, scenario)
 }
 
-fn rows_for(fields: Str) -> List<Int> {
-  lines = ask("find 1 {fields}").lines()
-  lines.filter_map(line => (try line.strip_prefix("row ")).cut(' ').0.to_int())
-}
+fn rows_for(fields: Str) -> List<Int> { rows_in(ask("find 1 {fields}")) }
 
 test "an owner is found by whole words of the name, in any order" {
   with_owners([], () => {
@@ -911,7 +906,7 @@ fn lists_with_ditto_marks() -> Text {
     "Ana,418,cattle,cow,red,\"\nAna,419,cattle,cow,red,\"\n",
     "\",418,cattle,cow,red,horns\n\",419,cattle,cow,red,horns\n",
   )
-  "owner,tag,species,sex,color,markings\nAna,417,cattle,cow,red,horns\n{rows}"
+  "{headings}Ana,417,cattle,cow,red,horns\n{rows}"
 }
 
 test "the server doesn't start on lists with ditto marks" {

@@ -1,3 +1,4 @@
+import ./helpers { load }
 import ./roster
 
 fn everyone(listed: roster.Roster) -> List<Candidate> {
@@ -6,7 +7,7 @@ fn everyone(listed: roster.Roster) -> List<Candidate> {
 
 // Each row begins after its owner's name.
 fn next_field(rows: [Text], tried: [Check] = []) -> Text? {
-  listed = roster.parse("owner,tag,species,sex,color,markings\nAna{rows.join("\nAna")}")
+  listed = load(rows.map(row => "Ana{row}"))
   choose(everyone(listed), tried)?.field()
 }
 
@@ -21,11 +22,10 @@ test "of two checks that are as good, the easier wins" {
 
 test "if two animals differ in everything, each check is asked for in order of ease" {
   markings = "horns white-face black-face belt spots blaze star socks beard docked-tail brand wattles ear-notch"
-  listed = roster.parse("""
-    owner,tag,species,sex,color,markings
-    Ana,red {"1".repeat(20)},goat,f,black,{markings.replace(" ", ";")}
-    Ben,blue {"2".repeat(20)},sheep,m,white,no {markings.replace(" ", ";no ")}
-    """)
+  listed = load([
+    "Ana,red {"1".repeat(20)},goat,f,black,{markings.replace(" ", ";")}",
+    "Ben,blue {"2".repeat(20)},sheep,m,white,no {markings.replace(" ", ";no ")}",
+  ])
   var tried = List<Check>()
   while choose(everyone(listed), tried) is some(next) { tried.push(next) }
 
@@ -58,7 +58,7 @@ test "the first place is still asked for, to see whether there's a tag at all" {
 }
 
 test "a row with no tag has no answer for a tag's color, but any color rules it out" {
-  listed = roster.parse("owner,tag,species,sex,color,markings\nAna,red,,,,\nBen,none,,,,")
+  listed = load(["Ana,red,,,,", "Ben,none,,,,"])
   expect Check.tag_color.score(everyone(listed)) == 2 + 1
   expect next_field([",none,,,,", ",5,,,,"], [:tag_character(1)]) is none
 }

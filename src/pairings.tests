@@ -1,8 +1,8 @@
 // Compares whole replies with a slow model of how a row's tags are paired, scored and asked about,
 // and of whose rows are shown. The model works on text, and uses none of the server's types or
 // tables.
+import ./helpers { request_for }
 import ./reply
-import ./request
 import ./roster
 
 // Each has a letter, so no zeros are lost. Of these characters, only 1 and 7 look alike.
@@ -158,8 +158,7 @@ const names_given: List<Text> = ["ruiz", "Ruiz,ANA", "tran", "rui", "ana-tran"]
 
 // Each row has a species, since one that's wholly blank isn't an animal.
 fn load(rows: [Row], owners: [Owner]) -> roster.Roster {
-  lines = List.filled_by(rows.size, at => "{owners[at].cell},{rows[at].cell()},goat,,,\n")
-  roster.parse("owner,tag,species,sex,color,markings\n{lines.join("")}")
+  helpers.load(List.filled_by(rows.size, at => "{owners[at].cell},{rows[at].cell()},goat,,,"))
 }
 
 fn expect_agreement(rows: [Row], owners: [Owner], listed: roster.Roster, all_fields: [Field]) {
@@ -169,8 +168,7 @@ fn expect_agreement(rows: [Row], owners: [Owner], listed: roster.Roster, all_fie
   is_recognized = matches.has(true)
 
   sent = all_fields.map(field => "{field.name}={field.value}").join(" ")
-  asked = request.parse("find 1 {sent}") else panic("it begins with find")
-  text = reply.answer(listed.animals, is_current: true, asked)
+  text = reply.answer(listed.animals, is_current: true, request_for(sent))
 
   order = List
     .filled_by(rows.size, at => at)

@@ -1,15 +1,11 @@
+import ./helpers { load, request_for, rows_in }
 import ./marking { Marking }
-import ./roster
 
 fn flock(description_sizes: [u8]) -> List<Animal> {
   List.filled_by(description_sizes.size, row => Animal {
     row,
     description: "x".repeat(description_sizes[row]),
   })
-}
-
-fn rows_in(reply: Str) -> List<Int> {
-  reply.lines().filter_map(line => (try line.strip_prefix("row ")).cut(' ').0.to_int())
 }
 
 test "a shortened reply counts what it leaves out" {
@@ -71,18 +67,18 @@ test "the next check takes in the candidates that were left out" {
 
 test "there's room for the longest candidate after the longest notes" {
   row = List.filled(6, "x".repeat(200)).join(",")
-  listed = roster.parse("owner,tag,species,sex,color,markings\n{row}\n{row}\n")
+  listed = load([row, row])
   markings = Marking.all.map(which => "{which.field}=no").join(" ")
-  asked = request.parse(
-    "find {"1".repeat(16)} tag=1 tag-color=red other-tag=1 species=goat sex=f color=red {markings} x={"y".repeat(200)}"
-  ) else panic("it begins with find")
+  asked = request_for(
+    "tag=1 tag-color=red other-tag=1 species=goat sex=f color=red {markings} x={"y".repeat(200)}",
+    id: "1".repeat(16),
+  )
   reply = answer(listed.animals, is_current: false, asked)
   expect reply.size <= 1200 and rows_in(reply) == [2]
 }
 
 test "a row names each field that it can't confirm, once" {
-  asked = request.parse("find 1 tag=4 species=goat right1=7 sex=f color=red belt=no")
-    else panic("it begins with find")
+  asked = request_for("tag=4 species=goat right1=7 sex=f color=red belt=no")
   expect answer(flock([1]), is_current: true, asked)
     .ends_with("\nrow 0 | x | unknown=tag,species,sex,color,belt\n")
 }

@@ -1,61 +1,64 @@
-fn request(fields: Str) -> Request { parse("find 1 {fields}") else panic("it begins with find") }
+import ./helpers { request_for }
 
 expect parse("FIND a7 Species=Doe\tsex=F\r\n")
   == Request { id: "a7", clues: [:species(:goat), :sex(:female)], tried: [:species, :sex] }
 
-expect request("species=? sex=").clues.is_empty()
-expect request("species=llama mane=yes").ignored == ["species=llama", "mane=yes"]
+expect request_for("species=? sex=").clues.is_empty()
+expect request_for("species=llama mane=yes").ignored == ["species=llama", "mane=yes"]
 
-expect request("ear-notch=yes horns=N").clues
+expect request_for("ear-notch=yes horns=N").clues
   == [:marking(:ear_notch, true), :marking(:horns, false)]
 
-expect request("tag=[4? tag=b] tag=none").clues
+expect request_for("tag=[4? tag=b] tag=none").clues
   == [:tag([:character('4'), :hidden, :gap]), :tag([:gap, :character('B')]), :no_tag]
 
-expect request("right1=o right3=short").clues == [:tag_character(1, '0'), :tag_character(3, none)]
-expect request("right1=short right2=none").clues == [:no_tag, :no_tag]
-expect request("right0=1 right21=1 right2=47 right3=*").ignored.size == 4
-expect request("skip=12").skip == 12
+expect request_for("right1=o right3=short").clues
+  == [:tag_character(1, '0'), :tag_character(3, none)]
+
+expect request_for("right1=short right2=none").clues == [:no_tag, :no_tag]
+expect request_for("right0=1 right21=1 right2=47 right3=*").ignored.size == 4
+expect request_for("skip=12").skip == 12
 
 test "a check has been tried once it's answered, even with a question mark" {
-  expect request("sex=f horns=? right2=7 color=mauve species= tag=4").tried
+  expect request_for("sex=f horns=? right2=7 color=mauve species= tag=4").tried
     == [:sex, :marking(:horns), :tag_character(2)]
-  expect request("tag=?").tried == next_check.tag_checks(20)
+  expect request_for("tag=?").tried == next_check.tag_checks(20)
 }
 
 test "seeing no tag answers every check of one, unless a character of it has been read" {
   no_tag = each("tag=none", "right2=none", "right1=short", "tag-color=none")
-  expect request(no_tag).clues == [:no_tag]
+  expect request_for(no_tag).clues == [:no_tag]
   every_check = Set.of(next_check.tag_checks(20) + [:tag_color, :other_tag])
-  expect Set.of(request("{no_tag} {each("", "other-tag=4")}").tried) == every_check
+  expect Set.of(request_for("{no_tag} {each("", "other-tag=4")}").tried) == every_check
 
-  tried = request("{no_tag} {each("tag=4", "right3=4")}").tried
+  tried = request_for("{no_tag} {each("tag=4", "right3=4")}").tried
   expect tried.has(:tag_color) == (no_tag == "tag-color=none")
   expect not tried.has(:other_tag)
 }
 
 test "reading the other tag says nothing of the one in hand" {
-  expect request("tag=? other-tag=4").tried == [Check.other_tag] + next_check.tag_checks(20)
-  expect request("tag=none right3=short other-tag=4").clues[..] is [:no_tag, :other_tag(_)]
+  expect request_for("tag=? other-tag=4").tried == [Check.other_tag] + next_check.tag_checks(20)
+  expect request_for("tag=none right3=short other-tag=4").clues[..] is [:no_tag, :other_tag(_)]
 }
 
-expect request("other-tag=[4?").clues == [:other_tag([:character('4'), :hidden, :gap])]
-expect request("other-tag=4 other-tag=7") fails Refusal { problem: :repeated_field, .. }
+expect request_for("other-tag=[4?").clues == [:other_tag([:character('4'), :hidden, :gap])]
+expect request_for("other-tag=4 other-tag=7") fails Refusal { problem: :repeated_field, .. }
 
 test "having no other tag only answers that check" {
-  expect request("other-tag={each("none", "no", "?")}") == Request { id: "1", tried: [:other_tag] }
+  expect request_for("other-tag={each("none", "no", "?")}")
+    == Request { id: "1", tried: [:other_tag] }
 }
 
 test "what isn't a reading of one tag isn't a reading of the other" {
   field = "other-tag={each("Metal-2260", "ca", "[??]", "[muddy]")}"
-  expect request(field) == Request { id: "1", ignored: [field] }
+  expect request_for(field) == Request { id: "1", ignored: [field] }
 }
 
-expect request("Tag-Color=Metal").clues == [:tag_color(:metal)]
+expect request_for("Tag-Color=Metal").clues == [:tag_color(:metal)]
 
 test "a tag's color is just one of the ten" {
   field = "tag-color={each("teal", "tan", "red/white", "dark-red", "yel", "red417", "no")}"
-  expect request(field) == Request { id: "1", ignored: [field] }
+  expect request_for(field) == Request { id: "1", ignored: [field] }
 }
 
 test "once a character is read, no place counts as tried unless it was answered" {
@@ -72,7 +75,7 @@ test "once a character is read, no place counts as tried unless it was answered"
     ("right3=?", 3),
   ] {
     for fields in ["{read_it} {other}", "{other} {read_it}"] {
-      tried = request(fields).tried
+      tried = request_for(fields).tried
       for place in 1..=20 {
         is_answered = place == read_at or place == other_at
         expect (fields, place, tried.has(:tag_character(place))) == (fields, place, is_answered)
@@ -82,13 +85,13 @@ test "once a character is read, no place counts as tried unless it was answered"
 }
 
 test "each check can be answered by the field that it names" (asked: Check) {
-  expect request("{asked.field()}=?").tried == [asked]
+  expect request_for("{asked.field()}=?").tried == [asked]
 }
 
 test "what the volunteer couldn't tell is no clue" (asked: Check) {
   for name in [asked.field(), "tag"] {
     for value in ["?", "unknown", ""] {
-      parsed = request("{name}={value}")
+      parsed = request_for("{name}={value}")
       expect parsed.clues.is_empty() and parsed.ignored.is_empty()
     }
   }
@@ -96,7 +99,7 @@ test "what the volunteer couldn't tell is no clue" (asked: Check) {
 
 test "an answer that isn't understood is no clue, and its check can still be asked" (asked: Check) {
   for field in ["{asked.field()}=maybe", "tag=maybe"] {
-    expect request(field) == Request { id: "1", ignored: [field] }
+    expect request_for(field) == Request { id: "1", ignored: [field] }
   }
 }
 
@@ -106,19 +109,19 @@ test "a tag of letters alone is ignored, whichever they are" {
   for _ in 0..3 {
     values = values.flat_map(start => letters.map(letter => "{start}{letter}"))
     for value in values.filter(each => each.lower_ascii() != "no") {
-      expect request("tag={value}") == Request { id: "1", ignored: ["tag={value}"] }
+      expect request_for("tag={value}") == Request { id: "1", ignored: ["tag={value}"] }
     }
   }
 }
 
 test "a few letters are a reading if they come with a digit, mud or an edge" {
   value = each("_0", "7_", "_?", "?_", "_*", "*_", "[_", "_]").replace("_", each("o", "no", "tan"))
-  parsed = request("tag={value}")
+  parsed = request_for("tag={value}")
   expect parsed.clues[..] is [:tag(_)] and parsed.ignored.is_empty()
 }
 
 test "a name is no clue, and answers no check" {
-  parsed = request("Owner=ANA-Ruiz")
+  parsed = request_for("Owner=ANA-Ruiz")
   expect parsed.owner?.name == owner.parse_name("ana ruiz")
   expect Request { ..parsed, owner: none } == Request { id: "1" }
 }
@@ -126,28 +129,28 @@ test "a name is no clue, and answers no check" {
 test "a name is read and reported as if its invisible characters weren't there" {
   value = each("Ruiz", "-", "?", "unknown", "")
   unseen = each("\u{200b}", "\u{200e}", "\u{202e}")
-  expect request("Owner={unseen}{value}{unseen}") == request("Owner={value}")
+  expect request_for("Owner={unseen}{value}{unseen}") == request_for("Owner={value}")
 }
 
 test "a control character is refused in a name, and a direction mark anywhere else" {
   field = each("owner=ruiz\u{1b}", "color=red\u{200e}", "\u{200e}owner=ruiz")
-  expect request(field) fails Refusal { problem: :bad_field, .. }
+  expect request_for(field) fails Refusal { problem: :bad_field, .. }
 }
 
 test "a volunteer who doesn't know the owner gives none" {
-  expect request("owner={each("?", "Unknown", "")}") == Request { id: "1" }
+  expect request_for("owner={each("?", "Unknown", "")}") == Request { id: "1" }
 }
 
-expect request("tag=no") == request("tag=none")
+expect request_for("tag=no") == request_for("tag=none")
 
 expect parse("find") fails Refusal { id: none, problem: :bad_id }
 expect parse("find sex=f") fails Refusal { id: none, problem: :bad_id }
 expect parse("find {"1".repeat(17)}") fails Refusal { id: none, problem: :bad_id }
-expect request("goat") fails Refusal { problem: :bad_field, .. }
-expect request("sex=\u{1b}") fails Refusal { problem: :bad_field, .. }
-expect request("sex=f SEX=m") fails Refusal { problem: :repeated_field, .. }
-expect request("skip=-1") fails Refusal { problem: :bad_skip, .. }
-expect request("skip={"9".repeat(30)}") fails Refusal { problem: :bad_skip, .. }
+expect request_for("goat") fails Refusal { problem: :bad_field, .. }
+expect request_for("sex=\u{1b}") fails Refusal { problem: :bad_field, .. }
+expect request_for("sex=f SEX=m") fails Refusal { problem: :repeated_field, .. }
+expect request_for("skip=-1") fails Refusal { problem: :bad_skip, .. }
+expect request_for("skip={"9".repeat(30)}") fails Refusal { problem: :bad_skip, .. }
 
 test "a request of 512 bytes is the longest" {
   expect parse("find 1".pad_end(512)) == Request { id: "1" }

@@ -1,3 +1,5 @@
+import ./helpers { headings }
+
 test "columns are found by name, and others are left out" {
   roster = parse(
     "\u{feff}Sex, Phone ,OWNER, Species,Color,Markings,Tag\r\n Ewe ,555-0100,Ana Ruiz,sheep,Cream,No  Horns,None\r\n"
@@ -9,16 +11,14 @@ test "columns are found by name, and others are left out" {
   expect roster.warnings.is_empty()
 }
 
-const header = "owner,tag,species,sex,color,markings\n"
-
 test "an animal stays listed when a cell isn't understood" {
-  roster = parse("{header}Ana,,shep,?,,\n")
+  roster = parse("{headings}Ana,,shep,?,,\n")
   expect roster.animals[0].species is none and roster.animals[0].sex is none
   expect roster.warnings == [Warning { row: 2, column: "species", words: "shep" }]
 }
 
 test "an owner who doesn't know gets no warning" {
-  roster = parse("{header}Ana{",{each("", "?", "Unknown")}".repeat(5)}\n")
+  roster = parse("{headings}Ana{",{each("", "?", "Unknown")}".repeat(5)}\n")
   expect Animal { ..roster.animals[0], description: "" }
     == Animal { row: 2, owner: owner.parse_name("Ana") }
   expect roster.warnings.is_empty()
@@ -26,11 +26,11 @@ test "an owner who doesn't know gets no warning" {
 
 test "all of an owner's name is read, even where a reply would cut it short" {
   name = "{"Long ".repeat(20)}Ruiz"
-  expect parse("{header}{name},,,,,\n").animals[0].owner?.words().last() == "ruiz"
+  expect parse("{headings}{name},,,,,\n").animals[0].owner?.words().last() == "ruiz"
 }
 
 test "identical rows are different animals, and blank rows aren't animals" {
-  roster = parse("{header}Ana,,goat,f,,\n\n, ,,,,\nAna,,goat,f,,\n")
+  roster = parse("{headings}Ana,,goat,f,,\n\n, ,,,,\nAna,,goat,f,,\n")
   expect roster.animals.map(animal => animal.row) == [2, 5]
 }
 
@@ -75,14 +75,14 @@ test "a file loads, or is refused, just the same with a byte-order mark before a
 }
 
 test "a line inside a quoted cell isn't a row, so it keeps a byte-order mark" {
-  expect parse("{header}Ana,,,,,\"5\"\" horns\n\u{feff}belt\"\n").animals[0].description
+  expect parse("{headings}Ana,,,,,\"5\"\" horns\n\u{feff}belt\"\n").animals[0].description
     .ends_with(" | 5\" horns \u{feff}belt")
 }
 
 test "a row is an animal unless all six cells name their own columns" {
   name = each("owner", "tag", "species", "sex", "color", "markings")
-  row = header.replace(name, each("", "{name}s", if name == "sex" { "tag" } else { "sex" }))
-  expect parse(header + row).animals.size == 1
+  row = headings.replace(name, each("", "{name}s", if name == "sex" { "tag" } else { "sex" }))
+  expect parse(headings + row).animals.size == 1
 }
 
 expect display("Ana\ncertain 1 | \u{1b}[2J") == "Ana certain 1 [2J"
@@ -102,7 +102,7 @@ expect parse("owner,tag,kind,sex,color,markings\nAna,,goat,f,,\n") fails csv.Rec
   ..,
 }
 
-expect parse("{header}Ana,,goat\n") fails csv.ParseError { line: 2, .. }
+expect parse("{headings}Ana,,goat\n") fails csv.ParseError { line: 2, .. }
 
 test "a file is read only if it has every column, whether or not it has a row" {
   columns = ["owner", "tag", "species", "sex", "color", "markings"].filter(_ => each(true, false))
@@ -187,15 +187,15 @@ test "whatever follows the first ditto mark, no animal vanishes without a word" 
 
 test "a row isn't doubted for its commas alone, or for a line break and too few of them" {
   cell = each("a, b, c, d, e, f, g", "a, b,\nc, d, e")
-  expect parse("{header}Ana,417,,,,\"{cell}\"\n").doubtful_rows.is_empty()
+  expect parse("{headings}Ana,417,,,,\"{cell}\"\n").doubtful_rows.is_empty()
 }
 
 test "a ditto mark's line counts the line breaks in earlier cells" {
-  expect refusal("{header}\"Ana\nRuiz\",1,,,,\n\n\"Ana\nRuiz\",2,,,,\"\nAna,3,,,,\"\n")
+  expect refusal("{headings}\"Ana\nRuiz\",1,,,,\n\n\"Ana\nRuiz\",2,,,,\"\nAna,3,,,,\"\n")
     .ends_with("on line 6")
 }
 
 test "a cell needs both a line break and that beginning to be taken for ditto marks" {
   cell = each(", horns", " ", "horns\n", " horns,\r\n, belt")
-  expect parse("{header}Ana,417,,,,\"{cell}\"\n").animals.size == 1
+  expect parse("{headings}Ana,417,,,,\"{cell}\"\n").animals.size == 1
 }

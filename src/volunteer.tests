@@ -1,6 +1,7 @@
 // Plays whole lookups in generated herds, from the CSV file's text to the replies' text. The true
 // animals are modeled here, without the server's types or tables.
 import unicode
+import ./helpers { headings, rows_in }
 import ./reply
 import ./request
 import ./roster
@@ -133,8 +134,6 @@ fn Resident.observe(self, field: Str) -> Text {
   }
 }
 
-const header = "owner,tag,species,sex,color,markings\n"
-
 fn ask(listed: roster.Roster, datagram: [u8]) -> Text {
   asked = request.parse(datagram) catch refusal { return reply.refuse(refusal) }
   reply.answer(listed.animals, is_current: true, asked else return "")
@@ -144,8 +143,7 @@ fn ask(listed: roster.Roster, datagram: [u8]) -> Text {
 fn all_rows(listed: roster.Roster, fields: Str) -> List<Int> {
   var rows = List<Int>()
   loop {
-    page = ask(listed, "find 1 {fields} skip={rows.size}")
-    shown = page.lines().filter_map(line => (try line.strip_prefix("row ")).cut(' ').0.to_int())
+    shown = rows_in(ask(listed, "find 1 {fields} skip={rows.size}"))
     if shown.is_empty() { return rows }
     rows.extend(shown)
   }
@@ -157,7 +155,7 @@ test "a volunteer who makes each check never loses the animal, or is made certai
   after: Herd,
 ) {
   herd = before + [penned] + after
-  listed = roster.parse(header + herd.map(resident => resident.row()).join(""))
+  listed = roster.parse(headings + herd.map(resident => resident.row()).join(""))
   var fields = "tag={penned.in_hand.reading()}"
   loop {
     rows = all_rows(listed, fields)
@@ -180,7 +178,7 @@ test "whichever tag is in hand, all that can be seen of both keeps the animal" (
   seen = ["tag-color", "other-tag", "right1", "right2", "right3", "right4", "right5"].map(
     field => "{field}={penned.observe(field)}"
   )
-  listed = roster.parse(header + penned.row())
+  listed = roster.parse(headings + penned.row())
   expect listed.warnings.is_empty()
   expect ask(listed, "find 1 tag={penned.in_hand.reading()} {seen.join(" ")}").contains(" fit=1 ")
 }
@@ -191,10 +189,10 @@ test "a tag's number and color get the same replies, however an owner joins them
 ) {
   number = WornTag { ..worn, wording: :number }.written()
   color = worn.plastic.owner_says
-  plain = roster.parse("{header}Ana,{color} {number},,,,\n{penned.row()}")
+  plain = roster.parse("{headings}Ana,{color} {number},,,,\n{penned.row()}")
   for joiner in ["", "-", " #", ", ", " ,  ", "/ ", " / ", ",\u{a0}"] {
     for cell in ["{number}{joiner}{color}", "{color}{joiner}{number}"] {
-      var listed = roster.parse("{header}Ana,\"{cell}\",,,,\n{penned.row()}")
+      var listed = roster.parse("{headings}Ana,\"{cell}\",,,,\n{penned.row()}")
       listed.animals[0].description = plain.animals[0].description
       for fields in [
         "tag={penned.in_hand.reading()}",
@@ -212,7 +210,8 @@ test "a volunteer who counts just as the question says is made certain of the ri
   printed = each("CA12-0038", "840 003 123", "K#47", "4-7-", "1-2-3")
   at = each(0..printed.size)
   if not printed[at].is_digit() { return }
-  listed = roster.parse("{header}Ana,{printed},,,,\nBen,{printed[..at]}5{printed[at + 1..]},,,,\n")
+  listed =
+    roster.parse("{headings}Ana,{printed},,,,\nBen,{printed[..at]}5{printed[at + 1..]},,,,\n")
   question = ask(listed, "find 1").lines()[1]
   field = question.words().list()[1]
   place = field.trim_prefix("right").to_int() else panic("only the tags differ")
@@ -228,7 +227,7 @@ test "however a volunteer says that there's no tag, every animal may have lost o
   herd: Herd,
   place: Place,
 ) {
-  listed = roster.parse(header + herd.map(resident => resident.row()).join(""))
+  listed = roster.parse(headings + herd.map(resident => resident.row()).join(""))
   for no_tag in ["tag=none", "tag=no", "right1=short", "right1=none", "right3=none"] {
     if no_tag.starts_with("right{place}=") { continue }  // A field can't be given twice.
     for answer in ["right{place}=short", "right{place}=none", "right{place}=?"] {
@@ -249,7 +248,7 @@ test "an animal fits, whichever of its names its owner and the volunteer use" {
     "goat caprine kid buck billy wether male",
   )
   for written in names.words() {
-    listed = roster.parse("{header}Ana,,{written},{written},,\n")
+    listed = roster.parse("{headings}Ana,,{written},{written},,\n")
     for said in names.words() {
       fits = ask(listed, "find 1 species={said} sex={said}").contains(" fit=1 ")
       expect (written, said, fits) == (written, said, true)
@@ -283,7 +282,7 @@ test "no coat is ruled out by ash or its tone, whoever describes it and however 
   for look in ["gray", tone.passes_for] {
     impression = "{look}/{patch?.word else ""}"
     for (written, said) in [(coat, impression), (impression, coat)] {
-      listed = roster.parse("{header}Ana,,,,{written},\nBen,,,,{said},\n")
+      listed = roster.parse("{headings}Ana,,,,{written},\nBen,,,,{said},\n")
       expect listed.warnings.is_empty()
       expect ask(listed, "find 1 color={said}").starts_with("possible 1 fit=2 ")
 
@@ -296,7 +295,7 @@ test "no coat is ruled out by ash or its tone, whoever describes it and however 
 test "a row with an unknown tag is certain only until a character is read" (penned: Resident) {
   row = Resident { ..penned, is_listed: [false, true, true, true, true] }.row()
   listed =
-    roster.parse(header + row.replace("Ana,", "Ana,{each("", "unknown", "torn 47", "yellow")}"))
+    roster.parse(headings + row.replace("Ana,", "Ana,{each("", "unknown", "torn 47", "yellow")}"))
   var observations: List<(Text, Text)> = [("tag", penned.in_hand.reading())]
   for field in ["right1", "right3", "right5"] { observations.push((field, penned.observe(field))) }
 
@@ -355,7 +354,7 @@ test "however a name is spelled out, it finds its own rows and those that name n
 ) {
   filler = nobody.write([]) + "{one_of(joiners, nobody.joiner)}"
   owners = [written.write(name), said.write(name), "Okafor", filler, "Unknown{filler}OWNER"]
-  listed = roster.parse(header + owners.map(owner => "{owner},,goat,,,\n").join(""))
+  listed = roster.parse(headings + owners.map(owner => "{owner},,goat,,,\n").join(""))
   expect all_rows(listed, "owner={said.write(name)}") == [2, 3, 5, 6]
   expect all_rows(listed, "owner={said.write(name[1..])}") == [2, 3, 5, 6]
   expect all_rows(listed, "owner=okafor") == [4, 5, 6]
@@ -382,7 +381,7 @@ test "an ignored field changes only the verdict, and only if it may show another
   has_digit = typed.any(each => each is :digit | :zero)
   readings = "tag TAG other-tag Other-Tag right1 RIGHT20 right0 right21 right{"9".repeat(30)}"
   for cell in ["52", "52; 63", "", "none"] {
-    listed = roster.parse("{header}Ana,{cell},goat,,,\n")
+    listed = roster.parse("{headings}Ana,{cell},goat,,,\n")
     plain = ask(listed, "find 1 species=goat").lines()
     expect plain[0].starts_with("certain ")
     for name in "{readings} color tag-color tags upright1 right1x owner".words() {
@@ -404,7 +403,7 @@ test "an ignored field changes only the verdict, and only if it may show another
 
 test "whatever is typed, the reply fits in a datagram" (cell: Text, typed: List<u8>) {
   quoted = "\"{cell.replace("\"", "\"\"")}\""
-  text = "{header}{List.filled(6, quoted).join(",")}\nAna,47,goat,f,red,horns"
+  text = "{headings}{List.filled(6, quoted).join(",")}\nAna,47,goat,f,red,horns"
   first = cell.char_list().filter(c => c is '\r' | '\n' or not c.is_space()).first()
   if first is some(',' | '\r' | '\n') and (cell.has('\r') or cell.has('\n')) {
     expect roster.parse(text) fails roster.DittoMarks { line: 2 }
@@ -421,6 +420,6 @@ test "whatever is typed, the reply fits in a datagram" (cell: Text, typed: List<
 }
 
 test "a tag that's all mud is ignored, and the volunteer is still told what to check" {
-  listed = roster.parse("{header}Ana,1,,,,\nAna,7,,,,\n")
+  listed = roster.parse("{headings}Ana,1,,,,\nAna,7,,,,\n")
   expect ask(listed, "find 1 tag=[?]").contains(" omitted=0\nignored tag=[?]\nnext right1 ")
 }
