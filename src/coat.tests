@@ -1,3 +1,5 @@
+import ./helpers { load, reply_to }
+
 fn alike(listed: Str, seen: Str) -> Bool? { are_alike(try parse(listed), try parse(seen)) }
 
 expect parse("grey") == parse("silver")
@@ -64,3 +66,39 @@ expect alike("black", "white") == false
 expect alike("red", "black/gray") == true
 expect alike("red", "black/white") == false
 expect alike("dark red", "dark white") == false
+
+table Hair | word: Str {
+  black    | "black"
+  gray     | "silver"
+  white    | "cream"
+  tan      | "fawn"
+  red      | "red"
+  brown    | "chocolate"
+}
+
+// `passes_for` is what someone else may call a coat of that tone.
+table Tone | word: Str | passes_for: Str {
+  plain    | ""        | "grey"
+  dark     | "Dark"    | "black"
+  light    | "light"   | "white"
+  pale     | "pale"    | "ivory"
+}
+
+test "no coat is ruled out by ash or its tone, whoever describes it and however it's checked" (
+  hair: (Hair, Hair?),
+  tone: Tone,
+  patch: Hair?,
+) {
+  coat = "{tone.word}-{hair.0.word}/{hair.1?.word else ""}"
+  for look in ["gray", tone.passes_for] {
+    impression = "{look}/{patch?.word else ""}"
+    for (written, said) in [(coat, impression), (impression, coat)] {
+      listed = load(["Ana,,,,{written},", "Ben,,,,{said},"])
+      expect listed.warnings.is_empty()
+      expect reply_to(listed, "find 1 color={said}").starts_with("possible 1 fit=2 ")
+
+      // Nobody is sent to look at a color that would rule neither out.
+      expect reply_to(listed, "find 1").contains("\nnext none ")
+    }
+  }
+}

@@ -1,4 +1,4 @@
-import ./helpers { load, request_for }
+import ./helpers { load, reply_to, request_for }
 
 // Returns the verdict, and the candidates' owners in order.
 fn look_up(rows: [Text], fields: Str, name: Str = "") -> (Verdict, Text) {
@@ -142,3 +142,44 @@ test "a reading is certain just if some way that it fits puts a character on the
 }
 
 expect look_up([], "") == (:unlisted, "")
+
+table Typed | text: Str {
+  digit     | "9"
+  zero      | "0"
+  letter    | "O"
+  color     | "Yellow"
+  mud       | "?"
+  dash      | "-"
+  dot       | "."
+  edge      | "["
+  equals    | "="
+}
+
+type Value = List<Typed> where 1 <= it.size <= 4
+
+test "an ignored field changes only the verdict, and only if it may show another tag" (
+  typed: Value,
+) {
+  value = typed.map(each => each.text).join("")
+  has_digit = typed.any(each => each is :digit | :zero)
+  readings = "tag TAG other-tag Other-Tag right1 RIGHT20 right0 right21 right{"9".repeat(30)}"
+  for cell in ["52", "52; 63", "", "none"] {
+    listed = load(["Ana,{cell},goat,,,"])
+    plain = reply_to(listed, "find 1 species=goat").lines()
+    expect plain[0].starts_with("certain ")
+    for name in "{readings} color tag-color tags upright1 right1x owner".words() {
+      field = "{name}={value}"
+      if not reply_to(listed, "find 1 {field}").contains("\nignored {field}\n") { continue }
+      may_be_another =
+        (has_digit and readings.words().has(name)) or (cell == "none" and name is "tag" | "TAG")
+      verdict = if may_be_another { "possible" } else { "certain" }
+
+      // The second of these pushes the field off the `ignored` line.
+      for others in ["species=goat", "species=goat x={"y".repeat(100)}"] {
+        lines = reply_to(listed, "find 1 {others} {field}").lines()
+        expect (cell, field, lines[0], lines[2..])
+          == (cell, field, plain[0].replace("certain", verdict), plain[1..])
+      }
+    }
+  }
+}

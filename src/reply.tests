@@ -1,5 +1,6 @@
-import ./helpers { load, request_for, rows_in }
+import ./helpers { headings, load, reply_to, request_for, rows_in }
 import ./marking { Marking }
+import ./roster
 
 fn flock(description_sizes: [u8]) -> List<Animal> {
   List.filled_by(description_sizes.size, row => Animal {
@@ -87,4 +88,22 @@ test "a reply shows up to 100 bytes of the ignored fields" {
   (size, shown) = each((100, "x".repeat(100)), (101, "{"x".repeat(97)}..."))
   expect answer([], is_current: true, Request { id: "1", ignored: ["x".repeat(size)] })
     == "unlisted 1 fit=0 shown=0 omitted=0\nignored {shown}\n"
+}
+
+test "whatever is typed, the reply fits in a datagram" (cell: Text, typed: List<u8>) {
+  quoted = "\"{cell.replace("\"", "\"\"")}\""
+  text = "{headings}{List.filled(6, quoted).join(",")}\nAna,47,goat,f,red,horns"
+  first = cell.char_list().filter(c => c is '\r' | '\n' or not c.is_space()).first()
+  if first is some(',' | '\r' | '\n') and (cell.has('\r') or cell.has('\n')) {
+    expect roster.parse(text) fails roster.DittoMarks { line: 2 }
+    return
+  }
+
+  listed = roster.parse(text)
+  for start in [
+    "", "find ", "find 1 ", "find 1 tag=4", "find 1 color=", "find 1 right", "find 1 skip=",
+    "find 1 owner=",
+  ] {
+    expect reply_to(listed, concat([start, typed])).size <= 1200
+  }
 }

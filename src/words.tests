@@ -1,3 +1,5 @@
+import ./helpers { load, reply_to }
+
 test "each everyday word names its species" {
   expect parse_species(each("cattle", "bovine", "cow", "heifer", "bull", "steer", "ox", "calf"))
     == :cattle
@@ -24,4 +26,22 @@ test parse_yes_or_no {
   "no"    => false
   "n"     => false
   "maybe" => none
+}
+
+test "an animal fits, whichever of its names its owner and the volunteer use" {
+  names = each(
+    "cattle bovine calf cow heifer female",
+    "cattle bovine calf bull steer ox male",
+    "sheep ovine lamb ewe female",
+    "sheep ovine lamb ram buck tup wether male",
+    "goat caprine kid doe nanny female",
+    "goat caprine kid buck billy wether male",
+  )
+  for written in names.words() {
+    listed = load(["Ana,,{written},{written},,"])
+    for said in names.words() {
+      fits = reply_to(listed, "find 1 species={said} sex={said}").contains(" fit=1 ")
+      expect (written, said, fits) == (written, said, true)
+    }
+  }
 }
