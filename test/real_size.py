@@ -24,34 +24,35 @@ COSTLY_REQUESTS = [
 ]
 
 
-def write_lists(count, has_two_tags=False):
-    """Gives each animal a tag of 20 digits, or two. 10,000 of them come to nearly 4 MiB."""
+def write_lists(row_for, count=10_000):
     with open("animals.csv", "w", encoding="utf-8") as file:
         file.write("owner,tag,species,sex,color,markings\n")
         for n in range(count):
-            coat = "/".join(color for bit, color in enumerate(COLORS) if (n % 63 + 1) >> bit & 1)
-            owner, tags = "ñ" * 90, f"{'8' * 15}{n:05}"
-            if has_two_tags:
-                owner, tags = "ñ" * 70, f"yellow {tags}; orange {n:05}{'8' * 15}"
-            file.write(f"{owner},{tags},goat,{'fm'[n % 2]},{coat},{'horns;' * 30}\n")
+            file.write(row_for(n) + "\n")
 
 
-def write_wordy_lists(words):
-    """Gives 10,000 animals an owner's name with all these words, and then a number."""
-    with open("animals.csv", "w", encoding="utf-8") as file:
-        file.write("owner,tag,species,sex,color,markings\n")
-        for n in range(10_000):
-            file.write(f"{' '.join(words)} {n // 2:04},{n},,,,\n")
+def coat(n):
+    """Goes through every mix of colors."""
+    return "/".join(color for bit, color in enumerate(COLORS) if (n % 63 + 1) >> bit & 1)
 
 
-def write_shaded_lists():
-    """Has every coat in every shade, and names that are nearly all accents and direction marks."""
-    with open("animals.csv", "w", encoding="utf-8") as file:
-        file.write("owner,tag,species,sex,color,markings\n")
-        for n in range(10_000):
-            coat = "/".join(color for bit, color in enumerate(COLORS) if (n % 63 + 1) >> bit & 1)
-            owner = "N\u0303\u200e" * 60
-            file.write(f'\ufeff"{owner}","{n:04}, red",goat,,{SHADES[n % 4]}{coat},\n')
+def long_row(n, has_two_tags=False):
+    """Has a tag of 20 digits, or two. 10,000 of these come to nearly 4 MiB."""
+    owner, tags = "ñ" * 90, f"{'8' * 15}{n:05}"
+    if has_two_tags:
+        owner, tags = "ñ" * 70, f"yellow {tags}; orange {n:05}{'8' * 15}"
+    return f"{owner},{tags},goat,{'fm'[n % 2]},{coat(n)},{'horns;' * 30}"
+
+
+def wordy_row(n, words):
+    """Has an owner's name with all these words, and then a number."""
+    return f"{' '.join(words)} {n // 2:04},{n},,,,"
+
+
+def shaded_row(n):
+    """Goes through every coat in every shade. Its name is mostly accents and direction marks."""
+    owner = "N\u0303\u200e" * 60
+    return f'\ufeff"{owner}","{n:04}, red",goat,,{SHADES[n % 4]}{coat(n)},'
 
 
 def pad_lists(size):
@@ -190,16 +191,16 @@ def check_busy_neighbor(address, request):
         assert went_first < 25, (request[:50], went_first)
 
 
-write_lists(10_001)
+write_lists(long_row, count=10_001)
 refused = subprocess.run(COMMAND, capture_output=True, timeout=30)
 assert refused.returncode == 2 and b"more than 10000" in refused.stderr, refused
 
-write_lists(10_000)
+write_lists(long_row)
 pad_lists((4 << 20) + 1)
 refused = subprocess.run(COMMAND, capture_output=True, timeout=30)
 assert refused.returncode == 2 and b"--animals" in refused.stderr, refused
 
-write_lists(10_000)
+write_lists(long_row)
 pad_lists(4 << 20)
 with serving():
     check_lookups()
@@ -209,17 +210,17 @@ with serving():
     for n, request in enumerate(COSTLY_REQUESTS):
         check_busy_neighbor(f"127.0.0.{3 + n}", request)
 
-write_lists(10_000, has_two_tags=True)
+write_lists(lambda n: long_row(n, has_two_tags=True))
 with serving():
     check_two_tags()
 
-write_shaded_lists()
+write_lists(shaded_row)
 with serving():
     check_shades()
 
 # This is about as many different words as 10,000 rows have room for.
 SYMBOLS = string.ascii_lowercase + string.digits
 WORDS = [*SYMBOLS, *map("".join, itertools.product(SYMBOLS, repeat=2))][:145]
-write_wordy_lists(WORDS)
+write_lists(lambda n: wordy_row(n, WORDS))
 with serving():
     check_owners(WORDS)
