@@ -109,6 +109,25 @@ test "a bad request is refused, and any other datagram gets no reply" {
   })
 }
 
+test "a request is refused for the first of its faults" {
+  with_rows(["Ana,417,cattle,,,"], () => {
+    for fields in ["goat", "goat skip=x"] {
+      expect ask("find 1 {fields}") == "error 1 write each field as name=value, with no spaces\n"
+    }
+
+    for fields in ["skip=x", "skip=x goat"] {
+      expect ask("find 1 {fields}") == "error 1 skip needs a number of candidates\n"
+    }
+  })
+}
+
+test "an empty field counts as given, and only tag may be given again" {
+  with_rows(["Ana,417,cattle,,,"], () => {
+    expect ask("find 1 owner= owner=ana") == "error 1 a field was given twice\n"
+    expect gist("tag= tag=417") == "certain fit=1; Ana"
+  })
+}
+
 test "handhelds that ask at once each get their own answer" {
   with_server(() => {
     requests = ["find a species=cow", "find b species=goat", "find c species=ewe"]

@@ -4,6 +4,8 @@ import ../main { ask, counting_advice, gist, was_logged, with_rows, with_server 
 
 with scenarios
 
+const heifer_with_a_brand = `Ana,417,cattle,heifer,,"no horns, brand"`
+
 test "what isn't listed, seen or understood rules nothing out" {
   with_server(() => {
     expect ask("find 1 sex=m").contains("Cho")
@@ -28,6 +30,12 @@ test "a ram whose owner says buck isn't ruled out" {
   })
 }
 
+test "a word for a species says nothing of sex, nor one for a sex of species" {
+  with_rows([heifer_with_a_brand], () => {
+    for field in ["species=bull", "sex=ewe"] { expect gist(field) == "certain fit=1; Ana" }
+  })
+}
+
 test "an animal is found by another name for its color" {
   with_server(() => {
     reply = ask("find 1 species=cow color={each("red", "tan", "red/white")}")
@@ -48,6 +56,13 @@ test "a red cow that looks gray with ash isn't ruled out" {
 test "a cow that's listed as gray may turn out to be brown" {
   with_rows(["Ana,417,cattle,,gray,", "Ben,411,cattle,,black,"], () => {
     expect gist("color=brown").starts_with("possible fit=2;")
+  })
+}
+
+test "roan and dun have gray in them, so they fit every color" {
+  with_rows(["Ana,417,cattle,,roan,", "Ben,52,goat,,dun,"], () => {
+    expect gist("color=black") == "possible fit=2; next species; Ana alike=color; Ben alike=color"
+    expect gist("color=red/gray") == "possible fit=2; next species; Ana; Ben alike=color"
   })
 }
 
@@ -105,5 +120,12 @@ test "a phrase whose denials are clear rules an animal out" {
   markings = each("no horns and no brand", "white face and polled")
   with_rows(["Ana,417,cattle,f,red,{markings}"], () => {
     expect ask("find 1 tag=417 horns=yes brand=no") == "unlisted 1 fit=0 shown=0 omitted=0\n"
+  })
+}
+
+test "a denial ends with its phrase" {
+  with_rows([heifer_with_a_brand], () => {
+    expect gist("brand=yes") == "certain fit=1; Ana"
+    expect gist("brand=no") == "unlisted fit=0"
   })
 }

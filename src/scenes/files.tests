@@ -25,6 +25,16 @@ test "the server doesn't start without lists that it can read" {
   expect said.contains("--animals")
 }
 
+test "the server doesn't start if two columns have the same name" {
+  expect refusal_of(headings.replace("\n", ",Tag\n") + "Ana,417,cattle,,,,\n")
+    .contains("two columns have the same name, on line 1")
+}
+
+test "the server doesn't start on joined files if the first had no last line break" {
+  expect refusal_of("{headings}Ana,417,cattle,,,{headings}Ben,52,goat,,,\n")
+    .contains("a row has a different number of cells than the header, on line 2")
+}
+
 test "the headings of a second owner's file aren't an animal" {
   with_rows(["Ana,417,cattle,,,", "Owner,Tag,Species,Sex,Color,Markings", "Ben,52,goat,,,"], () => {
     certain = "certain 1 fit=1 shown=1 omitted=0"
@@ -85,4 +95,19 @@ test "rows that are joined by a ditto mark with words after it still load, but a
     expect ask("find 1").starts_with("possible 1 fit=1 ")
     expect was_logged("row 2: this may be several rows, joined by ditto marks")
   })
+}
+
+test "the log gives the unknown cells, then the rows that may be joined, and then the count" {
+  with_rows(
+    [`Ana,418,cattle,,red," and brand`, `Ana,419,cattle,,red,"`, "Ben,47?,llama,,,"],
+    () => {
+      expect ask("find 1").starts_with("possible 1 fit=2 ") and rows_for("") == [2, 3]
+      expect scenarios.server_log(0).first_items(4) == [
+        `row 3: tag "47?" is taken as unknown`,
+        "row 3: species llama is taken as unknown",
+        "row 2: this may be several rows, joined by ditto marks",
+        "2 animals are listed",
+      ]
+    },
+  )
 }

@@ -49,6 +49,13 @@ test "a name is found among invisible marks, long dashes, curled quotes and rema
   })
 }
 
+test "a control character in an owner cell separates words" {
+  with_rows(["Ana Ruiz,417,cattle,,,", "Ru\u{1}iz,52,goat,,,"], () => {
+    expect gist("owner=ruiz tag=[52]") == "unlisted fit=0"
+    expect gist("owner=ru-iz tag=[52]") == "certain fit=1; Ru iz"
+  })
+}
+
 test "an accent counts in a name, but not its case, how it's stored or an apostrophe's style" {
   owners = ["Pat O’Neil", "Pat O'Neil", "Muñoz", "MUÑOZ", "Mun\u{303}oz", "Munoz"]
   with_rows(List.filled_by(6, i => "{owners[i]},{i + 1},cattle,,,"), () => {

@@ -1,6 +1,6 @@
 // What a volunteer reads on a muddy tag, or says of one that's missing.
 import server/scenarios
-import ../main { ask, counting_advice, with_rows, with_server }
+import ../main { ask, counting_advice, gist, was_logged, with_rows, with_server }
 
 with scenarios
 
@@ -43,6 +43,16 @@ test "a listed tag with a letter in it has lost no zeros" {
 test "mud on a dash doesn't rule one animal out and make another certain" {
   with_rows(["Ana,12-38,,,,", "Ben,12538,,,,"], () => {
     expect ask("find 1 tag=[12?38]").starts_with("possible 1 fit=2 ")
+  })
+}
+
+test "a listed tag is taken as printed, even with a dash or a zero too few or too many" {
+  (cell, fitting, ruling_out) =
+    each(("1238", "[1238]", "[12?38]"), ("047", "[047]", "[47]"), ("415-420", "[415420]", "[417]"))
+  with_rows(["Ana,{cell},cattle,,,"], () => {
+    expect not was_logged("unknown")
+    expect gist("tag={fitting}") == "certain fit=1; Ana"
+    expect gist("tag={ruling_out}") == "unlisted fit=0"
   })
 }
 

@@ -99,6 +99,21 @@ test "nothing is certain while a tag's digits are ignored" {
   })
 }
 
+test "digits that are ignored in any other field don't stop a match from being certain" {
+  with_rows(["Ana,52,goat,,,"], () => {
+    for ignored in ["tag-color=yellow-417", "tga=417"] {
+      expect gist("species=goat {ignored}") == "certain fit=1; ignored {ignored}; Ana"
+    }
+  })
+}
+
+test "a place with a leading zero is the same place, whether it's understood or ignored" {
+  with_rows(["Ana,52,goat,,,"], () => {
+    expect gist("right01=2") == "certain fit=1; Ana"
+    expect gist("species=goat right01=47") == "possible fit=1; ignored right01=47; Ana"
+  })
+}
+
 test "a row that's listed with no tag isn't certain while any tag is ignored" {
   with_rows(["Ana,52,goat,,,", "Ben,none,sheep,,,"], () => {
     expect gist("tag=[???] species=sheep") == "possible fit=1; ignored tag=[???]; Ben"
