@@ -1,10 +1,13 @@
-// A listed animal, and how it compares with one thing that a volunteer has seen.
+// An animal, as its owner listed it.
+import ./clue { Clue }
 import ./coat { Coat }
 import ./marking { Marking }
 import ./owner { Name }
 import ./tag { ListedTag, Listing, Place, Reading, Tag }
 import ./tag_color { TagColor }
 import ./words { OneLine, Sex, Species }
+
+part animal/pairing, animal/fit, proofs/animal
 
 // A reply always has room for this much.
 pub const max_description_size = 500
@@ -29,412 +32,4 @@ pub fn Animal.is_listed_under(self, name: Name) -> Bool {
 // A row that names nobody could be anyone's. With no name to go by, so could every row.
 pub fn Animal.may_belong_to(self, name: Name?) -> Bool {
   @owner is none or @is_listed_under(name else return true)
-}
-
-// Nobody knows which of a row's tags the volunteer is holding, so each is tried in turn.
-pub type Pairing = first_in_hand | second_in_hand
-
-pub fn Pairing.swapped(self) -> Pairing {
-  if self is :first_in_hand { :second_in_hand } else { :first_in_hand }
-}
-
-pub fn Animal.has_two_tags(self) -> Bool { @tag is some(:tagged(_, some(_))) }
-
-fn Animal.in_hand(self, pairing: Pairing) -> read ListedTag? {
-  some(:tagged(first, second)) = @tag else return none
-  if pairing is :first_in_hand { first } else { try second }
-}
-
-// What the row says is printed on the tag in hand.
-pub fn Animal.printed(self, pairing: Pairing) -> read Tag? { try (try @in_hand(pairing)).printed }
-
-pub fn Animal.tag_color(self, pairing: Pairing) -> TagColor? { (try @in_hand(pairing)).color }
-
-// What's seen of a tag is about the one in hand, except for `other_tag`.
-pub type Clue =
-  | tag(Reading)
-  // This was read where the tag is clean, so it has no look-alikes. It's none past the tag's start.
-  | tag_character(place: Place, character: u8?)
-  | no_tag
-  | tag_color(TagColor)
-  | other_tag(Reading)
-  | species(Species)
-  | sex(Sex)
-  | coat(Coat)
-  | marking(which: Marking, is_present: Bool)
-
-pub fn Clue.field(self) -> Str {
-  match self {
-    :tag(_) | :tag_character(_, _) | :no_tag => "tag"
-    :tag_color(_) => "tag-color"
-    :other_tag(_) => "other-tag"
-    :species(_) => "species"
-    :sex(_) => "sex"
-    :coat(_) => "color"
-    :marking(which, _) => which.field
-  }
-}
-
-// `tag.parse_reading` gives no reading without a character in it.
-pub fn Clue.reads_tag_in_hand(self) -> Bool { self is :tag(_) | :tag_character(_, some(_)) }
-pub fn Clue.reads_a_character(self) -> Bool { @reads_tag_in_hand() or self is :other_tag(_) }
-
-// Each character that was read counts for as much as any other feature.
-fn Clue.weight(self) -> Size {
-  if self is :tag(reading) | :other_tag(reading) { tag.characters_read(reading) } else { 1 }
-}
-
-// Only `differs` rules an animal out. The points just put the candidates in order.
-pub table Fit | points: Int {
-  same        | 2
-  alike       | 1
-  unknown     | 0
-  differs     | 0
-}
-
-fn compare<T: Equal>(listed: T?, seen: T) -> Fit {
-  value = listed else return :unknown
-  if value == seen { :same } else { :differs }
-}
-
-fn compare_tags(listed: Tag, reading: Reading) -> Fit {
-  if not tag.is_close(reading, listed) { return :differs }
-  if tag.is_exact(reading, listed) { :same } else { :alike }
-}
-
-fn compare_characters(listed: Tag, place: Place, seen: u8?) -> Fit {
-  character = tag.character_at(listed, place)
-  is_lost_zero = character is none and seen == '0' and tag.is_number(listed)
-  if character == seen { :same } else if is_lost_zero { :alike } else { :differs }
-}
-
-fn compare_tag_colors(listed: TagColor, seen: TagColor) -> Fit {
-  if listed == seen { :same } else if tag_color.are_alike(listed, seen) { :alike } else { :differs }
-}
-
-fn compare_coats(listed: Coat, seen: Coat) -> Fit {
-  if listed.colors == seen.colors { return :same }
-  if coat.are_alike(listed, seen) { :alike } else { :differs }
-}
-
-pub fn Animal.fit(self, pairing: Pairing, clue: Clue) -> Fit {
-  // A tag or a color that's only similar doesn't rule the animal out.
-  claim if clue is :tag(reading) and @printed(pairing) is some(listed) {
-    (result is :same | :alike) == tag.is_close(reading, listed)
-  }
-
-  claim if clue is :other_tag(reading) and @printed(pairing.swapped()) is some(listed) {
-    (result is :same | :alike) == tag.is_close(reading, listed)
-  }
-
-  claim if clue is :tag_color(seen) and @tag_color(pairing) is some(listed) {
-    (result is not :differs) == tag_color.are_alike(listed, seen)
-  }
-
-  claim if clue is :coat(seen) and @coat is some(listed) and coat.are_alike(listed, seen) {
-    result is :same | :alike
-  }
-
-  // Any coat may look gray under ash, to the volunteer or to the owner.
-  claim if clue is :coat(seen)
-      and @coat is some(listed)
-      and (seen.colors.has(:gray) or listed.colors.has(:gray)) {
-    result is :same | :alike
-  }
-
-  // A tag that's been torn off doesn't rule the animal out.
-  claim if clue is :no_tag { result is not :differs }
-
-  // But a character that was read clean rules out a tag that has another in that place. Unless it's
-  // a zero, it also rules out one that's too short.
-  claim if clue is :tag_character(place, seen) and @printed(pairing) is some(listed) {
-    match listed.characters.reversed().get(place - 1) {
-      some(character) => result == if seen == character { :same } else { :differs }
-      none => seen is none or seen == '0' or result is :differs
-    }
-  }
-
-  is_untagged = @tag is some(:untagged)
-  match clue {
-    :no_tag | :tag_character(_, none) if is_untagged => :same
-    :tag(_) | :tag_character(_, _) | :tag_color(_) | :other_tag(_) if is_untagged => :differs
-    :tag(reading) => compare_tags(@printed(pairing) else return :unknown, reading)
-    :tag_character(place, seen) =>
-      compare_characters(@printed(pairing) else return :unknown, place, seen)
-    // Tags get torn off, so the lack of one says nothing against an animal that had one.
-    :no_tag => :unknown
-    :tag_color(seen) => compare_tag_colors(@tag_color(pairing) else return :unknown, seen)
-    :other_tag(reading) => compare_tags(@printed(pairing.swapped()) else return :unknown, reading)
-    :species(seen) => compare(@species, seen)
-    :sex(seen) => compare(@sex, seen)
-    :coat(seen) => compare_coats(@coat else return :unknown, seen)
-    :marking(which, is_present) => compare(@markings.get(which), is_present)
-  }
-}
-
-pub spec fn Animal.fits_in(self, pairing: Pairing, clues: [Clue]) -> Bool {
-  (pairing is :first_in_hand or @tag is some(:tagged(_, some(_))))
-    and every clue in clues { @fit(pairing, clue) is not :differs }
-}
-
-pub spec fn Animal.fits(self, clues: [Clue]) -> Bool {
-  @fits_in(:first_in_hand, clues) or @fits_in(:second_in_hand, clues)
-}
-
-// Whether a character that was read falls on the very same character of its listed tag.
-pub fn Animal.shares_a_character(self, pairing: Pairing, clue: Clue) -> Bool {
-  listed =
-    @printed(if clue is :other_tag(_) { pairing.swapped() } else { pairing }) else return false
-  match clue {
-    :tag(reading) | :other_tag(reading) => tag.shares_a_character(reading, listed)
-    :tag_character(place, some(seen)) => tag.character_at(listed, place) == seen
-    else => false
-  }
-}
-
-pub spec fn Animal.likelihood(self, pairing: Pairing, clues: [Clue]) -> Int {
-  clues.sum(clue => clue.weight() * @fit(pairing, clue).points)
-}
-
-// Returns none if the animal doesn't fit in this pairing.
-pub fn Animal.points(self, pairing: Pairing, clues: [Clue]) -> Int? {
-  // Other claims are about one clue at a time, so nothing else may rule the animal out.
-  claim (result is not none) == @fits_in(pairing, clues)
-  claim if result is some(points) { points == @likelihood(pairing, clues) }
-
-  if pairing is :second_in_hand and not @has_two_tags() { return none }
-  var total = 0
-  for clue in clues {
-    fit = @fit(pairing, clue)
-    if fit is :differs { return none }
-    total += clue.weight() * fit.points
-  }
-
-  total
-}
-
-spec fn Animal.says_nothing_of(self, pairing: Pairing, clue: Clue) -> Bool {
-  match clue {
-    :tag(_) | :tag_character(_, _) | :no_tag => @tag != :untagged and @printed(pairing) is none
-    :tag_color(_) => @tag != :untagged and @tag_color(pairing) is none
-    :other_tag(_) => @tag != :untagged and @printed(pairing.swapped()) is none
-    :species(_) => @species is none
-    :sex(_) => @sex is none
-    :coat(_) => @coat is none
-    :marking(which, _) => not @markings.has(which)
-  }
-}
-
-// Seeing a feature that the owner didn't list neither confirms the animal nor costs it any points.
-pub proof fn an_unlisted_feature_counts_for_nothing(
-  animal: Animal,
-  pairing: Pairing,
-  clues: List<Clue>,
-  at: Size,
-) {
-  require at < clues.size and animal.says_nothing_of(pairing, clues[at])
-  claim animal.fit(pairing, clues[at]) is :unknown
-  claim animal.likelihood(pairing, clues) == animal.likelihood(pairing, clues.without(at))
-}
-
-// Whether it's the same tag, perhaps without its color or what's printed on it.
-spec fn says_no_more(vague: ListedTag?, full: ListedTag?) -> Bool {
-  less = vague else return full is none
-  full is some(more)
-    and (less.printed is none or less.printed == more.printed)
-    and (less.color is none or less.color == more.color)
-}
-
-// An animal that fits would still fit if its owner had left any of its features out.
-pub proof fn listing_less_rules_nothing_out(full: Animal, vague: Animal, clues: List<Clue>) {
-  require vague.tag is none
-    or vague.tag == full.tag
-    or (vague.tag is some(:tagged(first, second))
-      and full.tag is some(:tagged(full_first, full_second))
-      and says_no_more(first, full_first)
-      and says_no_more(second, full_second))
-  require vague.species is none or vague.species == full.species
-  require vague.sex is none or vague.sex == full.sex
-  require vague.coat is none or vague.coat == full.coat
-  require every which, is_present in vague.markings { full.markings.get(which) == is_present }
-  claim if full.fits(clues) { vague.fits(clues) }
-}
-
-// It would also still fit if the volunteer had seen only some of those things.
-pub proof fn seeing_less_rules_nothing_out(animal: Animal, more: List<Clue>, fewer: List<Clue>) {
-  require every clue in fewer { more.has(clue) }
-  claim if animal.fits(more) { animal.fits(fewer) }
-}
-
-// Whether it's the same tag, apart from any leading zeros that `short` has lost.
-spec fn differs_only_in_zeros(short: ListedTag?, full: ListedTag?) -> Bool {
-  short == full
-    or (short is some(ListedTag { printed: some(kept), color })
-      and full is some(ListedTag { printed: some(whole), color: full_color })
-      and color == full_color
-      and tag.has_lost_zeros(kept, whole))
-}
-
-// And it would still fit if either tag were listed without its leading zeros.
-pub proof fn losing_zeros_rules_nothing_out(
-  animal: Animal,
-  listing: Listing,
-  pairing: Pairing,
-  clue: Clue,
-) {
-  spec shortened = Animal { ..animal, tag: listing }
-
-  require listing is :tagged(_, _)
-  require every each: Pairing {
-    differs_only_in_zeros(shortened.in_hand(each), animal.in_hand(each))
-  }
-
-  claim if animal.fit(pairing, clue) is not :differs {
-    shortened.fit(pairing, clue) is not :differs
-  }
-
-  paired = if clue is :other_tag(_) { pairing.swapped() } else { pairing }
-  if clue is :tag(reading) | :other_tag(reading)
-      and shortened.printed(paired) is some(short)
-      and animal.printed(paired) is some(full)
-      and short != full {
-    tag.lost_zeros_never_hide_a_tag(short, full, reading)
-  }
-}
-
-// Whether the row could be that of an animal whose tag in hand has this printed on it.
-spec fn Animal.may_wear(self, pairing: Pairing, printed: Tag) -> Bool {
-  listed = @printed(pairing) else return @tag != :untagged
-  listed == printed or tag.has_lost_zeros(listed, printed)
-}
-
-// A true `rightN` answer never rules the animal out, even if it's a zero that the list lost. The
-// answer is `short`, or none here, past the start of the printed tag.
-pub proof fn a_true_character_rules_nothing_out(
-  animal: Animal,
-  pairing: Pairing,
-  printed: Tag,
-  place: Place,
-) {
-  require animal.may_wear(pairing, printed)
-  claim animal.fit(pairing, :tag_character(place, printed.characters.reversed().get(place - 1)))
-    is not :differs
-}
-
-// Nor does a muddy reading, even if the list has lost zeros as well.
-pub proof fn a_muddy_reading_rules_nothing_out(
-  animal: Animal,
-  pairing: Pairing,
-  printed: Tag,
-  reading: Reading,
-  edges: [Int],
-) {
-  require animal.may_wear(pairing, printed), tag.is_smudged(printed, reading, edges)
-  claim animal.fit(pairing, :tag(reading)) is not :differs
-
-  tag.mud_never_hides_a_tag(printed, reading, edges)
-  if animal.printed(pairing) is some(listed) and listed != printed {
-    tag.lost_zeros_never_hide_a_tag(listed, printed, reading)
-  }
-}
-
-// A tag as it really is.
-pub data WornTag { printed: Tag, color: TagColor }
-
-// Whether all that the owner says of the tag is true, apart from lost zeros.
-spec fn describes(listed: ListedTag, worn: WornTag) -> Bool {
-  (listed.color is none or listed.color == worn.color)
-    and if listed.printed is some(printed) {
-      printed == worn.printed or tag.has_lost_zeros(printed, worn.printed)
-    }
-}
-
-// By `tag.mud_never_hides_a_tag`, any muddy reading of a tag is close to it.
-spec fn could_be_seen(clue: Clue, in_hand: WornTag, other: WornTag) -> Bool {
-  match clue {
-    :tag(reading) => tag.is_close(reading, in_hand.printed)
-    :tag_character(place, seen) => seen == in_hand.printed.characters.reversed().get(place - 1)
-    :tag_color(seen) => tag_color.are_alike(in_hand.color, seen)
-    :other_tag(reading) => tag.is_close(reading, other.printed)
-    else => false
-  }
-}
-
-// Whichever listed tag is in hand, nothing that could be seen of the two rules the animal out. The
-// other tag needn't be listed.
-pub proof fn either_tag_may_be_in_hand(
-  animal: Animal,
-  in_hand: WornTag,
-  other: WornTag,
-  clues: List<Clue>,
-) {
-  require animal.tag is some(:tagged(first, second)) and match second {
-    none => describes(first, in_hand)
-    some(last) => (describes(first, in_hand) and describes(last, other))
-      or (describes(last, in_hand) and describes(first, other))
-  }
-
-  require every clue in clues { could_be_seen(clue, in_hand, other) }
-  claim animal.fits(clues)
-
-  pairing: Pairing = if animal.is_true_pairing(:first_in_hand, in_hand, other) {
-    :first_in_hand
-  } else {
-    :second_in_hand
-  }
-
-  prove every clue in clues { animal.fit(pairing, clue) is not :differs } by {
-    the_true_pairing_fits(animal, pairing, in_hand, other, clue)
-  }
-}
-
-spec fn Animal.is_true_pairing(self, pairing: Pairing, in_hand: WornTag, other: WornTag) -> Bool {
-  @in_hand(pairing) is some(held)
-    and describes(held, in_hand)
-    and if @in_hand(pairing.swapped()) is some(listed) { describes(listed, other) }
-}
-
-proof fn the_true_pairing_fits(
-  animal: Animal,
-  pairing: Pairing,
-  in_hand: WornTag,
-  other: WornTag,
-  clue: Clue,
-) {
-  require animal.is_true_pairing(pairing, in_hand, other), could_be_seen(clue, in_hand, other)
-  claim animal.fit(pairing, clue) is not :differs
-
-  match clue {
-    :tag(reading) => if animal.printed(pairing) is some(listed) and listed != in_hand.printed {
-      tag.lost_zeros_never_hide_a_tag(listed, in_hand.printed, reading)
-    }
-    // The other tag may have lost zeros too.
-    :other_tag(reading) => if animal.printed(pairing.swapped()) is some(listed)
-        and listed != other.printed {
-      tag.lost_zeros_never_hide_a_tag(listed, other.printed, reading)
-    }
-    else => {}
-  }
-}
-
-// Whether a row with just the tag in hand would fit, and `other` fits each reading of the other
-// tag.
-spec fn Animal.fits_holding(self, in_hand: ListedTag, other: ListedTag, clues: [Clue]) -> Bool {
-  Animal { ..self, tag: :tagged(in_hand, none) }.fits(clues) and every clue in clues {
-    if clue is :other_tag(reading) and other.printed is some(printed) {
-      tag.is_close(reading, printed)
-    }
-  }
-}
-
-// What's seen on one tag is never matched partly with one listed tag and partly with the other.
-pub proof fn two_tags_are_never_mixed(
-  animal: Animal,
-  first: ListedTag,
-  second: ListedTag,
-  clues: List<Clue>,
-) {
-  require animal.tag == :tagged(first, second)
-  claim animal.fits(clues)
-    == (animal.fits_holding(first, second, clues) or animal.fits_holding(second, first, clues))
 }

@@ -1,5 +1,6 @@
 // An animal that fits, and how its tags pair with those that were seen.
-import ./animal { Animal, Clue, Pairing }
+import ./animal { Animal, Pairing }
+import ./clue { Clue }
 import ./tag { Tag }
 import ./tag_color { TagColor }
 

@@ -1,6 +1,7 @@
 // Finds the listed animals that fit what a volunteer has seen.
-import ./animal { Animal, Clue, Pairing }
+import ./animal { Animal, Pairing }
 import ./candidate { Candidate }
+import ./clue { Clue }
 import ./owner { Name }
 
 pub type Verdict = certain | possible | unlisted

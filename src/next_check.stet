@@ -1,6 +1,7 @@
 // Chooses the one observation that would best tell the candidates apart.
-import ./animal { Animal, Clue, Pairing }
+import ./animal { Animal, Pairing }
 import ./candidate { Candidate }
+import ./clue { Clue }
 import ./coat
 import ./marking { Marking }
 import ./tag { Place }
@@ -185,7 +186,8 @@ fn Check.score(self, candidates: [Candidate]) -> Int {
   listed = candidates.count(candidate => @answer_for(candidate) is not none)
   if listed == 0 { return 0 }  // This saves a pass for each marking that nobody mentions.
 
-  var ruled_out = Map<Clue, Int>(), total = 0  // Few answers differ, so each is tried just once.
+  // Few answers differ, so each is tried just once.
+  var ruled_out = Map<Clue, Int>(), total = 0
   for at, candidate in candidates {
     invariant total == candidates[..at].sum(each => points_if_it_is(each, self, candidates))
     invariant every answer, count in ruled_out {

@@ -1,6 +1,7 @@
 // Writes the datagram that answers a request.
-import ./animal { Animal, Clue, Fit }
+import ./animal { Animal, Fit }
 import ./candidate { Candidate }
+import ./clue { Clue }
 import ./lookup { Verdict }
 import ./marking { Marking }
 import ./next_check { Check }

@@ -1,5 +1,6 @@
 // Reads a handheld's datagram, which is `find ID FIELD=VALUE …`.
-import ./animal { Animal, Clue }
+import ./animal { Animal }
+import ./clue { Clue }
 import ./coat
 import ./lookup { Unread }
 import ./marking

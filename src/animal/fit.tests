@@ -1,4 +1,4 @@
-import ./helpers { load, request_for }
+import ../helpers { load, request_for }
 
 fn points_for(fields: Str) -> Int {
   listed = load(["Ana,blue 417; K52,goat,,red,horns"])
