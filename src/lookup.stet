@@ -17,8 +17,13 @@ pub data Unread {
 
 // Whether any character that was read is really on the listed tag that it's paired with.
 spec fn is_really_on_tag(clue: Clue, animal: Animal, pairing: Pairing) -> Bool {
-  paired = if clue is :other_tag(_) { pairing.swapped() } else { pairing }
-  animal.printed(paired) is some(listed) and match clue {
+  paired = if clue is :other_tag(_) {
+    animal.printed_on_other(pairing)
+  } else {
+    animal.printed(pairing)
+  }
+
+  paired is some(listed) and match clue {
     :tag(reading) | :other_tag(reading) => any character in listed.characters {
       reading.has(:character(character))
     }

@@ -40,7 +40,7 @@ pub fn Animal.fit(self, pairing: Pairing, clue: Clue) -> Fit {
     (result is :same | :alike) == tag.is_close(reading, listed)
   }
 
-  claim if clue is :other_tag(reading) and @printed(pairing.swapped()) is some(listed) {
+  claim if clue is :other_tag(reading) and @printed_on_other(pairing) is some(listed) {
     (result is :same | :alike) == tag.is_close(reading, listed)
   }
 
@@ -81,7 +81,7 @@ pub fn Animal.fit(self, pairing: Pairing, clue: Clue) -> Fit {
     // Tags get torn off, so the lack of one says nothing against an animal that had one.
     :no_tag => :unknown
     :tag_color(seen) => compare_tag_colors(@tag_color(pairing) else return :unknown, seen)
-    :other_tag(reading) => compare_tags(@printed(pairing.swapped()) else return :unknown, reading)
+    :other_tag(reading) => compare_tags(@printed_on_other(pairing) else return :unknown, reading)
     :species(seen) => compare(@species, seen)
     :sex(seen) => compare(@sex, seen)
     :coat(seen) => compare_coats(@coat else return :unknown, seen)
@@ -100,11 +100,12 @@ pub spec fn Animal.fits(self, clues: [Clue]) -> Bool {
 
 // Whether a character that was read falls on the very same character of its listed tag.
 pub fn Animal.shares_a_character(self, pairing: Pairing, clue: Clue) -> Bool {
-  listed =
-    @printed(if clue is :other_tag(_) { pairing.swapped() } else { pairing }) else return false
   match clue {
-    :tag(reading) | :other_tag(reading) => tag.shares_a_character(reading, listed)
-    :tag_character(place, some(seen)) => tag.character_at(listed, place) == seen
+    :tag(reading) => @printed(pairing) is some(listed) and tag.shares_a_character(reading, listed)
+    :other_tag(reading) =>
+      @printed_on_other(pairing) is some(listed) and tag.shares_a_character(reading, listed)
+    :tag_character(place, some(seen)) =>
+      @printed(pairing) is some(listed) and tag.character_at(listed, place) == seen
     else => false
   }
 }

@@ -15,7 +15,21 @@ fn Animal.in_hand(self, pairing: Pairing) -> read ListedTag? {
   if pairing is :first_in_hand { first } else { try second }
 }
 
+// The listed tag that isn't in hand.
+fn Animal.other_tag(self, pairing: Pairing) -> read ListedTag? {
+  claim result == @in_hand(pairing.swapped())
+
+  some(:tagged(first, second)) = @tag else return none
+  if pairing is :first_in_hand { try second } else { first }
+}
+
 // What the row says is printed on the tag in hand.
 pub fn Animal.printed(self, pairing: Pairing) -> read Tag? { try (try @in_hand(pairing)).printed }
+
+pub fn Animal.printed_on_other(self, pairing: Pairing) -> read Tag? {
+  claim result == @printed(pairing.swapped())
+
+  try (try @other_tag(pairing)).printed
+}
 
 pub fn Animal.tag_color(self, pairing: Pairing) -> TagColor? { (try @in_hand(pairing)).color }

@@ -5,7 +5,7 @@ spec fn Animal.says_nothing_of(self, pairing: Pairing, clue: Clue) -> Bool {
   match clue {
     :tag(_) | :tag_character(_, _) | :no_tag => @tag != :untagged and @printed(pairing) is none
     :tag_color(_) => @tag != :untagged and @tag_color(pairing) is none
-    :other_tag(_) => @tag != :untagged and @printed(pairing.swapped()) is none
+    :other_tag(_) => @tag != :untagged and @printed_on_other(pairing) is none
     :species(_) => @species is none
     :sex(_) => @sex is none
     :coat(_) => @coat is none
@@ -81,10 +81,15 @@ pub proof fn losing_zeros_rules_nothing_out(
     shortened.fit(pairing, clue) is not :differs
   }
 
-  paired = if clue is :other_tag(_) { pairing.swapped() } else { pairing }
+  (kept, whole) = if clue is :other_tag(_) {
+    (shortened.printed_on_other(pairing), animal.printed_on_other(pairing))
+  } else {
+    (shortened.printed(pairing), animal.printed(pairing))
+  }
+
   if clue is :tag(reading) | :other_tag(reading)
-      and shortened.printed(paired) is some(short)
-      and animal.printed(paired) is some(full)
+      and kept is some(short)
+      and whole is some(full)
       and short != full {
     tag.lost_zeros_never_hide_a_tag(short, full, reading)
   }
@@ -179,7 +184,7 @@ pub proof fn either_tag_may_be_in_hand(
 spec fn Animal.is_true_pairing(self, pairing: Pairing, in_hand: WornTag, other: WornTag) -> Bool {
   @in_hand(pairing) is some(held)
     and describes(held, in_hand)
-    and if @in_hand(pairing.swapped()) is some(listed) { describes(listed, other) }
+    and if @other_tag(pairing) is some(listed) { describes(listed, other) }
 }
 
 proof fn the_true_pairing_fits(
@@ -197,7 +202,7 @@ proof fn the_true_pairing_fits(
       tag.lost_zeros_never_hide_a_tag(listed, in_hand.printed, reading)
     }
     // The other tag may have lost zeros too.
-    :other_tag(reading) => if animal.printed(pairing.swapped()) is some(listed)
+    :other_tag(reading) => if animal.printed_on_other(pairing) is some(listed)
         and listed != other.printed {
       tag.lost_zeros_never_hide_a_tag(listed, other.printed, reading)
     }
