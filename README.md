@@ -207,7 +207,7 @@ These are only tested:
 - What the words in lists and requests are taken to mean, including a cell's tags and their colors, a coat's colors and shade, which phrases of markings count, how a name is split into words, that its case, dashes, apostrophes and invisible characters make no difference, which owner cells name nobody, and which checks a request has tried.
 - That a name which no row matches is reported.
 - Finding ditto marks, byte-order marks and repeated headings in the file.
-- Which characters and colors look alike. That's a judgment, in src/tag.stet and src/coat.stet, and the proofs take it as given. The tests have every pair and every everyday word.
+- Which characters and colors look alike. That's a judgment, in src/tag_match.stet and src/coat.stet, and the proofs take it as given. The tests have every pair and every everyday word.
 - How ties between candidates or checks are broken, how a row's cells, `alike=` and `unknown=` are worded, how many rows go in a reply, and the rest of a reply's text.
 - That the server looks in the lists that it has loaded, and sends the reply to the handheld that asked.
 - Noticing that the file has changed, which is what keeps a match from being certain until it's loaded.

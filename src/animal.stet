@@ -1,10 +1,13 @@
 // An animal, as its owner listed it.
 import ./clue { Clue }
 import ./coat { Coat }
+import ./listing { ListedTag, Listing }
 import ./marking { Marking }
 import ./owner { Name }
-import ./tag { ListedTag, Listing, Place, Reading, Tag }
+import ./reading { Reading }
+import ./tag { Place, Tag }
 import ./tag_color { TagColor }
+import ./tag_match
 import ./words { OneLine, Sex, Species }
 
 part animal/pairing, animal/fit, proofs/animal

@@ -1,7 +1,8 @@
 // One thing that a volunteer has seen.
 import ./coat { Coat }
 import ./marking { Marking }
-import ./tag { Place, Reading }
+import ./reading { Reading, characters_read }
+import ./tag { Place }
 import ./tag_color { TagColor }
 import ./words { Sex, Species }
 
@@ -30,11 +31,11 @@ pub fn Clue.field(self) -> Str {
   }
 }
 
-// `tag.parse_reading` gives no reading without a character in it.
+// `reading.parse` gives no reading without a character in it.
 pub fn Clue.reads_tag_in_hand(self) -> Bool { self is :tag(_) | :tag_character(_, some(_)) }
 pub fn Clue.reads_a_character(self) -> Bool { @reads_tag_in_hand() or self is :other_tag(_) }
 
 // Each character that was read counts for as much as any other feature.
 pub fn Clue.weight(self) -> Size {
-  if self is :tag(reading) | :other_tag(reading) { tag.characters_read(reading) } else { 1 }
+  if self is :tag(reading) | :other_tag(reading) { characters_read(reading) } else { 1 }
 }

@@ -4,6 +4,7 @@ import ./request { Request }
 import ./roster { Roster }
 
 pub const headings = "owner,tag,species,sex,color,markings\n"
+pub const tag_colors = "white yellow orange red pink purple blue green black metal"
 
 // Reads these rows as if they came after the headings of a file.
 pub fn load(rows: [Text]) -> Roster { roster.parse(headings + rows.join("\n")) }

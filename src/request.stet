@@ -6,6 +6,7 @@ import ./lookup { Unread }
 import ./marking
 import ./next_check { Check }
 import ./owner { Name }
+import ./reading
 import ./tag
 import ./tag_color { TagColor }
 import ./words { OneLine }
@@ -150,7 +151,7 @@ fn Request.add_tag(edit self, value: Str) -> Bool {
   if says_no_tag(value) {
     @clues.push(:no_tag)
   } else {
-    @clues.push(:tag(tag.parse_reading(value) else return false))
+    @clues.push(:tag(reading.parse(value) else return false))
   }
 
   true
@@ -198,6 +199,6 @@ fn parse_answer(asked: Check, value: Str) -> Clue? {
     :tag_character(place) if value == "short" => :tag_character(place, none)
     :tag_character(place) if value.size == 1 => :tag_character(place, try tag.canonical(value[0]))
     :tag_character(_) => none
-    :other_tag => :other_tag(try tag.parse_reading(value))
+    :other_tag => :other_tag(try reading.parse(value))
   }
 }

@@ -6,9 +6,9 @@ import csv
 import unicode
 import ./animal { Animal }
 import ./coat
+import ./listing
 import ./marking
 import ./owner
-import ./tag
 import ./words
 
 // A reply shows this much of each cell, so that it always has room for a candidate.
@@ -113,7 +113,7 @@ fn Roster.add(edit self, row: Size, cells: Cells) {
     row,
     description: cells.description(),
     owner: owner.parse_cell(cells.owner),
-    tag: @understand(row, "tag", cells.tag, tag.parse_listing),
+    tag: @understand(row, "tag", cells.tag, listing.parse),
     species: @understand(row, "species", cells.species, words.parse_species),
     sex: @understand(row, "sex", cells.sex, words.parse_sex),
     coat: @understand(row, "color", cells.color, coat.parse),

@@ -15,8 +15,8 @@ fn compare<T: Equal>(listed: T?, seen: T) -> Fit {
 }
 
 fn compare_tags(listed: Tag, reading: Reading) -> Fit {
-  if not tag.is_close(reading, listed) { return :differs }
-  if tag.is_exact(reading, listed) { :same } else { :alike }
+  if not tag_match.is_close(reading, listed) { return :differs }
+  if tag_match.is_exact(reading, listed) { :same } else { :alike }
 }
 
 fn compare_characters(listed: Tag, place: Place, seen: u8?) -> Fit {
@@ -37,11 +37,11 @@ fn compare_coats(listed: Coat, seen: Coat) -> Fit {
 pub fn Animal.fit(self, pairing: Pairing, clue: Clue) -> Fit {
   // A tag or a color that's only similar doesn't rule the animal out.
   claim if clue is :tag(reading) and @printed(pairing) is some(listed) {
-    (result is :same | :alike) == tag.is_close(reading, listed)
+    (result is :same | :alike) == tag_match.is_close(reading, listed)
   }
 
   claim if clue is :other_tag(reading) and @printed_on_other(pairing) is some(listed) {
-    (result is :same | :alike) == tag.is_close(reading, listed)
+    (result is :same | :alike) == tag_match.is_close(reading, listed)
   }
 
   claim if clue is :tag_color(seen) and @tag_color(pairing) is some(listed) {
@@ -101,9 +101,10 @@ pub spec fn Animal.fits(self, clues: [Clue]) -> Bool {
 // Whether a character that was read falls on the very same character of its listed tag.
 pub fn Animal.shares_a_character(self, pairing: Pairing, clue: Clue) -> Bool {
   match clue {
-    :tag(reading) => @printed(pairing) is some(listed) and tag.shares_a_character(reading, listed)
+    :tag(reading) =>
+      @printed(pairing) is some(listed) and tag_match.shares_a_character(reading, listed)
     :other_tag(reading) =>
-      @printed_on_other(pairing) is some(listed) and tag.shares_a_character(reading, listed)
+      @printed_on_other(pairing) is some(listed) and tag_match.shares_a_character(reading, listed)
     :tag_character(place, some(seen)) =>
       @printed(pairing) is some(listed) and tag.character_at(listed, place) == seen
     else => false

@@ -60,7 +60,7 @@ spec fn differs_only_in_zeros(short: ListedTag?, full: ListedTag?) -> Bool {
     or (short is some(ListedTag { printed: some(kept), color })
       and full is some(ListedTag { printed: some(whole), color: full_color })
       and color == full_color
-      and tag.has_lost_zeros(kept, whole))
+      and tag_match.has_lost_zeros(kept, whole))
 }
 
 // And it would still fit if either tag were listed without its leading zeros.
@@ -91,14 +91,14 @@ pub proof fn losing_zeros_rules_nothing_out(
       and kept is some(short)
       and whole is some(full)
       and short != full {
-    tag.lost_zeros_never_hide_a_tag(short, full, reading)
+    tag_match.lost_zeros_never_hide_a_tag(short, full, reading)
   }
 }
 
 // Whether the row could be that of an animal whose tag in hand has this printed on it.
 spec fn Animal.may_wear(self, pairing: Pairing, printed: Tag) -> Bool {
   listed = @printed(pairing) else return @tag != :untagged
-  listed == printed or tag.has_lost_zeros(listed, printed)
+  listed == printed or tag_match.has_lost_zeros(listed, printed)
 }
 
 // A true `rightN` answer never rules the animal out, even if it's a zero that the list lost. The
@@ -122,12 +122,12 @@ pub proof fn a_muddy_reading_rules_nothing_out(
   reading: Reading,
   edges: [Int],
 ) {
-  require animal.may_wear(pairing, printed), tag.is_smudged(printed, reading, edges)
+  require animal.may_wear(pairing, printed), tag_match.is_smudged(printed, reading, edges)
   claim animal.fit(pairing, :tag(reading)) is not :differs
 
-  tag.mud_never_hides_a_tag(printed, reading, edges)
+  tag_match.mud_never_hides_a_tag(printed, reading, edges)
   if animal.printed(pairing) is some(listed) and listed != printed {
-    tag.lost_zeros_never_hide_a_tag(listed, printed, reading)
+    tag_match.lost_zeros_never_hide_a_tag(listed, printed, reading)
   }
 }
 
@@ -138,17 +138,17 @@ pub data WornTag { printed: Tag, color: TagColor }
 spec fn describes(listed: ListedTag, worn: WornTag) -> Bool {
   (listed.color is none or listed.color == worn.color)
     and if listed.printed is some(printed) {
-      printed == worn.printed or tag.has_lost_zeros(printed, worn.printed)
+      printed == worn.printed or tag_match.has_lost_zeros(printed, worn.printed)
     }
 }
 
-// By `tag.mud_never_hides_a_tag`, any muddy reading of a tag is close to it.
+// By `tag_match.mud_never_hides_a_tag`, any muddy reading of a tag is close to it.
 spec fn could_be_seen(clue: Clue, in_hand: WornTag, other: WornTag) -> Bool {
   match clue {
-    :tag(reading) => tag.is_close(reading, in_hand.printed)
+    :tag(reading) => tag_match.is_close(reading, in_hand.printed)
     :tag_character(place, seen) => seen == in_hand.printed.characters.reversed().get(place - 1)
     :tag_color(seen) => tag_color.are_alike(in_hand.color, seen)
-    :other_tag(reading) => tag.is_close(reading, other.printed)
+    :other_tag(reading) => tag_match.is_close(reading, other.printed)
     else => false
   }
 }
@@ -199,12 +199,12 @@ proof fn the_true_pairing_fits(
 
   match clue {
     :tag(reading) => if animal.printed(pairing) is some(listed) and listed != in_hand.printed {
-      tag.lost_zeros_never_hide_a_tag(listed, in_hand.printed, reading)
+      tag_match.lost_zeros_never_hide_a_tag(listed, in_hand.printed, reading)
     }
     // The other tag may have lost zeros too.
     :other_tag(reading) => if animal.printed_on_other(pairing) is some(listed)
         and listed != other.printed {
-      tag.lost_zeros_never_hide_a_tag(listed, other.printed, reading)
+      tag_match.lost_zeros_never_hide_a_tag(listed, other.printed, reading)
     }
     else => {}
   }
@@ -215,7 +215,7 @@ proof fn the_true_pairing_fits(
 spec fn Animal.fits_holding(self, in_hand: ListedTag, other: ListedTag, clues: [Clue]) -> Bool {
   Animal { ..self, tag: :tagged(in_hand, none) }.fits(clues) and every clue in clues {
     if clue is :other_tag(reading) and other.printed is some(printed) {
-      tag.is_close(reading, printed)
+      tag_match.is_close(reading, printed)
     }
   }
 }
