@@ -11,26 +11,25 @@ pub data ListedTag { printed: Tag?, color: TagColor? }
 // What an owner says about an animal's tags.
 pub type Listing = untagged | tagged(first: ListedTag, second: ListedTag?)
 
-// Reads an owner's lower-case text.
+// Reads an owner's lower-case text. Returns none if it has three or more parts, since no tag has a
+// comma, a slash or a semicolon in it.
 pub fn parse(text: Str) -> Listing? {
   if text is "none" | "no tag" | "untagged" { return :untagged }
 
-  // Without its space, a comma or a slash may be part of one number, as in "1,234".
-  separated = text.replace(", ", ";").replace("/ ", ";")
-  match separated.split(';').map(part => part.trim())[..] {
-    [only] => :tagged(try parse_listed_tag(only), none)
-    [first_part, second_part] => {
-      first = try parse_listed_tag(first_part)
-      second = try parse_listed_tag(second_part)
-      whole = as_one_tag(first, second) else as_one_tag(second, first)
-      if whole is some(only) and not text.has(';') {
-        :tagged(only, none)
-      } else {
-        :tagged(first, second)
-      }
-    }
-    else => none
+  // A semicolon always separates two tags, so that an owner can list a second by its color alone.
+  if text.cut(';') is (first, some(second)) {
+    return :tagged(try parse_listed_tag(first), try parse_listed_tag(second))
   }
+
+  // A comma or a slash may separate two tags, or one tag's number and color. Without its space, it
+  // may be part of one number, as in "1,234".
+  with_commas = text.replace("/ ", ", ")
+  (before, some(after)) =
+    with_commas.cut_text(", ") else return :tagged(try parse_listed_tag(text), none)
+  first = try parse_listed_tag(before)
+  second = try parse_listed_tag(after)
+  whole = as_one_tag(first, second) else as_one_tag(second, first)
+  if whole is some(only) { :tagged(only, none) } else { :tagged(first, second) }
 }
 
 // Returns none unless the parts are a tag with no color and a color alone, as in "417, yellow".
@@ -39,7 +38,8 @@ fn as_one_tag(number: ListedTag, color: ListedTag) -> ListedTag? {
   ListedTag { printed: number.printed, color: color.color }
 }
 
-fn parse_listed_tag(text: Str) -> ListedTag? {
+fn parse_listed_tag(part: Str) -> ListedTag? {
+  text = part.trim()
   (color, rest) = cut_color(text)
     else return ListedTag { printed: try parse_printed(text), color: none }
   if rest.is_empty() { return ListedTag { printed: none, color } }
