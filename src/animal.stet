@@ -3,12 +3,13 @@ import ./clue { Clue }
 import ./coat { Coat }
 import ./listing { ListedTag, Listing }
 import ./marking { Marking }
+import ./one_line { OneLine }
 import ./owner { Name }
 import ./reading { Reading }
 import ./tag { Place, Tag }
 import ./tag_color { TagColor }
 import ./tag_match
-import ./words { OneLine, Sex, Species }
+import ./words { Sex, Species }
 
 part animal/pairing, animal/fit, proofs/animal
 

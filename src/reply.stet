@@ -5,9 +5,9 @@ import ./clue { Clue }
 import ./lookup { Verdict }
 import ./marking { Marking }
 import ./next_check { Check }
+import ./one_line
 import ./owner { Name }
 import ./request { Id, Refusal, Request, has_name, has_tag_digits }
-import ./words
 
 part proofs/reply
 
@@ -152,7 +152,7 @@ fn compose(animals: [Animal], is_current: Bool, request: Request) -> Reply {
   ignored = request.all_ignored(is_name_recognized: name is not none)
   if not ignored.is_empty() {
     prove not ignored.join(" ").has('\n')
-    notes.push("ignored {words.shorten(ignored.join(" "), max_ignored_size)}\n")
+    notes.push("ignored {one_line.shorten(ignored.join(" "), max_ignored_size)}\n")
   }
 
   // This goes by all the candidates, and not just those that are shown.

@@ -5,11 +5,12 @@ import ./coat
 import ./lookup { Unread }
 import ./marking
 import ./next_check { Check }
+import ./one_line { OneLine }
 import ./owner { Name }
 import ./reading
 import ./tag
 import ./tag_color { TagColor }
-import ./words { OneLine }
+import ./words
 
 const max_request_size = 512
 const max_id_size = 16

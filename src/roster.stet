@@ -8,6 +8,7 @@ import ./animal { Animal }
 import ./coat
 import ./listing
 import ./marking
+import ./one_line
 import ./owner
 import ./words
 
@@ -155,5 +156,5 @@ fn display(cell: Str) -> Text {
 
   parts = unicode.split_where(cell, c => c == '|' or c.is_space() or c.is_unsafe_to_print())
   text = parts.join(" ").words().list().join(" ")
-  if text.is_empty() { "?" } else { words.shorten(text, max_displayed_size) }
+  if text.is_empty() { "?" } else { one_line.shorten(text, max_displayed_size) }
 }
