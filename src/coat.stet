@@ -58,37 +58,44 @@ pub fn are_alike(listed: Coat, seen: Coat) -> Bool {
     or seen.may_pass_for(listed)
 }
 
-// A word that only shades or joins other words names no color.
-fn colors_named(word: Str) -> List<Color>? {
+// Filler joins or softens the other words, and says nothing of the coat.
+type Meaning = colors(List<Color>) | dark | light | filler
+
+fn meaning_of(word: Str) -> Meaning? {
   match word {
-    "black" | "blk" | "ebony" => [:black]
-    "gray" | "grey" | "grayish" | "greyish" | "silver" | "blue" | "smoky" | "charcoal" => [:gray]
-    "white" | "cream" | "ivory" => [:white]
-    "tan" | "fawn" | "beige" | "buckskin" | "blond" | "blonde" | "gold" | "yellow" => [:tan]
-    "red" | "reddish" | "rust" | "ginger" | "orange" | "sorrel" | "chestnut" => [:red]
-    "brown" | "brownish" | "chocolate" | "liver" | "bay" | "mahogany" | "moorit" => [:brown]
-    "dun" => [:gray, :tan]
-    "roan" => [:gray, :red]
-    "brindle" => [:black, :brown]
-    "" | "and" | "or" | "with" | "dark" | "light" | "pale" | "off" | "solid" | "mostly" => []
+    "black" | "blk" | "ebony" => :colors([:black])
+    "gray" | "grey" | "grayish" | "greyish" | "silver" | "blue" | "smoky" | "charcoal" =>
+      :colors([:gray])
+    "white" | "cream" | "ivory" => :colors([:white])
+    "tan" | "fawn" | "beige" | "buckskin" | "blond" | "blonde" | "gold" | "yellow" =>
+      :colors([:tan])
+    "red" | "reddish" | "rust" | "ginger" | "orange" | "sorrel" | "chestnut" => :colors([:red])
+    "brown" | "brownish" | "chocolate" | "liver" | "bay" | "mahogany" | "moorit" =>
+      :colors([:brown])
+    "dun" => :colors([:gray, :tan])
+    "roan" => :colors([:gray, :red])
+    "brindle" => :colors([:black, :brown])
+    "dark" => :dark
+    "light" | "pale" => :light
+    "" | "and" | "or" | "with" | "off" | "solid" | "mostly" => :filler
     else => none
   }
 }
 
-pub fn is_color_name(word: Str) -> Bool {
-  colors_named(word) is some(colors) and not colors.is_empty()
-}
+pub fn is_color_name(word: Str) -> Bool { meaning_of(word) is some(:colors(_)) }
 
 // Reads lower-case text such as "dark red and white". Returns none if any word is unfamiliar, since
 // that may be the color that the other person named.
 pub fn parse(text: Str) -> Coat? {
-  words = text.split_in(separators).list()
-  var named = List<Color>()
-  for word in words { named.extend(try colors_named(word)) }
-
-  Coat {
-    colors: try Colors.of(Color.all.filter(color => named.has(color))),
-    is_dark: words.has("dark"),
-    is_light: words.has("light") or words.has("pale"),
+  var named = List<Color>(), is_dark = false, is_light = false
+  for word in text.split_in(separators) {
+    match try meaning_of(word) {
+      :colors(colors) => named.extend(colors)
+      :dark => is_dark = true
+      :light => is_light = true
+      :filler => {}
+    }
   }
+
+  Coat { colors: try Colors.of(Color.all.filter(color => named.has(color))), is_dark, is_light }
 }
