@@ -6,6 +6,16 @@ import ./tag { Place }
 import ./tag_color { TagColor }
 import ./words { Sex, Species }
 
+// What a volunteer can describe, and its field in requests and replies. Each marking has one too.
+pub table Feature | field: Str {
+  tag             | "tag"
+  tag_color       | "tag-color"
+  other_tag       | "other-tag"
+  species         | "species"
+  sex             | "sex"
+  color           | "color"
+}
+
 // What's seen of a tag is about the one in hand, except for `other_tag`.
 pub type Clue =
   | tag(Reading)
@@ -21,12 +31,12 @@ pub type Clue =
 
 pub fn Clue.field(self) -> Str {
   match self {
-    :tag(_) | :tag_character(_, _) | :no_tag => "tag"
-    :tag_color(_) => "tag-color"
-    :other_tag(_) => "other-tag"
-    :species(_) => "species"
-    :sex(_) => "sex"
-    :coat(_) => "color"
+    :tag(_) | :tag_character(_, _) | :no_tag => Feature.tag.field
+    :tag_color(_) => Feature.tag_color.field
+    :other_tag(_) => Feature.other_tag.field
+    :species(_) => Feature.species.field
+    :sex(_) => Feature.sex.field
+    :coat(_) => Feature.color.field
     :marking(which, _) => which.field
   }
 }

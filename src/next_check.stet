@@ -1,7 +1,7 @@
 // Chooses the one observation that would best tell the candidates apart.
 import ./animal { Animal, Pairing }
 import ./candidate { Candidate }
-import ./clue { Clue }
+import ./clue { Clue, Feature }
 import ./coat
 import ./marking { Marking }
 import ./tag { Place }
@@ -16,18 +16,29 @@ pub type Check =
   | tag_character(Place)
   | other_tag
 
+// A place's field is this and then its number.
+pub const place_prefix = "right"
+
 // The field of a request that reports what was seen.
 pub fn Check.field(self) -> Text {
   match self {
-    :species => "species"
-    :color => "color"
-    :sex => "sex"
-    :tag_color => "tag-color"
+    :species => Feature.species.field
+    :color => Feature.color.field
+    :sex => Feature.sex.field
+    :tag_color => Feature.tag_color.field
     :marking(which) => which.field
-    :tag_character(place) => "right{place}"
-    :other_tag => "other-tag"
+    :tag_character(place) => "{place_prefix}{place}"
+    :other_tag => Feature.other_tag.field
   }
 }
+
+const checks_without_a_place: List<Check> = [Check.species, :color, :sex, :tag_color, :other_tag]
+  + Marking.all.map(which => Check.marking(which))
+
+const checks_by_field = Map.of(checks_without_a_place, option => (option.field(), option))
+
+// Returns none for a place's field, which has a number to be read.
+pub fn for_field(name: Str) -> Check? { checks_by_field.get(name) }
 
 const how_to_count =
   "Count only letters and digits. Say short if it has fewer, or none if there's no tag."

@@ -3,7 +3,6 @@ import ./animal { Animal }
 import ./clue { Clue }
 import ./coat
 import ./lookup { Unread }
-import ./marking
 import ./next_check { Check }
 import ./one_line { OneLine }
 import ./owner { Name }
@@ -61,7 +60,7 @@ pub fn has_name(field: Str, name: Str) -> Bool { field.cut('=').0.equals_no_case
 pub fn has_tag_digits(field: Str) -> Bool {
   lowered = field.lower_ascii()
   (name, some(value)) = lowered.cut('=') else return false
-  is_place = name.strip_prefix("right") is some(place)
+  is_place = name.strip_prefix(next_check.place_prefix) is some(place)
     and not place.is_empty()
     and place.bytes.all(byte => byte.is_digit())
   (is_place or name is "tag" | "other-tag") and tag.has_digit(value)
@@ -172,20 +171,13 @@ fn Request.add_observation(edit self, name: Str, value: Str) -> Bool {
 
 fn parse_check(name: Str) -> Check? {
   if parse_place(name) is some(place) { return :tag_character(place) }
-  match name {
-    "species" => :species
-    "color" => :color
-    "sex" => :sex
-    "tag-color" => :tag_color
-    "other-tag" => :other_tag
-    else => :marking(try marking.for_field(name))
-  }
+  next_check.for_field(name)
 }
 
 fn parse_count(digits: Str) -> Size? { Size.of(try digits.parse_digits(10)) }
 
 fn parse_place(name: Str) -> tag.Place? {
-  tag.Place.of(try parse_count(try name.strip_prefix("right")))
+  tag.Place.of(try parse_count(try name.strip_prefix(next_check.place_prefix)))
 }
 
 fn parse_answer(asked: Check, value: Str) -> Clue? {
