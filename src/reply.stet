@@ -7,7 +7,7 @@ import ./marking { Marking }
 import ./next_check { Check }
 import ./one_line
 import ./owner { Name }
-import ./request { Id, Refusal, Request, has_name, has_tag_digits }
+import ./request { Id, Refusal, Request }
 
 part proofs/reply
 
@@ -80,8 +80,8 @@ pub fn answer(animals: [Animal], is_current: Bool, request: Request) -> Text {
   // Nor while a tag's digits are ignored, or of an untagged row while any `tag` field is.
   claim if result.starts_with("certain") {
     every field in request.ignored {
-      not has_tag_digits(field)
-        and if has_name(field, "tag") { finding.candidates[0].animal.tag != :untagged }
+      not field.has_tag_digits()
+        and if field.topic is :tag { finding.candidates[0].animal.tag != :untagged }
     }
   }
 

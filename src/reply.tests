@@ -85,8 +85,8 @@ test "a row names each field that it can't confirm, once" {
 }
 
 test "a reply shows up to 100 bytes of the ignored fields" {
-  (size, shown) = each((100, "x".repeat(100)), (101, "{"x".repeat(97)}..."))
-  expect answer([], is_current: true, Request { id: "1", ignored: ["x".repeat(size)] })
+  (size, shown) = each((100, "x={"x".repeat(98)}"), (101, "x={"x".repeat(95)}..."))
+  expect answer([], is_current: true, request_for("x=".pad_end(size, 'x')))
     == "unlisted 1 fit=0 shown=0 omitted=0\nignored {shown}\n"
 }
 

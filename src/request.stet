@@ -2,6 +2,7 @@
 import ./animal { Animal }
 import ./clue { Clue }
 import ./coat
+import ./field { Field }
 import ./lookup { Unread }
 import ./next_check { Check }
 import ./one_line { OneLine }
@@ -25,9 +26,9 @@ pub data OwnerField { name: Name, text: OneLine, ignored_before: Size }
 pub data Request {
   id: Id,
   clues: List<Clue> = [],
-  tried: List<Check> = [],      // what the volunteer has checked, or found no way to check
-  ignored: List<OneLine> = [],  // the fields that weren't understood
-  skip: Size = 0,               // how many candidates the handheld has been shown already
+  tried: List<Check> = [],    // what the volunteer has checked, or found no way to check
+  ignored: List<Field> = [],  // the fields that weren't understood
+  skip: Size = 0,             // how many candidates the handheld has been shown already
   owner: OwnerField? = none,
 }
 
@@ -39,7 +40,7 @@ pub fn Request.recognized_name(self, animals: [Animal]) -> Name? {
 
 // The fields to report, in the order that they were sent.
 pub fn Request.all_ignored(self, is_name_recognized: Bool) -> List<OneLine> {
-  var fields = copy @ignored
+  var fields = @ignored.map(each => copy each.text)
   if @owner is some(given) and not is_name_recognized {
     fields.insert(given.ignored_before, given.text)
   }
@@ -49,21 +50,9 @@ pub fn Request.all_ignored(self, is_name_recognized: Bool) -> List<OneLine> {
 
 pub fn Request.unread(self) -> Unread {
   Unread {
-    has_digits: @ignored.any(field => has_tag_digits(field)),
-    has_tag: @ignored.any(field => has_name(field, "tag")),
+    has_digits: @ignored.any(each => each.has_tag_digits()),
+    has_tag: @ignored.any(each => each.topic is :tag),
   }
-}
-
-pub fn has_name(field: Str, name: Str) -> Bool { field.cut('=').0.equals_no_case_ascii(name) }
-
-// A place that no tag has counts too, as in `right21=7`, since its digit was still read from one.
-pub fn has_tag_digits(field: Str) -> Bool {
-  lowered = field.lower_ascii()
-  (name, some(value)) = lowered.cut('=') else return false
-  is_place = name.strip_prefix(next_check.place_prefix) is some(place)
-    and not place.is_empty()
-    and place.bytes.all(byte => byte.is_digit())
-  (is_place or name is "tag" | "other-tag") and tag.has_digit(value)
 }
 
 pub table Problem | message: Str {
@@ -87,98 +76,102 @@ pub fn parse(datagram: [u8]) -> Request? fails Refusal {
   id = Id.of(parts.get(1) else "") else fail Refusal { id: none, problem: :bad_id }
   if datagram.size > max_request_size { fail Refusal { id, problem: :too_long } }
 
-  var request = Request { id }
-  request.add_fields(parts[2..]) catch problem { fail Refusal { id, problem } }
-  request
+  var draft = Draft { request: Request { id } }
+  for sent in parts[2..] {
+    draft.add(sent) catch problem { fail Refusal { id, problem } }
+  }
+
+  draft.finish()
 }
 
-fn Request.add_fields(edit self, fields: [Str]) fails Problem {
-  var names = Set<Text>(), is_tag_unreadable = false
-  for sent in fields {
-    // A direction mark is refused in any other field, and is never sent back.
-    field = if has_name(sent, "owner") { owner.without_invisibles(sent) } else { copy sent }
-    lowered = field.lower_ascii()
-    (name, some(value)) = lowered.cut('=') else fail :bad_field
-    if field.chars.any(c => c.is_unsafe_to_print()) { fail :bad_field }
+// A request whose fields are still being read.
+type Draft { request: Request, names: Set<Text> = Set(), is_tag_unreadable: Bool = false }
 
-    // Fragments whose order isn't known each come in a tag field of their own.
-    if not names.add(name) and name != "tag" { fail :repeated_field }
-    if value.is_empty() { continue }
-    if name == "skip" {
-      @skip = parse_count(value) else fail :bad_skip
-    } else if name == "tag" and cannot_tell(value) {
-      is_tag_unreadable = true
-    } else if name == "owner" {
-      @add_owner(field, value)
-    } else if not @add_observation(name, value) {
-      @ignored.push(field)
+fn Draft.add(edit self, sent: Str) fails Problem {
+  require not sent.has('\n')
+
+  given = field.parse(sent) else fail :bad_field
+  if not @names.add(given.name) and not given.may_repeat() { fail :repeated_field }
+  if given.value.is_empty() { return }
+
+  is_understood = match given.topic {
+    :tag => @add_tag(given.value)
+    :check(asked) => @add_answer(asked, given.value)
+    :owner => @add_owner(given)
+    :skip => {
+      @request.skip = parse_count(given.value) else fail :bad_skip
+      true
     }
+    :missing_place | :unknown => false
   }
 
-  if @clues.any(clue => clue.reads_tag_in_hand()) { return }
-
-  // With no tag in the ear, `short` says nothing about the one that the animal may have lost.
-  is_tag_missing = @clues.has(:no_tag)
-  if is_tag_missing { @clues.retain(clue => clue is not :tag_character(_, none)) }
-
-  // There's no character to ask for.
-  if is_tag_missing or is_tag_unreadable {
-    @tried =
-      @tried.filter(each => each is not :tag_character(_)) + next_check.tag_checks(tag.max_size)
-  }
-
-  // A tag that can't be read still has a color, and there may be another.
-  if is_tag_missing {
-    @tried.push_unique(:tag_color)
-    @tried.push_unique(:other_tag)
-  }
+  if not is_understood { @request.ignored.push(given) }
 }
 
 fn cannot_tell(value: Str) -> Bool { value is "?" | "unknown" }
 fn says_no_tag(value: Str) -> Bool { value is "none" | "no" }
 
-fn Request.add_owner(edit self, field: OneLine, value: Str) {
-  if cannot_tell(value) { return }
-  if owner.parse_name(value) is some(name) {
-    @owner = OwnerField { name, text: field, ignored_before: @ignored.size }
+// This and the next two return false if the value isn't understood.
+fn Draft.add_tag(edit self, value: Str) -> Bool {
+  if cannot_tell(value) {
+    @is_tag_unreadable = true
+  } else if says_no_tag(value) {
+    @request.clues.push(:no_tag)
   } else {
-    @ignored.push(field)
-  }
-}
-
-// Returns false if the value isn't understood.
-fn Request.add_tag(edit self, value: Str) -> Bool {
-  if says_no_tag(value) {
-    @clues.push(:no_tag)
-  } else {
-    @clues.push(:tag(reading.parse(value) else return false))
+    @request.clues.push(:tag(reading.parse(value) else return false))
   }
 
   true
 }
 
-// Returns false if the name or the value isn't understood.
-fn Request.add_observation(edit self, name: Str, value: Str) -> Bool {
-  if name == "tag" { return @add_tag(value) }
-  asked = parse_check(name) else return false
-
+fn Draft.add_answer(edit self, asked: Check, value: Str) -> Bool {
   // A second tag may have been lost, so the lack of one is no clue.
   is_clue = not cannot_tell(value) and not (asked is :other_tag and says_no_tag(value))
-  if is_clue { @clues.push(parse_answer(asked, value) else return false) }
-  @tried.push(asked)
+  if is_clue {
+    @request.clues.push(parse_answer(asked, value) else return false)
+  }
+
+  @request.tried.push(asked)
   true
 }
 
-fn parse_check(name: Str) -> Check? {
-  if parse_place(name) is some(place) { return :tag_character(place) }
-  next_check.for_field(name)
+fn Draft.add_owner(edit self, given: Field) -> Bool {
+  if cannot_tell(given.value) { return true }
+  name = owner.parse_name(given.value) else return false
+  @request.owner = OwnerField { name, text: given.text, ignored_before: @request.ignored.size }
+  true
+}
+
+// A tag that's missing or unreadable changes what other fields mean, whichever came first. But once
+// a character has been read, it's plainly neither.
+fn Draft.finish(take self) -> Request {
+  var request = take @request
+  if request.clues.any(clue => clue.reads_tag_in_hand()) { return request }
+  if request.clues.has(:no_tag) {
+    request.allow_for_missing_tag()
+  } else if @is_tag_unreadable {
+    request.give_up_on_characters()
+  }
+
+  request
+}
+
+fn Request.allow_for_missing_tag(edit self) {
+  // With no tag in the ear, `short` says nothing about the one that the animal may have lost.
+  @clues.retain(clue => clue is not :tag_character(_, none))
+  @give_up_on_characters()
+  @tried.push_unique(:tag_color)
+  @tried.push_unique(:other_tag)
+}
+
+// The other checks are left, since a tag that can't be read still has a color, and there may be
+// another.
+fn Request.give_up_on_characters(edit self) {
+  @tried =
+    @tried.filter(each => each is not :tag_character(_)) + next_check.tag_checks(tag.max_size)
 }
 
 fn parse_count(digits: Str) -> Size? { Size.of(try digits.parse_digits(10)) }
-
-fn parse_place(name: Str) -> tag.Place? {
-  tag.Place.of(try parse_count(try name.strip_prefix(next_check.place_prefix)))
-}
 
 fn parse_answer(asked: Check, value: Str) -> Clue? {
   match asked {

@@ -1,10 +1,19 @@
 import ./helpers { request_for }
 
+// Expects the request to have nothing but that field, which it ignores.
+fn expect_ignored(text: Str) {
+  parsed = request_for(text)
+  expect parsed.all_ignored(is_name_recognized: false) == [text]
+  expect Request { ..parsed, ignored: [] } == Request { id: "1" }
+}
+
 expect parse("FIND a7 Species=Doe\tsex=F\r\n")
   == Request { id: "a7", clues: [:species(:goat), :sex(:female)], tried: [:species, :sex] }
 
 expect request_for("species=? sex=").clues.is_empty()
-expect request_for("species=llama mane=yes").ignored == ["species=llama", "mane=yes"]
+
+expect request_for("species=llama mane=yes").ignored.map(each => copy each.text)
+  == ["species=llama", "mane=yes"]
 
 expect request_for("ear-notch=yes horns=N").clues
   == [:marking(:ear_notch, true), :marking(:horns, false)]
@@ -51,14 +60,14 @@ test "having no other tag only answers that check" {
 
 test "what isn't a reading of one tag isn't a reading of the other" {
   field = "other-tag={each("Metal-2260", "ca", "[??]", "[muddy]")}"
-  expect request_for(field) == Request { id: "1", ignored: [field] }
+  expect_ignored(field)
 }
 
 expect request_for("Tag-Color=Metal").clues == [:tag_color(:metal)]
 
 test "a tag's color is just one of the ten" {
   field = "tag-color={each("teal", "tan", "red/white", "dark-red", "yel", "red417", "no")}"
-  expect request_for(field) == Request { id: "1", ignored: [field] }
+  expect_ignored(field)
 }
 
 test "once a character is read, no place counts as tried unless it was answered" {
@@ -98,9 +107,7 @@ test "what the volunteer couldn't tell is no clue" (asked: Check) {
 }
 
 test "an answer that isn't understood is no clue, and its check can still be asked" (asked: Check) {
-  for field in ["{asked.field()}=maybe", "tag=maybe"] {
-    expect request_for(field) == Request { id: "1", ignored: [field] }
-  }
+  for field in ["{asked.field()}=maybe", "tag=maybe"] { expect_ignored(field) }
 }
 
 test "a tag of letters alone is ignored, whichever they are" {
@@ -108,9 +115,7 @@ test "a tag of letters alone is ignored, whichever they are" {
   var values: List<Text> = [""]
   for _ in 0..3 {
     values = values.flat_map(start => letters.map(letter => "{start}{letter}"))
-    for value in values.filter(each => each.lower_ascii() != "no") {
-      expect request_for("tag={value}") == Request { id: "1", ignored: ["tag={value}"] }
-    }
+    for value in values.filter(each => each.lower_ascii() != "no") { expect_ignored("tag={value}") }
   }
 }
 
