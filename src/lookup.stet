@@ -10,7 +10,7 @@ pub type Verdict = certain | possible | unlisted
 pub data Finding { verdict: Verdict, candidates: List<Candidate> }
 
 // What was sent of a tag, but ignored. It rules nothing out, though it might have if understood.
-pub data Unread {
+pub data Ignored {
   has_digits: Bool = false,  // of either tag
   has_tag: Bool = false,     // whatever was said of the one in hand
 }
@@ -45,7 +45,7 @@ pub fn find(
   animals: [Animal],
   is_current: Bool,
   clues: [Clue],
-  unread: Unread,
+  ignored: Ignored,
   name: Name? = none,
 ) -> Finding {
   // The candidates are all the animals that fit and may be that owner's, and no others.
@@ -74,16 +74,8 @@ pub fn find(
     }
   }
 
-  // Nor with a stray whose tag was read, on the strength of a row that doesn't give one.
-  claim if result.verdict is :certain {
-    every clue in clues {
-      if clue is :tag(_) | :tag_character(_, some(_)) | :other_tag(_) {
-        result.candidates.all(each => each.animal.tag is some(:tagged(_, _)))
-      }
-    }
-  }
-
-  // Nor on the strength of look-alikes and lost zeros alone.
+  // Nor with a stray whose tag was read, on the strength of a row that doesn't give one, or of
+  // look-alikes and lost zeros alone.
   claim if result.verdict is :certain
       and clues.any(clue => clue is :tag(_) | :tag_character(_, some(_)) | :other_tag(_)) {
     any pairing in Pairing.all {
@@ -93,17 +85,17 @@ pub fn find(
   }
 
   // An animal that wears a tag is never certain to be one that's listed without.
-  spec wears_a_tag = has_seen_a_tag(clues) or unread.has_tag
+  spec wears_a_tag = has_seen_a_tag(clues) or ignored.has_tag
   claim if result.verdict is :certain and wears_a_tag {
     result.candidates[0].animal.tag != :untagged
   }
 
   // Digits that were ignored may be those of any other animal.
-  claim if unread.has_digits { result.verdict is not :certain }
+  claim if ignored.has_digits { result.verdict is not :certain }
 
   // Any other animal that's been singled out is called certain.
   claim if is_current
-      and not unread.has_digits
+      and not ignored.has_digits
       and animals.count(animal => animal.fits(clues)) == 1
       and result.candidates[..] is [only]
       and (clues.any(clue => only.shares_a_character(clue))
@@ -127,8 +119,9 @@ pub fn find(
   verdict: Verdict = match candidates[..] {
     [] => :unlisted
     [only]
-      if is_current and is_confirmed(only, clues, unread) and not has_rival(animals, clues, name) =>
-        :certain
+      if is_current
+        and is_confirmed(only, clues, ignored)
+        and not has_rival(animals, clues, name) => :certain
     else => :possible
   }
 
@@ -144,17 +137,24 @@ fn has_rival(animals: [Animal], clues: [Clue], name: Name?) -> Bool {
   )
 }
 
-// A blank row fits anything, so being the only one left isn't enough. And a row whose tag is
-// unknown, or only looks alike, is what's left when a stray's tag has ruled out all the others.
-fn is_confirmed(only: Candidate, clues: [Clue], unread: Unread) -> Bool {
-  if unread.has_digits or (unread.has_tag and only.animal.tag == :untagged) { return false }
+// Whether what was sent points to this row. Being the only one left isn't enough, since a blank row
+// fits anything. An ignored field never counts for a row, but can count against it here.
+fn is_confirmed(only: Candidate, clues: [Clue], ignored: Ignored) -> Bool {
+  if ignored.has_digits { return false }  // They may be any other animal's.
+  if only.animal.tag == :untagged and may_wear_a_tag(clues, ignored) { return false }
+
+  // A row whose tag is unknown, or only looks alike, is what's left when a stray's tag has ruled
+  // out all the others.
   if clues.any(clue => clue.reads_a_character()) {
     return clues.any(clue => only.shares_a_character(clue))
   }
 
-  // If it has a short tag it isn't this animal, and if it has none it may be any that lost one.
-  is_tag_short = clues.any(clue => clue is :tag_character(_, none)) and not clues.has(:no_tag)
-  if only.animal.tag == :untagged and is_tag_short { return false }
-
   clues.any(clue => only.animal.fit(only.best, clue) is :same | :alike)
+}
+
+// These are the signs of a tag that don't already rule out a row that's listed with none. `short`
+// may mean a short tag, or one that any animal could have lost.
+fn may_wear_a_tag(clues: [Clue], ignored: Ignored) -> Bool {
+  is_tag_short = clues.any(clue => clue is :tag_character(_, none)) and not clues.has(:no_tag)
+  is_tag_short or ignored.has_tag
 }

@@ -4,8 +4,13 @@ import ./helpers { load, reply_to, request_for }
 fn look_up(rows: [Text], fields: Str, name: Str = "") -> (Verdict, Text) {
   listed = load(rows)
   asked = request_for(fields)
-  finding =
-    find(listed.animals, is_current: true, asked.clues, asked.unread(), owner.parse_name(name))
+  finding = find(
+    listed.animals,
+    is_current: true,
+    asked.clues,
+    asked.ignored_of_tags(),
+    owner.parse_name(name),
+  )
   (
     finding.verdict,
     finding.candidates.map(each => copy each.animal.description.cut(' ').0).join(" "),

@@ -68,7 +68,7 @@ pub fn answer(animals: [Animal], is_current: Bool, request: Request) -> Text {
   // The first line has the lookup's verdict, and counts the animals that fit, the rows that follow
   // and the rest.
   spec name = request.recognized_name(animals)
-  spec finding = lookup.find(animals, is_current, request.clues, request.unread(), name)
+  spec finding = lookup.find(animals, is_current, request.clues, request.ignored_of_tags(), name)
   spec fit = animals.count(animal => animal.fits(request.clues) and animal.may_belong_to(name))
   claim result.starts_with(first_line(finding.verdict, request.id, fit, row_lines(result).size))
 
@@ -120,7 +120,7 @@ fn compose(animals: [Animal], is_current: Bool, request: Request) -> Reply {
     animals,
     is_current,
     request.clues,
-    request.unread(),
+    request.ignored_of_tags(),
     request.recognized_name(animals),
   )
 
@@ -143,7 +143,7 @@ fn compose(animals: [Animal], is_current: Bool, request: Request) -> Reply {
   }
 
   name = request.recognized_name(animals)
-  finding = lookup.find(animals, is_current, request.clues, request.unread(), name)
+  finding = lookup.find(animals, is_current, request.clues, request.ignored_of_tags(), name)
   var notes = List<Text>()
   if not is_current {
     notes.push("stale The lists have changes that aren't loaded yet.\n")
@@ -268,7 +268,9 @@ pub proof fn paging_reaches_each_candidate_once(
       and page == answer(animals, is_current, requests[i])
   }
 
-  spec candidates = lookup.find(animals, is_current, clues, lookup.Unread {}, name).candidates
+  // Ignored fields change only the verdict, so each request may have its own, and the candidates
+  // are the same as with none.
+  spec candidates = lookup.find(animals, is_current, clues, lookup.Ignored {}, name).candidates
   claim min(pages.size, candidates.size) <= rows_of(pages).size <= candidates.size
   claim every i, line in rows_of(pages) { shows(line, candidates[i].animal) }
 

@@ -3,7 +3,7 @@ import ./animal { Animal }
 import ./clue { Clue }
 import ./coat
 import ./field { Field }
-import ./lookup { Unread }
+import ./lookup { Ignored }
 import ./next_check { Check }
 import ./one_line { OneLine }
 import ./owner { Name }
@@ -48,8 +48,8 @@ pub fn Request.all_ignored(self, is_name_recognized: Bool) -> List<OneLine> {
   fields
 }
 
-pub fn Request.unread(self) -> Unread {
-  Unread {
+pub fn Request.ignored_of_tags(self) -> Ignored {
+  Ignored {
     has_digits: @ignored.any(each => each.has_tag_digits()),
     has_tag: @ignored.any(each => each.topic is :tag),
   }
