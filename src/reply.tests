@@ -1,6 +1,7 @@
 import ./helpers { headings, load, reply_to, request_for, rows_in }
 import ./marking { Marking }
 import ./roster
+import ./sheet
 
 fn flock(description_sizes: [u8]) -> List<Animal> {
   List.filled_by(description_sizes.size, row => Animal {
@@ -95,7 +96,7 @@ test "whatever is typed, the reply fits in a datagram" (cell: Text, typed: List<
   text = "{headings}{List.filled(6, quoted).join(",")}\nAna,47,goat,f,red,horns"
   first = cell.char_list().filter(c => c is '\r' | '\n' or not c.is_space()).first()
   if first is some(',' | '\r' | '\n') and (cell.has('\r') or cell.has('\n')) {
-    expect roster.parse(text) fails roster.DittoMarks { line: 2 }
+    expect roster.parse(text) fails sheet.DittoMarks { line: 2 }
     return
   }
 
