@@ -28,14 +28,7 @@ fn load(path: Path) -> Frozen<Snapshot> {
     fail settings.invalid("--animals", "it lists more than {max_animals} animals")
   }
 
-  for warning in loaded.warnings {
-    Log.line("row {warning.row}: {warning.column} {warning.words} is taken as unknown")
-  }
-
-  for row in loaded.doubtful_rows {
-    Log.line("row {row}: this may be several rows, joined by ditto marks")
-  }
-
+  for warning in loaded.warnings { Log.line(warning.text()) }
   Log.line("{loaded.animals.size} animals are listed")
   Frozen.of(Snapshot { animals: loaded.animals, text, stat })
 }

@@ -15,21 +15,31 @@ import ./words
 // A reply shows this much of each cell, so that it always has room for a candidate.
 const max_displayed_size = 80
 
-pub data Warning { row: Size, column: Text, words: Text }
+// Something to log about a row that was loaded anyway.
+pub type Warning =
+  | unknown_cell(row: Size, column: Text, words: Text)
+  | may_be_several_rows(row: Size)
 
-pub data Roster {
-  animals: List<Animal> = [],
-  warnings: List<Warning> = [],
-  doubtful_rows: List<Size> = [],  // those that may really be several rows
+pub Warning is Shown {
+  fn text(self) -> LogLine {
+    match self {
+      :unknown_cell(row, column, words) => "row {row}: {column} {words} is taken as unknown"
+      :may_be_several_rows(row) => "row {row}: this may be several rows, joined by ditto marks"
+    }
+  }
 }
 
+pub data Roster { animals: List<Animal> = [], warnings: List<Warning> = [] }
+
 pub fn parse(file: Str) -> Roster {
-  var roster = Roster {}
+  var roster = Roster {}, doubts = List<Warning>()
   sheet.each_row(file, row => {
-    if row.may_be_several { roster.doubtful_rows.push(row.number) }
     roster.add(row.number, row.cells)
+    if row.may_be_several { doubts.push(:may_be_several_rows(row.number)) }
   })
 
+  // These may mean that an animal is missing, so they go at the end of the log, where they're seen.
+  roster.warnings.append(doubts)
   roster
 }
 
@@ -58,9 +68,7 @@ fn Roster.understand<T: Owned>(
   text = normalize(cell)
   if text is "" | "?" | "unknown" { return none }
   value = parser(text)
-  if value is none {
-    @warnings.push(Warning { row, column, words: display(cell) })
-  }
+  if value is none { @warnings.push(:unknown_cell(row, column, display(cell))) }
 
   value
 }

@@ -3,7 +3,7 @@ import ./helpers { headings }
 test "an animal stays listed when a cell isn't understood" {
   roster = parse("{headings}Ana,,shep,?,,\n")
   expect roster.animals[0].species is none and roster.animals[0].sex is none
-  expect roster.warnings == [Warning { row: 2, column: "species", words: "shep" }]
+  expect roster.warnings == [:unknown_cell(2, "species", "shep")]
 }
 
 test "an owner who doesn't know gets no warning" {

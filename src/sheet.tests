@@ -7,6 +7,11 @@ fn refusal(text: Str) -> Text {
   ""
 }
 
+fn doubtful_rows(text: Str) -> List<Size> {
+  parse(text).warnings
+    .filter_map(warning => if warning is :may_be_several_rows(row) { row } else { none })
+}
+
 test "columns are found by name, and others are left out" {
   listed = parse(
     "\u{feff}Sex, Phone ,OWNER, Species,Color,Markings,Tag\r\n Ewe ,555-0100,Ana Ruiz,sheep,Cream,No  Horns,None\r\n"
@@ -151,14 +156,14 @@ test "whatever follows the first ditto mark, no animal vanishes without a word" 
     })
 
     if refusal(text).is_empty() {
-      expect (text, parse(text).doubtful_rows) == (text, [first_row + 1])
+      expect (text, doubtful_rows(text)) == (text, [first_row + 1])
     }
   }
 }
 
 test "a row isn't doubted for its commas alone, or for a line break and too few of them" {
   cell = each("a, b, c, d, e, f, g", "a, b,\nc, d, e")
-  expect parse("{headings}Ana,417,,,,\"{cell}\"\n").doubtful_rows.is_empty()
+  expect doubtful_rows("{headings}Ana,417,,,,\"{cell}\"\n").is_empty()
 }
 
 test "a ditto mark's line counts the line breaks in earlier cells" {
