@@ -69,7 +69,6 @@ fn Roster.understand<T: Owned>(
   if text is "" | "?" | "unknown" { return none }
   value = parser(text)
   if value is none { @warnings.push(:unknown_cell(row, column, display(cell))) }
-
   value
 }
 
